@@ -1,0 +1,18 @@
+# Notes
+
+## Open questions about the spec
+- **Does "nest" mean that rings interlock?** Here it doesn't. Each motif of the sparser ring sits
+  opposite the middle of a space in the denser one, but each ring keeps to a band of its own.
+- **Who chooses the symmetry?** Here the potter does, and it's 6 if she doesn't say.
+- **How flat is flat enough?** Here a stamp is a rigid, flat rectangle, and the wall under it may
+  depart from flat by no more than the stamp's depth, which is 1 mm if she doesn't say.
+
+## Rules that must always hold
+1. No ring ends with half a space. It holds a whole number of evenly spaced impressions, and that
+   number is a multiple of my symmetry.
+2. No impression overlaps another, at its band's narrow edge or in the next ring.
+3. My stamps are never resized.
+4. A stamp is only used where the wall is flat enough for it, and a zone that's too curved for every
+   stamp stays plain.
+5. Neighboring rings nest, and the pattern lines up from foot to neck.
+6. The picture and the wheel show the same rings as the plan, with a mark for every impression.
