@@ -1,0 +1,30 @@
+// Lengths are whole micrometers, so that the rules about what fits are exact. The potter reads and
+// writes millimeters.
+
+pub const millimeter = 1000
+pub const longest = 2000 * millimeter
+
+// A length that the potter measured, such as a height or a gap.
+pub type Length = Int where 0 <= it <= longest
+
+// A length across something solid, such as a pot's diameter or a stamp's side.
+pub type Extent = Int where millimeter <= it <= longest
+
+// Reads millimeters, as in "12.5", to the nearest micrometer.
+pub fn parse(text: Str) -> Length? {
+  number = try text.to_float()
+  Length.of(try (number * F64(millimeter)).round().to_int())
+}
+
+pub fn in_millimeters(length: Int) -> F64 { F64(length) / F64(millimeter) }
+
+// Writes millimeters to a tenth, which is as fine as a potter can mark.
+pub fn rounded(length: Int) -> Text { in_millimeters(length).to_fixed(1) }
+
+expect parse("12.5") == 12_500 and parse("0") == 0 and parse("2000") == longest
+expect parse(each("", "-1", "2000.001", "12mm", "nan", "inf", "1e300")) is none
+expect rounded(12_340) == "12.3"
+
+test "every length reads back as it was written" (length: Length) {
+  expect parse("{in_millimeters(length)}") == length
+}
