@@ -1,0 +1,26 @@
+// What the potter brings: a pot, her stamps, and how she wants them spaced.
+import ./lengths { Extent, Length, millimeter }
+import ./shapes { Shape }
+import ./walls { Wall }
+
+pub const default_depth = 1 * millimeter
+pub const most_symmetry = 360
+
+pub data Stamp {
+  name: Text,
+  shape: Shape,
+  width: Extent,
+  height: Extent,
+  depth: Length = default_depth,  // how far from flat the wall can be, and still take all of it
+}
+
+// How many times the whole pattern repeats around the pot.
+pub type Symmetry = Int where 1 <= it <= most_symmetry
+
+pub data Spacing {
+  symmetry: Symmetry = 6,
+  gap: Length = 2 * millimeter,     // the least clay between two impressions
+  margin: Length = 5 * millimeter,  // left plain at the foot and the lip
+}
+
+pub data Pot { name: Text, wall: Wall, stamps: List<Stamp>, spacing: Spacing }
