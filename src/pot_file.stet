@@ -1,0 +1,151 @@
+// Reads the file in which the potter describes her pot and her stamps. README.md has its format.
+import vectors { vec2 }
+import ./lengths { Extent, Length }
+import ./pots { Pot, Spacing, Stamp, Symmetry }
+import ./shapes { Shape, Stock }
+import ./walls { Measurement, Profile, Wall }
+
+// `line` is none if the mistake is something that the whole file lacks.
+pub data Mistake { line: Int?, message: Text }
+
+pub fn Mistake.describe(self) -> Text {
+  if @line is some(number) { "line {number}: {@message}" } else { @message }
+}
+
+type BadLine { message: Text }
+
+// What the lines so far have said.
+type Reading {
+  name: Text = "Pot",
+  spacing: Spacing = Spacing {},
+  settings_given: Set<Text> = Set(),
+  measurements: List<Measurement> = [],
+  drawn_shapes: Map<Text, Shape> = Map(),
+  stamps: List<Stamp> = [],
+}
+
+pub fn parse(text: Str) -> Pot {
+  var reading = Reading {}
+  for index, line in text.trim_prefix("\u{feff}").lines() {
+    (content, _) = line.cut('#')
+    reading.add_line(content.words().list()) catch e {
+      fail Mistake { line: index + 1, message: e.message }
+    }
+  }
+
+  profile = Profile.of(reading.measurements)
+    else fail Mistake { line: none, message: "the pot needs at least two `point` lines" }
+  if reading.stamps.is_empty() {
+    fail Mistake { line: none, message: "the pot needs at least one `stamp` line" }
+  }
+
+  Pot { name: reading.name, wall: Wall(profile), stamps: reading.stamps, spacing: reading.spacing }
+}
+
+fn Reading.add_line(edit self, words: [Str]) {
+  keyword = words.first() else return
+  if keyword is "name" | "symmetry" | "gap" | "margin" {
+    if @settings_given.has(keyword) { fail BadLine { message: "`{keyword}` is given twice" } }
+    @settings_given.add(keyword)
+  }
+
+  match words {
+    ["name", _, ..] => @name = words[1..].join(" ")
+    ["symmetry", number] => @spacing.symmetry = parse_symmetry(number)
+    ["gap", length] => @spacing.gap = parse_length("the gap", length)
+    ["margin", length] => @spacing.margin = parse_length("the margin", length)
+    ["point", height, diameter] => @add_point(height, diameter, false)
+    ["point", height, diameter, "corner"] => @add_point(height, diameter, true)
+    ["shape", name, _, _, _, ..] => @add_shape(name, words[2..])
+    ["stamp", name, shape, size] => @add_stamp(name, shape, size, pots.default_depth)
+    ["stamp", name, shape, size, "depth", depth] =>
+      @add_stamp(name, shape, size, parse_length("the depth", depth))
+    else => fail BadLine { message: "expected {expected_form(keyword)}" }
+  }
+}
+
+table expected_form(keyword: Str) -> Str {
+  "name"     => "`name WORDS`"
+  "symmetry" => "`symmetry NUMBER`"
+  "gap"      => "`gap MM`"
+  "margin"   => "`margin MM`"
+  "point"    => "`point HEIGHT DIAMETER`, and then `corner` or nothing"
+  "shape"    => "`shape NAME X,Y X,Y X,Y ...`"
+  "stamp"    => "`stamp NAME SHAPE WIDTHxHEIGHT`, and then `depth MM` or nothing"
+  else       => "name, symmetry, gap, margin, point, shape or stamp"
+}
+
+fn Reading.add_point(edit self, height: Str, diameter: Str, is_corner: Bool) {
+  measurement = Measurement {
+    height: parse_length("the height", height),
+    diameter: parse_extent("the diameter", diameter),
+    is_corner,
+  }
+
+  if @measurements.last() is some(below) and below.height >= measurement.height {
+    fail BadLine { message: "each point has to be higher than the one before" }
+  }
+
+  @measurements.push(measurement)
+}
+
+fn Reading.add_shape(edit self, name: Str, corners: [Str]) {
+  if @shape_named(name) is not none { fail BadLine { message: "there's already a shape {name}" } }
+  outline = corners.map(corner => {
+    parse_corner(corner)
+      else fail BadLine { message: "expected a corner such as 3,4.5, not {corner}" }
+  })
+
+  @drawn_shapes[name] = Shape.of([outline])
+    else fail BadLine { message: "the shape needs both a width and a height" }
+}
+
+fn Reading.shape_named(self, name: Str) -> Shape? {
+  if Stock.from_name(name) is some(stock) { stock.shape() } else { @drawn_shapes.get(name) }
+}
+
+fn Reading.add_stamp(edit self, name: Str, shape_name: Str, size: Str, depth: Length) {
+  if @stamps.any(stamp => stamp.name == name) {
+    fail BadLine { message: "there's already a stamp {name}" }
+  }
+
+  shape = @shape_named(shape_name) else {
+    stock = Stock.all.map(each => each.name).join(", ")
+    fail BadLine { message: "{shape_name} isn't an earlier `shape`, or one of {stock}" }
+  }
+
+  (width, some(height)) = size.cut('x')
+    else fail BadLine { message: "expected a size such as 12x18, not {size}" }
+  @stamps.push(Stamp {
+    name,
+    shape,
+    width: parse_extent("the width", width),
+    height: parse_extent("the height", height),
+    depth,
+  })
+}
+
+fn parse_corner(text: Str) -> shapes.Point? {
+  (x, y) = text.cut(',')
+  corner = vec2(try x.to_float(), try (try y).to_float())
+  if corner.is_finite() { corner } else { none }
+}
+
+fn parse_symmetry(text: Str) -> Symmetry {
+  if text.to_int() is some(number) and Symmetry.of(number) is some(symmetry) { return symmetry }
+  fail BadLine { message: "the symmetry has to be a whole number from 1 to {pots.most_symmetry}" }
+}
+
+fn parse_length(what: Str, text: Str) -> Length {
+  lengths.parse(text) else fail out_of_range(what, 0, text)
+}
+
+fn parse_extent(what: Str, text: Str) -> Extent {
+  if lengths.parse(text) is some(length) and Extent.of(length) is some(extent) { return extent }
+  fail out_of_range(what, 1, text)
+}
+
+fn out_of_range(what: Str, least: Int, text: Str) -> BadLine {
+  most = lengths.longest / lengths.millimeter
+  BadLine { message: "{what} has to be from {least} to {most} millimeters, not {text}" }
+}
