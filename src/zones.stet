@@ -1,0 +1,125 @@
+// Finds where each stamp can go, and how many impressions fit around the pot there.
+import ./lengths { Extent, Length, millimeter }
+import ./pots { Pot, Stamp }
+import ./walls { Radius, Station, Wall }
+
+// A band that could hold one ring. `low`, `center` and `high` are distances along the wall.
+pub data Band {
+  stamp: Size,  // a position in the pot's stamps
+  low: Size,
+  center: Size,
+  high: Size,
+  capacity: Size,  // the most impressions that fit around its narrow edge
+}
+
+// Pi is rounded down, so that no ring counts on clay that isn't there.
+pub fn circumference(radius: Radius) -> Size { radius * 628_318 / 100_000 }
+
+pub fn capacity(width: Extent, gap: Length, radius: Radius) -> Size {
+  // That many stamps at their full width, with a gap after each, don't reach all the way around.
+  claim result * (width + gap) * 100_000 <= 2 * 314_159 * radius
+
+  if width > 2 * radius { return 0 }
+  circumference(radius) / (arc_under(width, radius) + gap)
+}
+
+// A flat stamp covers a little more than its own width of a round wall.
+fn arc_under(width: Extent, radius: Radius) -> Size {
+  require width <= 2 * radius
+
+  claim result >= width
+
+  arc = F64(2 * radius) * (F64(width) / F64(2 * radius)).asin()
+  arc.ceil().to_int(width, 2 * width) else panic("an arc is 1 to 1.58 times as long as its chord")
+}
+
+// Returns the band for a ring around `center`, or none if the stamp can't go there.
+pub fn band_at(pot: Pot, stamp_index: Size, center: Size) -> Band? {
+  stamp = pot.stamps[stamp_index]
+  half_height = stamp.height.ceil_div(2)
+  if not is_inside_margins(pot, center - half_height, center + half_height) { return none }
+
+  under = pot.wall.between(center - half_height, center + half_height)
+  radius = pot.wall.narrowest(center - half_height, center + half_height)
+  if not is_flat_enough(stamp, under, radius) { return none }
+
+  reach = half_height + overhang(stamp, under, radius)
+  (low, high) = (center - reach, center + reach)
+  if not is_inside_margins(pot, low, high) { return none }
+
+  room = capacity(stamp.width, pot.spacing.gap, pot.wall.narrowest(low, high))
+  if room < pot.spacing.symmetry { return none }
+  Band { stamp: stamp_index, low, center, high, capacity: room }
+}
+
+// Returns every band that's centered on a whole millimeter, in order of their lower edges.
+pub fn all_bands(pot: Pot) -> List<Band> {
+  var bands = List<Band>()
+  for stamp in 0..pot.stamps.size {
+    for center in 0..=pot.wall.length by millimeter {
+      if band_at(pot, stamp, center) is some(band) { bands.push(band) }
+    }
+  }
+
+  bands.sorted_by(band => band.low)
+}
+
+// A stretch of the wall, by its distances from the foot.
+pub data Zone { low: Size, high: Size }
+
+// Returns the stretches that one stamp's bands cover, from the foot up.
+pub fn zones_of(bands: [Band], stamp: Size) -> List<Zone> {
+  var zones = List<Zone>()
+  for band in bands.filter(band => band.stamp == stamp) {
+    if edit zones.last() is some(zone) and band.low <= zone.high {
+      zone.high = max(zone.high, band.high)
+    } else {
+      zones.push(Zone { low: band.low, high: band.high })
+    }
+  }
+
+  zones
+}
+
+fn is_inside_margins(pot: Pot, low: Int, high: Int) -> Bool {
+  pot.spacing.margin <= low and high <= pot.wall.length - pot.spacing.margin
+}
+
+// The wall curves away from a flat stamp both up the pot and around it, and the two add up at the
+// stamp's corners.
+fn is_flat_enough(stamp: Stamp, under: [Station], radius: Radius) -> Bool {
+  stamp.width <= 2 * radius
+    and sag_along(under) + sag_around(stamp.width, under, radius) <= F64(stamp.depth)
+}
+
+fn chord(under: [Station]) -> walls.Point { under[under.size - 1].point() - under[0].point() }
+
+// x is 0 on an upright wall, and 1 or -1 on a level one.
+fn lean(under: [Station]) -> walls.Point { chord(under).normalize_or_zero() }
+
+// Returns the distance between the deepest hollow and the highest bump under a straightedge.
+fn sag_along(under: [Station]) -> F64 {
+  direction = lean(under)
+  var hollow = 0.0, bump = 0.0
+  for station in under {
+    offset = (station.point() - under[0].point()).cross(direction)
+    hollow = min(hollow, offset)
+    bump = max(bump, offset)
+  }
+
+  bump - hollow
+}
+
+// A wall that leans is flatter, from side to side, than its radius suggests.
+fn sag_around(width: Extent, under: [Station], radius: Radius) -> F64 {
+  sagitta = F64(radius) - (F64(4 * radius * radius - width * width) / 4.0).sqrt()
+  sagitta * lean(under).y
+}
+
+// Returns how far an impression can reach above or below its own height. On a leaning wall the
+// ring curves away from the stamp's straight edge, and a bent wall is longer than its chord.
+fn overhang(stamp: Stamp, under: [Station], radius: Radius) -> Size {
+  bow = lean(under).x.abs() * F64(stamp.width * stamp.width) / F64(8 * radius)
+  bend = max(F64((under.size - 1) * walls.station_spacing) - chord(under).length(), 0.0)
+  (bow + bend).ceil().to_int() else panic("both are less than the stamp's size")
+}

@@ -1,0 +1,68 @@
+import math { pi }
+import ./samples { bicone, mug }
+
+fn zones_in(text: Str) -> List<(Int, Int)> {
+  zones_of(all_bands(samples.pot(text)), 0).map(zone => (zone.low / 1000, zone.high / 1000))
+}
+
+test "a mug takes a small stamp from margin to margin" {
+  expect zones_in("{mug}stamp a square 10x10") == [(5, 95)]
+  expect band_at(samples.pot("{mug}stamp a square 10x10"), 0, 50_000)
+    == Band { stamp: 0, low: 45_000, center: 50_000, high: 55_000, capacity: 20 }
+}
+
+// A chord of 17.78 mm is 1 mm from a circle of radius 40 mm.
+test "a stamp that's too wide for the curve around the pot needs more depth" {
+  expect zones_in("{mug}stamp a square 17.7x10") == [(5, 95)]
+  expect zones_in("{mug}stamp a square 17.8x10") == []
+  expect zones_in("{mug}stamp a square 17.8x10 depth 1.1") == [(5, 95)]
+}
+
+test "no band lies across a sharp shoulder" {
+  pot = samples.pot("{bicone}stamp a square 10x10")
+  expect band_at(pot, 0, each(47..=53) * 1000) is none
+  expect band_at(pot, 0, each(45, 55) * 1000) is not none
+}
+
+test "a tight curve splits a zone" {
+  profile = "point 0 80\npoint 40 140 corner\npoint 44 140 corner\npoint 84 80\n"
+  expect zones_in("{profile}stamp a square 10x20 depth 0.5") == [(5, 50), (53, 98)]
+}
+
+// On a globe, the stamp's corners are furthest from the wall.
+test "a globe takes a stamp only if the stamp's corners reach it" {
+  var globe = ""
+  for degrees in -60..=60 by 5 {
+    angle = F64(degrees).to_radians()
+    globe += "point {50.0 + 50.0 * angle.sin()} {100.0 * angle.cos()}\n"
+  }
+
+  expect zones_in("{globe}stamp a square 13x13").size == 1  // 0.85 mm at the corners
+  expect zones_in("{globe}stamp a square 15x15") == []      // 1.14 mm
+}
+
+test "a stamp has no zone where the symmetry's count doesn't fit, or the pot is too short" {
+  expect zones_in("{mug}symmetry 20\nstamp a square 10x10") == [(5, 95)]
+  expect zones_in("{mug}symmetry 21\nstamp a square 10x10") == []
+  expect zones_in("{mug}stamp a square 10x91") == []
+  expect zones_in("{mug}margin 2000\nstamp a square 10x10") == []
+}
+
+test "capacity leaves room for the arc under each stamp, and wastes little" (
+  width: Extent,
+  gap: Length,
+  radius: Radius,
+) {
+  count = F64(capacity(width, gap, radius))
+  if width > 2 * radius {
+    expect count == 0.0
+    return
+  }
+
+  arc = 2.0 * F64(radius) * (F64(width) / F64(2 * radius)).asin()
+  around = 2.0 * pi * F64(radius)
+  expect count * (arc + F64(gap)) <= around
+  expect (count + 1.0) * (arc + 1.0 + F64(gap)) > around * 0.99999 - 1.0
+}
+
+expect capacity(1000, 0, 770) == 4
