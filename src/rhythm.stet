@@ -1,0 +1,105 @@
+// How rings divide the circle, and when two of them nest.
+//
+// A symmetry of 6 has six evenly spaced spokes, which run from foot to neck. On every spoke, a ring
+// has either the middle of an impression or the middle of a space, and that's what lines it up.
+import math { tau }
+import ./pots { Symmetry }
+
+// What a ring has on the spokes.
+pub type Phase = impression | space
+
+pub type Count = Int where 1 <= it <= 1_000_000
+
+pub data Division { count: Count, phase: Phase }
+
+// Returns where an impression is centered. A whole turn from the first spoke is `2 * count` half
+// steps.
+pub fn Division.half_steps(self, impression: Int) -> Int {
+  2 * impression + if @phase is :space { 1 } else { 0 }
+}
+
+// Returns the center of each impression, in half steps.
+pub fn Division.marks(self) -> List<Int> {
+  claim result.size == @count
+  claim every i in 0..@count { result[i] == @half_steps(i) and 0 <= result[i] < 2 * @count }
+
+  // The steps are all the same, including the one that closes the ring.
+  claim every i in 1..@count { result[i] - result[i - 1] == 2 }
+  claim result[0] + 2 * @count - result[@count - 1] == 2
+
+  List.filled_by(@count, i => @half_steps(i))
+}
+
+// Returns the center of each impression, in radians from the first spoke.
+pub fn Division.angles(self) -> List<F64> {
+  @marks().map(mark => tau * F64(mark) / F64(2 * @count))
+}
+
+// Whether each impression of the sparser ring is opposite the middle of a space in the denser one.
+pub fn nests(a: Division, b: Division) -> Bool {
+  if a.count <= b.count { nests_into(a, b) } else { nests_into(b, a) }
+}
+
+fn nests_into(sparse: Division, dense: Division) -> Bool {
+  dense.count % sparse.count == 0
+    and (sparse.half_steps(0) * (dense.count / sparse.count) + dense.half_steps(0)) % 2 == 1
+}
+
+// Returns every division that a first ring could have.
+pub fn openings(symmetry: Symmetry, capacity: Size) -> List<Division> {
+  var found = List<Division>()
+  for count in symmetry..=capacity by symmetry {
+    for phase in Phase.all { found.push(Division { count, phase }) }
+  }
+
+  found
+}
+
+// Returns every division that could come next to `previous`.
+pub fn sequels(previous: Division, symmetry: Symmetry, capacity: Size) -> List<Division> {
+  var found = List<Division>()
+  for count in related_counts(previous.count, capacity) {
+    for phase in Phase.all {
+      next = Division { count, phase }
+      if count % symmetry == 0 and count <= capacity and nests(previous, next) { found.push(next) }
+    }
+  }
+
+  found
+}
+
+// Returns a count's divisors, and its multiples up to `capacity`.
+fn related_counts(count: Count, capacity: Size) -> List<Int> {
+  var counts = List<Int>()
+  for divisor in 1..=count.isqrt() {
+    if count % divisor != 0 { continue }
+    counts.push(divisor)
+    counts.push_unique(count / divisor)
+  }
+
+  for multiple in 2 * count..=capacity by count { counts.push(multiple) }
+
+  counts
+}
+
+// No impression is directly above one of the ring that it nests with. The two sides are the angles
+// of the two impressions, over a common denominator.
+pub proof fn nested_rings_never_stack(sparse: Division, dense: Division, i: u32, j: u32) {
+  require sparse.count <= dense.count, nests(sparse, dense)
+
+  claim sparse.half_steps(i) * dense.count != dense.half_steps(j) * sparse.count
+
+  ratio = dense.count / sparse.count
+  prove dense.count == ratio * sparse.count
+  prove sparse.half_steps(i) * ratio == 2 * (Int(i) * ratio) + sparse.half_steps(0) * ratio
+  prove sparse.half_steps(i) * ratio != dense.half_steps(j)
+  prove (sparse.half_steps(i) * ratio - dense.half_steps(j)) * sparse.count != 0
+}
+
+// Turning the pot from one spoke to the next brings each impression to where another one was.
+pub proof fn repeats_at_each_spoke(ring: Division, symmetry: Symmetry, i: u32) {
+  require ring.count % symmetry == 0
+
+  claim (ring.half_steps(i + ring.count / symmetry) - ring.half_steps(i)) * symmetry
+    == 2 * ring.count
+}
