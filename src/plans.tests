@@ -1,0 +1,43 @@
+import ./samples { bicone, mug }
+
+fn ring_at(pot: Pot, center: Int, count: Int, phase: rhythm.Phase) -> Ring {
+  band = zones.band_at(pot, 0, center * 1000) else panic("the test's band exists")
+  Ring { band, division: Division { count, phase } }
+}
+
+// Twenty of these fit around the mug.
+fn squares() -> Pot { samples.pot("{mug}stamp a square 10x10") }
+
+test "sound rings make a plan, and so do no rings" {
+  pot = squares()
+  rings: List<Ring> = [ring_at(pot, 20, 18, :impression), ring_at(pot, 32, 18, :space)]
+  expect Plan.of(pot, rings)?.rings == rings
+  expect Plan.of(pot, []) is not none
+}
+
+test "a count that's crowded or off the symmetry is refused" {
+  pot = squares()
+  expect Plan.of(pot, [ring_at(pot, 20, each(17, 20, 24), :space)]) is none
+}
+
+test "rings that are too close, out of order or not nested are refused" {
+  pot = squares()
+  second = each(
+    ring_at(pot, 51, 18, :space),
+    ring_at(pot, 20, 18, :space),
+    ring_at(pot, 52, 18, :impression),
+    ring_at(pot, 52, 12, :space),
+  )
+  expect Plan.of(pot, [ring_at(pot, 40, 18, :impression), second]) is none
+}
+
+test "a band that's made up is refused" {
+  pot = samples.pot("{bicone}stamp a square 10x10")
+  ring = ring_at(pot, 20, 6, :space)
+  band = each(
+    Band { ..ring.band, low: 45_000, center: 50_000, high: 55_000 },
+    Band { ..ring.band, capacity: 99 },
+    Band { ..ring.band, stamp: 1 },
+  )
+  expect Plan.of(pot, [Ring { ..ring, band }]) is none
+}
