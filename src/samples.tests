@@ -11,3 +11,51 @@ pub const mug = "point 0 80\npoint 100 80\n"
 
 // Two cones, each 50 mm along its slope, that meet at a sharp shoulder.
 pub const bicone = "point 0 80\npoint 40 140 corner\npoint 80 80\n"
+
+// A round jar with a tight shoulder and a waisted neck.
+pub const jar = """
+  point 0 76
+  point 45 138
+  point 95 170
+  point 128 160
+  point 146 116
+  point 160 84
+  point 182 74
+  point 210 92
+  stamp rosette rosette 16x16
+  stamp leaf leaf 9x18
+  stamp tooth triangle 9x8
+  stamp seed dot 4x4
+  """
+
+type Rise = Int where 1 <= it <= 40
+type Diameter = Int where 10 <= it <= 160
+type Side = Int where 3 <= it <= 30
+type Tenths = Int where 0 <= it <= 40
+type Symmetry = Int where 1 <= it <= 12
+
+// A pot for a test to generate. It's small, so that many can be tried, but may be any shape.
+pub data Sketch {
+  foot: Diameter,
+  points: [(Rise, Diameter, Bool); 3],
+  stamps: [(Side, Side, Tenths); 2],
+  symmetry: Symmetry,
+  gap: Tenths,
+  margin: Tenths,
+}
+
+pub fn Sketch.pot(self) -> Pot {
+  var text = "symmetry {@symmetry}\ngap {@gap}e-1\nmargin {@margin}e-1\npoint 0 {@foot}\n"
+  var height = 0
+  for (rise, diameter, is_corner) in @points {
+    height += rise
+    ending = if is_corner { "corner" } else { "" }
+    text += "point {height} {diameter} {ending}\n"
+  }
+
+  for i, (width, tall, depth) in @stamps {
+    text += "stamp s{i} square {width}x{tall} depth {depth}e-1\n"
+  }
+
+  pot(text)
+}

@@ -1,0 +1,133 @@
+// Chooses the rings, by a beam search from the foot up.
+//
+// A draft is a stack of rings. Each band keeps the best few drafts that end on it, and offers them
+// to the bands that could come next. The rules decide what can come next, and the score is taste.
+import ./lengths { in_millimeters }
+import ./plans { Plan, Ring }
+import ./pots { Pot }
+import ./rhythm { Division }
+import ./zones { Band }
+
+const beam_width = 12
+
+// The top ring of a draft. `below` is the position of the draft that it extends.
+data Draft { ring: Ring, below: Size?, score: F64 }
+
+// The best draft so far for each way to divide one band.
+type Offers = Map<Division, Draft>
+
+// The bands from `first` up to `end` could come next. They're positions in the list of all bands.
+data Successors { first: Size, end: Size }
+
+pub fn best_plan(pot: Pot) -> Plan {
+  Plan.of(pot, best_rings(pot, zones.all_bands(pot))) else panic("the search follows the rules")
+}
+
+fn best_rings(pot: Pot, bands: [Band]) -> List<Ring> {
+  top = bands.map(band => band.high).max() else return []
+  var offers = List.filled(bands.size, Offers())
+  for index in 0..successors(bands, 0, pot.spacing.gap).end {
+    band = bands[index]
+    for division in rhythm.openings(pot.spacing.symmetry, band.capacity) {
+      ring = Ring { band, division }
+      score = worth(pot, ring, 0) - slack_cost(band.low - bands[0].low)
+      offer(edit offers[index], Draft { ring, below: none, score })
+    }
+  }
+
+  var drafts = List<Draft>(), uses = List<List<Int>>(), finished = List<Draft>()
+  for index, band in bands {
+    next = successors(bands, band.high + pot.spacing.gap, pot.spacing.gap)
+    for draft in survivors(replace(edit offers[index], Offers()), pot.spacing.symmetry) {
+      if next.first == next.end {
+        finished.push(Draft { ..draft, score: draft.score - slack_cost(top - band.high) })
+        continue
+      }
+
+      used = uses_with(uses, draft, pot.stamps.size)
+      for later in next.first..next.end {
+        above = bands[later]
+        base = draft.score - slack_cost(above.low - bands[next.first].low)
+        for division in rhythm.sequels(draft.ring.division, pot.spacing.symmetry, above.capacity) {
+          ring = Ring { band: above, division }
+          score = base + worth(pot, ring, used[above.stamp]) * harmony(draft.ring, ring)
+          offer(edit offers[later], Draft { ring, below: drafts.size, score })
+        }
+      }
+
+      drafts.push(draft)
+      uses.push(used)
+    }
+  }
+
+  best = finished.max_by(draft => draft.score) else panic("a sparsest draft always gets through")
+  rings_of(best, drafts)
+}
+
+// Finds the bands that start at `floor` or above, but not so high that another ring would fit
+// below them. So a stretch is only left plain if no stamp can go there.
+fn successors(bands: [Band], floor: Int, gap: Int) -> Successors {
+  first = bands.partition_point(band => band.low < floor)
+  var end = first, ceiling = Int.max_value()
+  while end < bands.size and bands[end].low < ceiling {
+    ceiling = min(ceiling, bands[end].high + gap)
+    end += 1
+  }
+
+  Successors { first, end }
+}
+
+fn offer(edit offers: Offers, draft: Draft) {
+  if offers.get(draft.ring.division) is some(rival) and rival.score >= draft.score { return }
+  offers[draft.ring.division] = draft
+}
+
+// A ring with just the symmetry's count can be followed on any band, so keeping those as well
+// means that the search can't reach a dead end.
+fn survivors(offers: Offers, symmetry: pots.Symmetry) -> List<Draft> {
+  var kept = List<Draft>()
+  for rank, draft in offers.values().sorted_by(draft => -draft.score) {
+    if rank < beam_width or draft.ring.division.count == symmetry { kept.push(draft) }
+  }
+
+  kept
+}
+
+// Returns how many of a draft's rings each stamp makes, given the same for earlier drafts.
+fn uses_with(uses: [List<Int>], draft: Draft, stamp_count: Size) -> List<Int> {
+  var used = if draft.below is some(below) { copy uses[below] } else { List.filled(stamp_count, 0) }
+  used[draft.ring.band.stamp] += 1
+  used
+}
+
+fn rings_of(top: Draft, drafts: [Draft]) -> List<Ring> {
+  var rings: List<Ring> = [top.ring], below = top.below
+  while below is some(index) {
+    rings.push(drafts[index].ring)
+    below = drafts[index].below
+  }
+
+  rings.reversed()
+}
+
+// A ring is worth the millimeters of wall that it decorates, if it's snug. A stamp is worth most
+// the first time, so that each gets its turn.
+fn worth(pot: Pot, ring: Ring, earlier_uses: Int) -> F64 {
+  snugness = F64(ring.division.count) / F64(ring.band.capacity)
+  freshness = if earlier_uses == 0 { 2.0 } else { 1.0 / (1.0 + 0.1 * F64(earlier_uses)) }
+  in_millimeters(pot.stamps[ring.band.stamp].height) * snugness * snugness * freshness
+}
+
+// The eye sees nesting best when the counts are equal, and hardly at all beyond three to one.
+fn harmony(below: Ring, above: Ring) -> F64 {
+  (a, b) = (below.division.count, above.division.count)
+  match max(a, b) / min(a, b) {
+    1 => 1.0
+    2 => 0.9
+    3 => 0.7
+    else => 0.4
+  }
+}
+
+// The cost is squared so that spare wall is shared out evenly between the rings.
+fn slack_cost(slack: Int) -> F64 { 0.1 * in_millimeters(slack).powi(2) }

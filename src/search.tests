@@ -1,0 +1,92 @@
+import math { tau }
+import vectors { Vec3, vec3 }
+import ./samples { Sketch, mug }
+import ./walls
+
+fn counts(text: Str) -> List<Int> {
+  best_plan(samples.pot(text)).rings.map(ring => Int(ring.division.count))
+}
+
+test "a mug is filled with evenly spaced rings of the snuggest count, in alternate phases" {
+  rings = best_plan(samples.pot("{mug}stamp a square 10x10")).rings
+  expect rings.map(ring => ring.division.count) == List.filled(7, 18)
+  for i in 1..rings.size {
+    expect rings[i].division.phase != rings[i - 1].division.phase
+    expect rings[i].band.low - rings[i - 1].band.high is 3000 | 4000
+  }
+}
+
+test "a jar gets every stamp, in snug rings" {
+  plan = best_plan(samples.pot(samples.jar))
+  for stamp in 0..4 { expect plan.rings.any(ring => ring.band.stamp == stamp) }
+  expect plan.rings.all(ring => 2 * ring.division.count > ring.band.capacity)
+}
+
+test "a pot that's too curved for every stamp is left plain" {
+  expect counts("{mug}stamp a square 30x10\nstamp b dot 20x20") == []
+}
+
+test "a neck that only holds the symmetry's count is still decorated" {
+  bottle = "point 0 200\npoint 20 200 corner\npoint 21 14 corner\npoint 45 14\n"
+  found = counts("{bottle}stamp a dot 4x4")
+  expect found.last() == 6 and found[0] >= 72
+}
+
+test "no stretch is left plain that could take another ring" (sketch: Sketch) {
+  pot = sketch.pot()
+  rings = best_plan(pot).rings
+  for band in zones.all_bands(pot) {
+    expect rings.any(ring => {
+      ring.band.low < band.high + pot.spacing.gap and band.low < ring.band.high + pot.spacing.gap
+    })
+  }
+}
+
+// A stamp held flat against the wall. `across` and `up` reach from its center to its edges.
+data Face { center: Vec3<F64>, across: Vec3<F64>, up: Vec3<F64> }
+
+fn face(pot: Pot, ring: Ring, angle: F64) -> Face {
+  stamp = pot.stamps[ring.band.stamp]
+  outward = vec3(angle.cos(), angle.sin(), 0.0)
+  middle = pot.wall.at(ring.band.center).point()
+  slope = pot.wall.at(ring.band.center + stamp.height / 2).point()
+    - pot.wall.at(ring.band.center - stamp.height / 2).point()
+  up = (outward.scale(slope.x) + vec3(0.0, 0.0, slope.y)).normalize_or_zero()
+  Face {
+    center: outward.scale(middle.x) + vec3(0.0, 0.0, middle.y),
+    across: vec3(-angle.sin(), angle.cos(), 0.0).scale(F64(stamp.width) / 2.0),
+    up: up.scale(F64(stamp.height) / 2.0),
+  }
+}
+
+// This works in three dimensions, and uses none of the planner's measures of room.
+test "each corner of a stamp stays in its own share of the turn" (sketch: Sketch) {
+  pot = sketch.pot()
+  for ring in best_plan(pot).rings {
+    stamp = face(pot, ring, 0.0)
+    for corner in [stamp.center + stamp.across + stamp.up, stamp.center + stamp.across - stamp.up] {
+      expect corner.y.atan2(corner.x) <= tau / F64(2 * ring.division.count)
+    }
+  }
+}
+
+test "on a cone, each corner of a stamp stays inside its band" (sketch: Sketch) {
+  straight = sketch.pot()
+  top = walls.Measurement {
+    height: straight.wall.lip().height,
+    diameter: 2 * straight.wall.lip().radius,
+  }
+
+  foot = walls.Measurement { height: 0, diameter: 2 * straight.wall.foot().radius }
+  pot = Pot { ..straight, wall: walls.Wall([foot, top]) }
+  slope = (pot.wall.lip().point() - pot.wall.foot().point()).normalize_or_zero()
+  for ring in best_plan(pot).rings {
+    stamp = face(pot, ring, 0.0)
+    for corner in [stamp.center + stamp.across + stamp.up, stamp.center + stamp.across - stamp.up] {
+      distance = (corner.xy().length() - F64(foot.diameter / 2)) * slope.x + corner.z * slope.y
+
+      // Stations are rounded to the micrometer.
+      expect F64(ring.band.low - 2) <= distance <= F64(ring.band.high + 2)
+    }
+  }
+}
