@@ -1,7 +1,8 @@
 // A plan is the rings that go on a pot. This module has the rules that every plan has to meet,
 // however it was found, and the picture, the wheel and the report only take a Plan.
-import ./pots { Pot }
+import ./pots { Pot, Stamp }
 import ./rhythm { Division }
+import ./walls { Station }
 import ./zones { Band }
 
 pub data Ring { band: Band, division: Division }
@@ -40,6 +41,25 @@ pub fn Plan.of(take pot: Pot, take rings: List<Ring>) -> Plan? {
   }
 
   Plan { pot, rings }
+}
+
+pub fn Plan.stamp_of(self, ring: Ring) -> Stamp { @pot.stamps[ring.band.stamp] }
+
+// Returns the line that a ring's impressions are centered on.
+pub fn Plan.center_of(self, ring: Ring) -> Station { @pot.wall.at(ring.band.center) }
+
+// Returns the largest count that every ring's is a multiple of, or none if there are no rings.
+pub fn Plan.beat(self) -> Int? {
+  var beat = Int((try @rings.first()).division.count)
+  for ring in @rings { beat = beat.gcd(ring.division.count) }
+
+  beat
+}
+
+// Returns the clay between two impressions at the band's narrow edge.
+pub fn Plan.least_gap(self, ring: Ring) -> Int {
+  around = zones.circumference(@pot.wall.narrowest(ring.band.low, ring.band.high))
+  around / ring.division.count - @stamp_of(ring).width
 }
 
 // The band is as tall as its stamp, and wherever its circumference is measured, that's enough for
