@@ -1,9 +1,11 @@
-// bands POT
+// bands POT FOLDER
 //
-// Reads a pot's profile and stamps, and prints a plan for its rings.
+// Reads a pot's profile and stamps, prints a plan for its rings, and saves drawings of it.
 import cli
 import io
 import system
+import ./picture
+import ./plans { Plan }
 import ./pot_file
 import ./pots { Symmetry }
 import ./report
@@ -12,10 +14,13 @@ import ./search
 // Plans rings of stamps around a pot.
 data Options {
   pot: cli.File,        // the pot's profile and stamps
+  folder: cli.File,     // where to save pot.svg
   symmetry: Symmetry?,  // use this symmetry in place of the file's
 }
 
-Options is cli.Cli { pot as "POT", symmetry as "-s --symmetry" }
+Options is cli.Cli {
+  pot as "POT", folder as "FOLDER", symmetry as "-s --symmetry"
+}
 
 // The ways that a run can fail. Each one holds the message for the user.
 type Failure = bad_pot(Text) | read_failed(Text) | write_failed(Text)
@@ -29,9 +34,23 @@ fn run(options: Options) {
   if options.symmetry is some(symmetry) { pot.spacing.symmetry = symmetry }
 
   plan = search.best_plan(pot)
+  save_drawings(plan, options) catch io.Error(e) { fail Failure.write_failed("{e}") }
   io.with_stdout(add => add(report.text(plan))) catch e {
     fail Failure.write_failed("the output is incomplete: {e.text()}")
   }
+}
+
+fn save_drawings(plan: Plan, options: Options) {
+  folder = options.folder.path()
+  io.make_folders(folder)
+  drawings: List<(Text, Text)> = [("pot.svg", picture.draw(plan))]
+  for (name, _) in drawings {
+    if io.is_same_file(options.pot.path(), "{folder}/{name}") {
+      fail Failure.write_failed("{name} would replace the pot's own file")
+    }
+  }
+
+  for (name, drawing) in drawings { io.save("{folder}/{name}", drawing) }
 }
 
 // Prints the message on standard error, with any control characters escaped, and returns the code.

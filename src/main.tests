@@ -1,5 +1,5 @@
 // These tests run the real main on a simulated machine.
-import server/scenarios { CommandResult, run_command, write_file }
+import server/scenarios { CommandResult, read_file, run_command, write_file }
 
 const cup = "name Cup\npoint 0 80\npoint 50 80\nstamp box square 10x10\nstamp moon dot 30x30\n"
 
@@ -22,25 +22,52 @@ test "prints the rings, and where each stamp fits" with scenarios {
 
     """
   with_tool(() => {
-    expect run_command("cup") == CommandResult { stdout: expected }
+    expect run_command("cup out") == CommandResult { stdout: expected }
   })
 }
 
 test "the command line's symmetry replaces the file's" with scenarios {
   with_tool(() => {
-    expect run_command("cup -s 5").stdout.starts_with("Cup: 3 rings, 60 impressions, symmetry 5,")
-    expect run_command("cup -s 21").stdout.starts_with("Cup: no stamp fits this pot")
+    expect run_command("cup out -s 5").stdout
+      .starts_with("Cup: 3 rings, 60 impressions, symmetry 5,")
+    expect run_command("cup out -s 21").stdout.starts_with("Cup: no stamp fits this pot")
   })
 }
 
 test "each mistake has its message and exit code" with scenarios {
   with_tool(() => {
     write_file("bad", "point 0 80\ngap\n")
-    expect run_command("bad")
+    expect run_command("bad out")
       == CommandResult { exit_code: 1, stderr: "bands: bad: line 2: expected `gap MM`\n" }
-    expect run_command("x")
+    expect run_command("x out")
       == CommandResult { exit_code: 2, stderr: "bands: \"x\": no such file or folder\n" }
-    expect run_command("cup -s 0")
+    expect run_command("cup out -s 0")
       == CommandResult { exit_code: 2, stderr: "bands: --symmetry must be 1 to 360 (see --help)\n" }
+  })
+}
+
+test "saves the drawings in a new folder, and escapes the names in them" with scenarios {
+  with_tool(() => {
+    write_file("odd", cup.replace("Cup", "<Cup> & co"))
+    expect run_command("odd new/out").exit_code == 0
+    drawing = read_file("new/out/pot.svg") else ""
+    expect drawing.contains("<title>&lt;Cup&gt; &amp; co</title>") and drawing.contains("box")
+  })
+}
+
+test "a drawing never replaces the pot's own file" with scenarios {
+  with_tool(() => {
+    write_file("pot.svg", cup)
+    expect run_command("pot.svg .")
+      == CommandResult { exit_code: 3, stderr: "bands: pot.svg would replace the pot's own file\n" }
+    expect read_file("pot.svg") == cup
+  })
+}
+
+test "a folder that can't be made is reported, and no plan is printed" with scenarios {
+  with_tool(() => {
+    write_file("taken", "")
+    result = run_command("cup taken")
+    expect result.exit_code == 3 and result.stdout == "" and result.stderr.contains("taken")
   })
 }

@@ -3,6 +3,7 @@
 set -eu
 
 for pot in "$(dirname "$0")"/../examples/*.pot; do
-  "$PROGRAM" "$pot" > plan.txt
+  "$PROGRAM" "$pot" out > plan.txt
   grep -q 'every count a multiple of' plan.txt
+  test -s out/pot.svg
 done
