@@ -134,13 +134,15 @@ fn mouth(lip: Station) -> Html {
 data Placement { center: Vector, across: Vector, up: Vector }
 
 fn placements(plan: Plan, ring: Ring) -> List<Placement> {
-  (low, high) = (plan.pot.wall.at(ring.band.low).point(), plan.pot.wall.at(ring.band.high).point())
+  reach = plan.stamp_of(ring).height.ceil_div(2)
+  under = plan.pot.wall.between(ring.band.center - reach, ring.band.center + reach)
+  (low, high) = (under[0].point(), under[under.size - 1].point())
   middle = plan.center_of(ring).point().mix(low.mix(high, 0.5), 0.5)
 
   // The stamp sinks until its sides meet the wall, or they'd stick out past the pot's outline.
   half_width = F64(plan.stamp_of(ring).width) / 2.0
   center = vec2((middle.x.powi(2) - half_width.powi(2)).sqrt(), middle.y).scale(in_millimeters(1))
-  up = (high - low).normalize() else panic("a band is at least a millimeter tall")
+  up = (high - low).normalize() else panic("no stamp lies on a fold")
   ring.division.angles().map(angle => Placement {
     center: turned(center, angle),
     across: vec3(angle.cos(), 0.0, -angle.sin()),

@@ -89,6 +89,7 @@ fn is_inside_margins(pot: Pot, low: Int, high: Int) -> Bool {
 // stamp's corners.
 fn is_flat_enough(stamp: Stamp, under: [Station], radius: Radius) -> Bool {
   stamp.width <= 2 * radius
+    and not folds_back(under)
     and sag_along(under) + sag_around(stamp.width, under, radius) <= F64(stamp.depth)
 }
 
@@ -96,6 +97,14 @@ fn chord(under: [Station]) -> walls.Point { under[under.size - 1].point() - unde
 
 // x is 0 on an upright wall, and 1 or -1 on a level one.
 fn lean(under: [Station]) -> walls.Point { chord(under).normalize_or_zero() }
+
+// Both sides of a thin flange lie close to one line, but a stamp can only reach one of them.
+fn folds_back(under: [Station]) -> Bool {
+  direction = chord(under).normalize() else return true
+  any i in 1..under.size {
+    (under[i].point() - under[i - 1].point()).dot(direction) < 0.0
+  }
+}
 
 // Returns the distance between the deepest hollow and the highest bump under a straightedge.
 fn sag_along(under: [Station]) -> F64 {

@@ -66,3 +66,10 @@ test "capacity leaves room for the arc under each stamp, and wastes little" (
 }
 
 expect capacity(1000, 0, 770) == 4
+
+test "a wall that folds back on itself isn't flat, however thin the fold" {
+  flange = "point 0 80\npoint 0.001 140 corner\npoint 0.002 80\n"
+  pot = samples.pot("{flange}stamp a square 2x10")
+  expect band_at(pot, 0, each(26..=34) * 1000) is none
+  expect band_at(pot, 0, each(25, 35) * 1000) is not none
+}
