@@ -10,11 +10,12 @@ import ./pot_file
 import ./pots { Symmetry }
 import ./report
 import ./search
+import ./wheel
 
 // Plans rings of stamps around a pot.
 data Options {
   pot: cli.File,        // the pot's profile and stamps
-  folder: cli.File,     // where to save pot.svg
+  folder: cli.File,     // where to save pot.svg and wheel.svg
   symmetry: Symmetry?,  // use this symmetry in place of the file's
 }
 
@@ -43,7 +44,7 @@ fn run(options: Options) {
 fn save_drawings(plan: Plan, options: Options) {
   folder = options.folder.path()
   io.make_folders(folder)
-  drawings: List<(Text, Text)> = [("pot.svg", picture.draw(plan))]
+  drawings: List<(Text, Text)> = [("pot.svg", picture.draw(plan)), ("wheel.svg", wheel.draw(plan))]
   for (name, _) in drawings {
     if io.is_same_file(options.pot.path(), "{folder}/{name}") {
       fail Failure.write_failed("{name} would replace the pot's own file")

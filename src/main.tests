@@ -52,15 +52,17 @@ test "saves the drawings in a new folder, and escapes the names in them" with sc
     expect run_command("odd new/out").exit_code == 0
     drawing = read_file("new/out/pot.svg") else ""
     expect drawing.contains("<title>&lt;Cup&gt; &amp; co</title>") and drawing.contains("box")
+    expect (read_file("new/out/wheel.svg") else "").contains("&amp; co: dividing wheel</title>")
   })
 }
 
 test "a drawing never replaces the pot's own file" with scenarios {
   with_tool(() => {
-    write_file("pot.svg", cup)
-    expect run_command("pot.svg .")
-      == CommandResult { exit_code: 3, stderr: "bands: pot.svg would replace the pot's own file\n" }
-    expect read_file("pot.svg") == cup
+    name = each("pot.svg", "wheel.svg")
+    write_file(name, cup)
+    expect run_command("{name} .")
+      == CommandResult { exit_code: 3, stderr: "bands: {name} would replace the pot's own file\n" }
+    expect read_file(name) == cup
   })
 }
 

@@ -6,4 +6,5 @@ for pot in "$(dirname "$0")"/../examples/*.pot; do
   "$PROGRAM" "$pot" out > plan.txt
   grep -q 'every count a multiple of' plan.txt
   test -s out/pot.svg
+  test -s out/wheel.svg
 done
