@@ -17,7 +17,8 @@ data Draft { ring: Ring, below: Size?, score: F64 }
 type Offers = Map<Division, Draft>
 
 // The bands from `first` up to `end` could come next. They're positions in the list of all bands.
-data Successors { first: Size, end: Size }
+// `capacity` is the largest of theirs.
+data Successors { first: Size, end: Size, capacity: Size }
 
 pub fn best_plan(pot: Pot) -> Plan {
   Plan.of(pot, best_rings(pot, zones.all_bands(pot))) else panic("the search follows the rules")
@@ -45,10 +46,12 @@ fn best_rings(pot: Pot, bands: [Band]) -> List<Ring> {
       }
 
       used = uses_with(uses, draft, pot.stamps.size)
+      sequels = rhythm.sequels(draft.ring.division, pot.spacing.symmetry, next.capacity)
       for later in next.first..next.end {
         above = bands[later]
         base = draft.score - slack_cost(above.low - bands[next.first].low)
-        for division in rhythm.sequels(draft.ring.division, pot.spacing.symmetry, above.capacity) {
+        for division in sequels {
+          if division.count > above.capacity { continue }
           ring = Ring { band: above, division }
           score = base + worth(pot, ring, used[above.stamp]) * harmony(draft.ring, ring)
           offer(edit offers[later], Draft { ring, below: drafts.size, score })
@@ -68,13 +71,14 @@ fn best_rings(pot: Pot, bands: [Band]) -> List<Ring> {
 // below them. So a stretch is only left plain if no stamp can go there.
 fn successors(bands: [Band], floor: Int, gap: Int) -> Successors {
   first = bands.partition_point(band => band.low < floor)
-  var end = first, ceiling = Int.max_value()
+  var end = first, ceiling = Int.max_value(), capacity = 0
   while end < bands.size and bands[end].low < ceiling {
     ceiling = min(ceiling, bands[end].high + gap)
+    capacity = max(capacity, bands[end].capacity)
     end += 1
   }
 
-  Successors { first, end }
+  Successors { first, end, capacity }
 }
 
 fn offer(edit offers: Offers, draft: Draft) {
