@@ -53,7 +53,7 @@ fn best_rings(pot: Pot, bands: [Band]) -> List<Ring> {
         for division in sequels {
           if division.count > above.capacity { continue }
           ring = Ring { band: above, division }
-          score = base + worth(pot, ring, used[above.stamp]) * harmony(draft.ring, ring)
+          score = base + worth(pot, ring, used[above.stamp]) - jump_cost(draft.ring, ring)
           offer(edit offers[later], Draft { ring, below: drafts.size, score })
         }
       }
@@ -123,13 +123,13 @@ fn worth(pot: Pot, ring: Ring, earlier_uses: Int) -> F64 {
 }
 
 // The eye sees nesting best when the counts are equal, and hardly at all beyond three to one.
-fn harmony(below: Ring, above: Ring) -> F64 {
+fn jump_cost(below: Ring, above: Ring) -> F64 {
   (a, b) = (below.division.count, above.division.count)
   match max(a, b) / min(a, b) {
-    1 => 1.0
-    2 => 0.9
-    3 => 0.7
-    else => 0.4
+    1 => 0.0
+    2 => 0.7
+    3 => 4.0
+    else => 8.0
   }
 }
 

@@ -22,6 +22,12 @@ test "a jar gets every stamp, in snug rings" {
   expect plan.rings.all(ring => 2 * ring.division.count > ring.band.capacity)
 }
 
+test "a thin, sparse ring isn't slipped in just to change the count" {
+  stamps = "stamp fish dot 18x10 depth 1.2\nstamp wave arch 13x7\nstamp bubble ring 6x6"
+  found = counts("symmetry 4\ngap 1.5\npoint 0 80\npoint 100 84\n{stamps}")
+  expect Set.of(found) == Set.of([12, 24])
+}
+
 test "a pot that's too curved for every stamp is left plain" {
   expect counts("{mug}stamp a square 30x10\nstamp b dot 20x20") == []
 }
