@@ -89,11 +89,9 @@ pub proof fn nested_rings_never_stack(sparse: Division, dense: Division, i: u32,
 
   claim sparse.half_steps(i) * dense.count != dense.half_steps(j) * sparse.count
 
+  // In the denser ring's half steps, one of the two angles is odd and the other is even.
   ratio = dense.count / sparse.count
-  prove dense.count == ratio * sparse.count
-  prove sparse.half_steps(i) * ratio == 2 * (Int(i) * ratio) + sparse.half_steps(0) * ratio
   prove sparse.half_steps(i) * ratio != dense.half_steps(j)
-  prove (sparse.half_steps(i) * ratio - dense.half_steps(j)) * sparse.count != 0
 }
 
 // Turning the pot from one spoke to the next brings each impression to where another one was.
