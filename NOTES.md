@@ -16,3 +16,18 @@
    stamp stays plain.
 5. Neighboring rings nest, and the pattern lines up from foot to neck.
 6. The picture and the wheel show the same rings as the plan, with a mark for every impression.
+
+## Other rules that a user would notice
+- From one ring to the next, the count stays the same, or is multiplied or divided by a whole
+  number. That's the common rhythm, and it and the stagger carry on across a plain zone.
+- Every stretch that could take a ring gets one, even if the rhythm makes that ring sparse.
+- The search prefers snug rings, small jumps in count and using every stamp, but it may leave a
+  stamp out. The report says so.
+- A stamp takes up its whole rectangle, whatever its shape, and always stands upright.
+- A ring is centered on a whole millimeter along the wall. On a leaning or curved wall, its band is
+  a little taller than the stamp, to hold the corners.
+- Each point has to be higher than the last, so a level shoulder needs a slight rise. The wall never
+  bulges past the measurements, so measure the widest and narrowest places.
+- A pot that no stamp fits isn't an error. It's drawn plain, and its wheel has no tracks.
+- The same file always gives the same plan.
+- A drawing never replaces the pot's own file.
