@@ -66,14 +66,23 @@ fn face(pot: Pot, ring: Ring, angle: F64) -> Face {
 }
 
 // This works in three dimensions, and uses none of the planner's measures of room.
-test "each corner of a stamp stays in its own share of the turn" (sketch: Sketch) {
-  pot = sketch.pot()
+fn expect_corners_in_their_share(pot: Pot) {
   for ring in best_plan(pot).rings {
     stamp = face(pot, ring, 0.0)
     for corner in [stamp.center + stamp.across + stamp.up, stamp.center + stamp.across - stamp.up] {
       expect corner.y.atan2(corner.x) <= tau / F64(2 * ring.division.count)
     }
   }
+}
+
+test "each corner of a stamp stays in its own share of the turn" (sketch: Sketch) {
+  expect_corners_in_their_share(sketch.pot())
+}
+
+test "stamps that sink into a hollow wall don't meet below its surface" {
+  profile = "point 0 10\npoint 1 10\npoint 2 10\npoint 14 22\n"
+  spacing = "symmetry 1\ngap 0\nmargin 0\n"
+  expect_corners_in_their_share(samples.pot("{profile}{spacing}stamp a square 3x7 depth 0.7"))
 }
 
 test "on a cone, each corner of a stamp stays inside its band" (sketch: Sketch) {

@@ -47,7 +47,9 @@ pub fn band_at(pot: Pot, stamp_index: Size, center: Size) -> Band? {
   (low, high) = (center - reach, center + reach)
   if not is_inside_margins(pot, low, high) { return none }
 
-  room = capacity(stamp.width, pot.spacing.gap, pot.wall.narrowest(low, high))
+  // To reach the bottom of a hollow, the stamp sinks in at its ends, where there's less room.
+  pressed_radius = try Radius.of(pot.wall.narrowest(low, high) - unevenness(under).hollow)
+  room = capacity(stamp.width, pot.spacing.gap, pressed_radius)
   if room < pot.spacing.symmetry { return none }
   Band { stamp: stamp_index, low, center, high, capacity: room }
 }
@@ -106,17 +108,28 @@ fn folds_back(under: [Station]) -> Bool {
   }
 }
 
-// Returns the distance between the deepest hollow and the highest bump under a straightedge.
-fn sag_along(under: [Station]) -> F64 {
+// How far the wall sinks below, and stands above, a straight line between two ends.
+data Unevenness { hollow: Size, bump: Size }
+
+fn unevenness(under: [Station]) -> Unevenness {
   direction = lean(under)
   var hollow = 0.0, bump = 0.0
   for station in under {
     offset = (station.point() - under[0].point()).cross(direction)
-    hollow = min(hollow, offset)
+    hollow = max(hollow, -offset)
     bump = max(bump, offset)
   }
 
-  bump - hollow
+  Unevenness { hollow: rounded_up(hollow), bump: rounded_up(bump) }
+}
+
+fn sag_along(under: [Station]) -> F64 {
+  Unevenness { hollow, bump } = unevenness(under)
+  F64(hollow + bump)
+}
+
+fn rounded_up(length: F64) -> Size {
+  length.ceil().to_int() else panic("it's a length on the pot")
 }
 
 // A wall that leans is flatter, from side to side, than its radius suggests.
@@ -130,5 +143,5 @@ fn sag_around(width: Extent, under: [Station], radius: Radius) -> F64 {
 fn overhang(stamp: Stamp, under: [Station], radius: Radius) -> Size {
   bow = lean(under).x.abs() * F64(stamp.width * stamp.width) / F64(8 * radius)
   bend = max(F64((under.size - 1) * walls.station_spacing) - chord(under).length(), 0.0)
-  (bow + bend).ceil().to_int() else panic("both are less than the stamp's size")
+  rounded_up(bow + bend)
 }
