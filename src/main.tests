@@ -12,9 +12,9 @@ test "prints the rings, and where each stamp fits" with scenarios {
     Cup: 3 rings, 54 impressions, symmetry 6, every count a multiple of 18
 
     ring  stamp  count  on the spokes  height  along wall  least gap
-       3  box       18  space            38.0        38.0        4.0
-       2  box       18  impression       24.0        24.0        4.0
-       1  box       18  space            11.0        11.0        4.0
+       3  box       18  space            38.0        38.0        3.9
+       2  box       18  impression       24.0        24.0        3.9
+       1  box       18  space            11.0        11.0        3.9
 
     Where each stamp fits, in mm along the wall from the foot:
       box: 5.0 to 45.0

@@ -56,10 +56,10 @@ pub fn Plan.beat(self) -> Int? {
   beat
 }
 
-// Returns the clay between two impressions at the band's narrow edge.
+// Returns the clay between two impressions, measured around the pot at the band's narrow edge.
 pub fn Plan.least_gap(self, ring: Ring) -> Int {
-  around = zones.circumference(@pot.wall.narrowest(ring.band.low, ring.band.high))
-  around / ring.division.count - @stamp_of(ring).width
+  radius = @pot.wall.narrowest(ring.band.low, ring.band.high)
+  zones.circumference(radius) / ring.division.count - zones.arc_under(@stamp_of(ring).width, radius)
 }
 
 // The band is as tall as its stamp, and wherever its circumference is measured, that's enough for

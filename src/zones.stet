@@ -24,7 +24,7 @@ pub fn capacity(width: Extent, gap: Length, radius: Radius) -> Size {
 }
 
 // A flat stamp covers a little more than its own width of a round wall.
-fn arc_under(width: Extent, radius: Radius) -> Size {
+pub fn arc_under(width: Extent, radius: Radius) -> Size {
   require width <= 2 * radius
 
   claim result >= width

@@ -1,0 +1,93 @@
+// A slow model of the mark that one stamp leaves, for the tests of several modules. It presses a
+// flat rectangle straight into the wall, in three dimensions, and looks at which points of the wall
+// are under it. It uses none of the planner's measures of room or flatness.
+import math { tau }
+import vectors { Vec3, vec3 }
+import ./pots { Stamp }
+import ./walls { Wall }
+
+// The wall is looked at this often, in micrometers, along each of several lanes up the stamp.
+pub const stride = 25
+const lanes = [0.0, 0.5, 0.8, 1.0]  // from the stamp's middle to its side
+
+// A point of the wall that's under the stamp.
+pub data Touch {
+  distance: Int,  // from the foot
+  radius: F64,
+  angle: F64,      // around the pot, from the stamp's middle
+  elevation: F64,  // toward the stamp, from the point that the stamp is centered on
+}
+
+// Half of a mark, since the other half is its mirror image.
+pub data Imprint { touches: List<Touch> }
+
+// Returns the radius and the height, at any distance from the foot.
+fn profile_at(wall: Wall, distance: Int) -> walls.Point {
+  index = distance / 100
+  below = wall.stations[index].point()
+  above = wall.stations.get(index + 1) else return below
+  below.mix(above.point(), F64(distance % 100) / F64(min(100, wall.length - 100 * index)))
+}
+
+// The stamp is held parallel to the line between the stations at its two ends. x runs out through
+// its middle, y across it, and z up the pot.
+fn upward(wall: Wall, stamp: Stamp, center: Int) -> Vec3<F64>? {
+  low = try wall.stations.get((2 * center - stamp.height).floor_div(200))
+  high = try wall.stations.get((2 * center + stamp.height).ceil_div(200))
+  vec3(F64(high.radius - low.radius), 0.0, F64(high.height - low.height)).normalize()
+}
+
+// Returns none if part of the stamp misses the pot.
+pub fn press(wall: Wall, stamp: Stamp, center: Int) -> Imprint? {
+  up = try upward(wall, stamp, center)
+  outward = vec3(0.0, 1.0, 0.0).cross(up)
+  middle = profile_at(wall, center)
+  half_height = F64(stamp.height) / 2.0
+  var touches = List<Touch>()
+  for lane in lanes {
+    y = lane * F64(stamp.width) / 2.0
+    for direction in [-1, 1] {
+      var distance = center
+      loop {
+        here = profile_at(wall, distance)
+        if y > here.x { return none }
+        angle = (y / here.x).asin()
+        offset = vec3(here.x * angle.cos() - middle.x, y, here.y - middle.y)
+        if offset.dot(up).abs() <= half_height {
+          touches.push(Touch { distance, radius: here.x, angle, elevation: offset.dot(outward) })
+        }
+
+        if F64(direction) * offset.dot(up) >= half_height { break }
+        next = (distance + direction * stride).clamp(0, wall.length)
+        if next == distance { return none }
+        distance = next
+      }
+    }
+  }
+
+  Imprint { touches }
+}
+
+fn Imprint.range(self, measure: fn(Touch) -> F64) -> (F64, F64) {
+  var least = F64.infinity(), most = -F64.infinity()
+  for touch in @touches {
+    least = min(least, measure(touch))
+    most = max(most, measure(touch))
+  }
+
+  (least, most)
+}
+
+// Returns the least and the greatest distance from the foot.
+pub fn Imprint.extent(self) -> (F64, F64) { @range(touch => F64(touch.distance)) }
+
+// Returns how deep the stamp has to reach, to leave all of its mark.
+pub fn Imprint.depth(self) -> F64 {
+  (lowest, highest) = @range(touch => touch.elevation)
+  highest - lowest
+}
+
+// Returns the least clay that's left between neighbors in a ring, measured around the pot.
+pub fn Imprint.clay_between(self, count: Int) -> F64 {
+  @range(touch => touch.radius * (tau / F64(count) - 2.0 * touch.angle)).0
+}

@@ -1,0 +1,69 @@
+import ./imprints
+import ./lengths
+import ./pots
+import ./samples { Sketch }
+import ./search
+import ./walls { Measurement, Wall }
+
+// Returns the cells of the printed table, from the foot up.
+fn printed_rings(plan: Plan) -> List<List<Text>> {
+  var rows = List<List<Text>>()
+  for line in text(plan).lines() {
+    cells: List<Text> = line.words().map(word => "{word}")
+    if cells.first()?.to_int() is not none { rows.push(cells) }
+  }
+
+  rows.reversed()
+}
+
+fn micrometers(cell: Str) -> F64 { 1000.0 * (cell.to_float() else panic("it's a number")) }
+
+// Returns each ring's printed least gap, and the clay that pressing its stamp really leaves.
+fn printed_and_real_gaps(pot: pots.Pot) -> List<(F64, F64)> {
+  plan = search.best_plan(pot)
+  rows = printed_rings(plan)
+  var gaps = List<(F64, F64)>()
+  for index, ring in plan.rings {
+    imprint = imprints.press(pot.wall, pot.stamps[ring.band.stamp], ring.band.center) else continue
+    gaps.push((micrometers(rows[index][6]), imprint.clay_between(ring.division.count)))
+  }
+
+  gaps
+}
+
+// A length is printed to the nearest tenth of a millimeter.
+const rounding = 50.0
+
+test "the table has a row for each ring, and the summary adds them up" (sketch: Sketch) {
+  pot = sketch.pot()
+  plan = search.best_plan(pot)
+  rows = printed_rings(plan)
+  expect rows.size == plan.rings.size
+  for index, ring in plan.rings {
+    row = rows[index]
+    expect row[0] == "{index + 1}" and row[1] == pot.stamps[ring.band.stamp].name
+    expect row[2] == "{ring.division.count}" and row[3] == ring.division.phase.name
+    expect micrometers(row[4]).is_near(F64(pot.wall.at(ring.band.center).height), rounding + 0.001)
+    expect lengths.parse(row[5]) == ring.band.center
+  }
+
+  if rows.is_empty() { return }
+  counts = plan.rings.map(ring => Int(ring.division.count))
+  var beat = counts[0]
+  while counts.any(count => count % beat != 0) { beat -= 1 }
+  numbers = summary(plan).replace(",", "").words().filter_map(word => word.to_int())
+  expect numbers == [rows.size, counts.sum(), pot.spacing.symmetry, beat]
+}
+
+test "the least gap allows for the arc that a wide stamp covers" {
+  pot = samples.pot("symmetry 1\npoint 0 30\npoint 40 30\nstamp big square 20x20 depth 5")
+  expect printed_rings(search.best_plan(pot)).map(row => (row[2], row[6])) == [("3", "9.5")]
+}
+
+test "on an upright wall, the least gap is just the clay that's left" (sketch: Sketch) {
+  foot = Measurement { height: 0, diameter: 1000 * sketch.foot }
+  pot = pots.Pot { ..sketch.pot(), wall: Wall([foot, Measurement { ..foot, height: 50_000 }]) }
+
+  // The planner rounds pi, the circumference and the arc against itself.
+  for (printed, real) in printed_and_real_gaps(pot) { expect printed.is_near(real, rounding + 3.0) }
+}
