@@ -7,7 +7,7 @@ import ./pots { Stamp }
 import ./walls { Wall }
 
 // The wall is looked at this often, in micrometers, along each of several lanes up the stamp.
-pub const stride = 25
+const stride = 25
 const lanes = [0.0, 0.5, 0.8, 1.0]  // from the stamp's middle to its side
 
 // A point of the wall that's under the stamp.
@@ -37,12 +37,13 @@ fn upward(wall: Wall, stamp: Stamp, center: Int) -> Vec3<F64>? {
   vec3(F64(high.radius - low.radius), 0.0, F64(high.height - low.height)).normalize()
 }
 
-// Returns none if part of the stamp misses the pot.
-pub fn press(wall: Wall, stamp: Stamp, center: Int) -> Imprint? {
+// Returns none if part of the stamp misses the pot. Places on the wall are rounded to the
+// micrometer, so each end of the stamp gets an allowance for that, which by default is left off it.
+pub fn press(wall: Wall, stamp: Stamp, center: Int, allowance: F64 = -2.0) -> Imprint? {
   up = try upward(wall, stamp, center)
   outward = vec3(0.0, 1.0, 0.0).cross(up)
   middle = profile_at(wall, center)
-  half_height = F64(stamp.height) / 2.0
+  half_height = F64(stamp.height) / 2.0 + allowance
   var touches = List<Touch>()
   for lane in lanes {
     y = lane * F64(stamp.width) / 2.0

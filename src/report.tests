@@ -24,7 +24,8 @@ fn printed_and_real_gaps(pot: pots.Pot) -> List<(F64, F64)> {
   rows = printed_rings(plan)
   var gaps = List<(F64, F64)>()
   for index, ring in plan.rings {
-    imprint = imprints.press(pot.wall, pot.stamps[ring.band.stamp], ring.band.center) else continue
+    imprint = imprints.press(pot.wall, pot.stamps[ring.band.stamp], ring.band.center)
+      else panic("it's on the pot")
     gaps.push((micrometers(rows[index][6]), imprint.clay_between(ring.division.count)))
   }
 
@@ -60,10 +61,25 @@ test "the least gap allows for the arc that a wide stamp covers" {
   expect printed_rings(search.best_plan(pot)).map(row => (row[2], row[6])) == [("3", "9.5")]
 }
 
+test "the least gap never promises more clay than is left" (sketch: Sketch) {
+  pot = sketch.pot()
+  for (printed, real) in printed_and_real_gaps(pot) {
+    expect printed <= real + rounding
+    expect printed >= F64(pot.spacing.gap) - 0.001
+  }
+}
+
 test "on an upright wall, the least gap is just the clay that's left" (sketch: Sketch) {
   foot = Measurement { height: 0, diameter: 1000 * sketch.foot }
   pot = pots.Pot { ..sketch.pot(), wall: Wall([foot, Measurement { ..foot, height: 50_000 }]) }
 
   // The planner rounds pi, the circumference and the arc against itself.
   for (printed, real) in printed_and_real_gaps(pot) { expect printed.is_near(real, rounding + 3.0) }
+}
+
+// The band runs from a radius of 25.95 mm up to one of 32 mm. At the first, a stamp covers 10.06
+// mm.
+test "on a cone, the least gap is measured at the band's narrow edge" {
+  pot = samples.pot("symmetry 12\nmargin 0.6\npoint 0 50.7\npoint 10 65.7\nstamp a square 10x10")
+  expect printed_rings(search.best_plan(pot)).map(row => (row[2], row[6])) == [("12", "3.5")]
 }

@@ -28,6 +28,16 @@ pub const jar = """
   stamp seed dot 4x4
   """
 
+// On each of these, a stamp's corners reach further than the wall under its middle suggests.
+pub const awkward_pots: List<Text> = [
+  "{bicone}stamp a square 20x10",
+  "{bicone}stamp a square 24x6 depth 1.5",
+  "symmetry 1\npoint 0 20\npoint 40 50\nstamp a square 24x4 depth 5",
+  "point 0 80\npoint 40 80 corner\npoint 42 20 corner\npoint 60 20\nstamp a square 16x8",
+  "point 0 70\npoint 120 150 corner\npoint 160 56\npoint 175 38\nstamp a diamond 12x18",
+  jar,
+]
+
 type Rise = Int where 1 <= it <= 40
 type Diameter = Int where 10 <= it <= 160
 type Side = Int where 3 <= it <= 30

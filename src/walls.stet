@@ -64,6 +64,20 @@ pub fn Wall.at(self, distance: Int) -> Station {
   @stations[(distance + station_spacing / 2) / station_spacing]
 }
 
+// Returns the place at a distance from the foot. The wall is straight from station to station.
+pub fn Wall.exactly_at(self, distance: Int) -> Station {
+  require 0 <= distance <= @length
+
+  (index, past) = (distance / station_spacing, distance % station_spacing)
+  if past == 0 { return @stations[index] }
+  (below, above) = (@stations[index], @stations[index + 1])
+  span = min(station_spacing, @length - index * station_spacing)
+  Station {
+    radius: below.radius + (above.radius - below.radius) * past / span,
+    height: below.height + (above.height - below.height) * past / span,
+  }
+}
+
 // Returns the stations from one distance to another, with the one just outside where an end falls
 // between two.
 pub fn Wall.between(self, low: Int, high: Int) -> [Station] {

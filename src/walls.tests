@@ -11,6 +11,14 @@ test "a cone's wall is straight, and is measured along its slope" {
   expect wall.narrowest(10_000, 30_000) == 26_000
 }
 
+test "a place between two stations is on the line between them, right up to the lip" {
+  wall = Wall([measured(0, 40), Measurement { height: 200, diameter: 40_300 }])
+  expect wall.length == 250
+  distance = 5 * each(0..=50)
+  expect wall.exactly_at(distance)
+    == Station { radius: 20_000 + distance * 3 / 5, height: distance * 4 / 5 }
+}
+
 test "a corner stays sharp, and a waist is narrowest in its middle" {
   wall = Wall([measured(0, 100), measured(40, 40, is_corner: true), measured(80, 100)])
   expect wall.length == 100_000

@@ -1,4 +1,5 @@
 // Finds where each stamp can go, and how many impressions fit around the pot there.
+import ./faces
 import ./lengths { Extent, Length, millimeter }
 import ./pots { Pot, Stamp }
 import ./walls { Radius, Station, Wall }
@@ -43,8 +44,9 @@ pub fn band_at(pot: Pot, stamp_index: Size, center: Size) -> Band? {
   radius = pot.wall.narrowest(center - half_height, center + half_height)
   if not is_flat_enough(stamp, under, radius) { return none }
 
-  reach = half_height + overhang(stamp, under, radius)
-  (low, high) = (center - reach, center + reach)
+  face = try faces.held_against(pot.wall, stamp, center)
+  low = try face.edge(pot.wall, center, :lower)
+  high = try face.edge(pot.wall, center, :upper)
   if not is_inside_margins(pot, low, high) { return none }
 
   // To reach the bottom of a hollow, the stamp sinks in at its ends, where there's less room.
@@ -136,12 +138,4 @@ fn rounded_up(length: F64) -> Size {
 fn sag_around(width: Extent, under: [Station], radius: Radius) -> F64 {
   sagitta = F64(radius) - (F64(4 * radius * radius - width * width) / 4.0).sqrt()
   sagitta * lean(under).y
-}
-
-// Returns how far an impression can reach above or below its own height. On a leaning wall the
-// ring curves away from the stamp's straight edge, and a bent wall is longer than its chord.
-fn overhang(stamp: Stamp, under: [Station], radius: Radius) -> Size {
-  bow = lean(under).x.abs() * F64(stamp.width * stamp.width) / F64(8 * radius)
-  bend = max(F64((under.size - 1) * walls.station_spacing) - chord(under).length(), 0.0)
-  rounded_up(bow + bend)
 }

@@ -1,5 +1,6 @@
 import math { pi }
-import ./samples { bicone, mug }
+import ./imprints
+import ./samples { Sketch, bicone, mug }
 
 fn zones_in(text: Str) -> List<(Int, Int)> {
   zones_of(all_bands(samples.pot(text)), 0).map(zone => (zone.low / 1000, zone.high / 1000))
@@ -26,7 +27,7 @@ test "no band lies across a sharp shoulder" {
 
 test "a tight curve splits a zone" {
   profile = "point 0 80\npoint 40 140 corner\npoint 44 140 corner\npoint 84 80\n"
-  expect zones_in("{profile}stamp a square 10x20 depth 0.5") == [(5, 50), (53, 98)]
+  expect zones_in("{profile}stamp a square 10x20 depth 0.5") == [(5, 50), (53, 99)]
 }
 
 // On a globe, the stamp's corners are furthest from the wall.
@@ -71,5 +72,31 @@ test "a wall that folds back on itself isn't flat, however thin the fold" {
   flange = "point 0 80\npoint 0.001 140 corner\npoint 0.002 80\n"
   pot = samples.pot("{flange}stamp a square 2x10")
   expect band_at(pot, 0, each(26..=34) * 1000) is none
-  expect band_at(pot, 0, each(25, 35) * 1000) is not none
+
+  // At 25 and 35, the stamp's middle just reaches the rim, so its corners hang past it.
+  expect band_at(pot, 0, each(25, 35) * 1000) is none
+  expect band_at(pot, 0, each(24, 36) * 1000) is not none
+}
+
+fn expect_imprints_inside_their_bands(pot: Pot) {
+  for band in all_bands(pot) {
+    stamp = pot.stamps[band.stamp]
+    imprint = imprints.press(pot.wall, stamp, band.center)
+      else panic("the stamp at {band.center} hangs off the pot")
+    (lowest, highest) = imprint.extent()
+    expect F64(band.low) <= lowest and highest <= F64(band.high)
+
+    // The model only looks so often, and a band's last step may be a tenth of a millimeter.
+    generous = imprints.press(pot.wall, stamp, band.center, allowance: 4.0) else continue
+    (bottom, top) = generous.extent()
+    expect bottom - F64(band.low) <= 125.0 and F64(band.high) - top <= 125.0
+  }
+}
+
+test "on any wall, a band holds all of an impression, and little more" (sketch: Sketch) {
+  expect_imprints_inside_their_bands(sketch.pot())
+}
+
+test "a band holds the corners that hang over a shoulder, or that a wide stamp has on a cone" {
+  expect_imprints_inside_their_bands(samples.pot(each(samples.awkward_pots)))
 }

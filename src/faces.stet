@@ -1,0 +1,78 @@
+// A stamp's flat face, held against the round wall, and how much of the wall is under it.
+//
+// This is all seen from the side, where the face is a straight line. The wall under its middle is
+// the profile. Toward its sides, the wall falls back toward the pot's axis, by up to a sagitta.
+import ./lengths { Extent, longest }
+import ./pots { Stamp }
+import ./walls { Radius, Station, Wall }
+
+type Offset = Int where -longest <= it <= longest
+
+// The face is centered over `center`, and goes `run` outward for each `rise` upward.
+pub data Face { width: Extent, height: Extent, center: Station, run: Offset, rise: Offset }
+  where run != 0 or rise != 0
+
+// The two ends of a face.
+pub table End | sign: Int {
+  lower       | -1
+  upper       | 1
+}
+
+// Holds a stamp parallel to the line between the stations at its two ends. Returns none if the wall
+// folds back so that they meet.
+pub fn held_against(wall: Wall, stamp: Stamp, center: Int) -> Face? {
+  half_height = stamp.height.ceil_div(2)
+  under = wall.between(center - half_height, center + half_height)
+  (first, last) = (under[0], under[under.size - 1])
+  if first == last { return none }
+  Face {
+    width: stamp.width,
+    height: stamp.height,
+    center: wall.exactly_at(center),
+    run: last.radius - first.radius,
+    rise: last.height - first.height,
+  }
+}
+
+// Returns the distance from the foot at which the wall comes out from under one end of the face,
+// corners and all. Returns none if it never does, or gets narrower than the face first.
+//
+// That can be well past the stamp's own height. On a leaning wall the ring curves away from the
+// stamp's straight edge, and the wall that a corner then lands on may turn away from it.
+pub fn Face.edge(self, wall: Wall, center: Size, end: End) -> Size? {
+  var distance = center + end.sign * @height.ceil_div(2)
+  while 0 <= distance <= wall.length {
+    station = wall.exactly_at(distance)
+    if @width > 2 * station.radius { return none }
+    overlap = @reach_past(station, end)
+    if overlap <= 0 { return distance }
+    distance += end.sign * min(overlap, walls.station_spacing)
+  }
+
+  none
+}
+
+// Returns how far one end of the face reaches past a station's circle, where it reaches furthest.
+fn Face.reach_past(self, station: Station, end: End) -> Int {
+  require @width <= 2 * station.radius
+
+  bow = max(end.sign * @run, 0) * sagitta(@width, station.radius)
+  @height.ceil_div(2) - (end.sign * @along(station) - bow).floor_div(@scale_rounded_up())
+}
+
+// Returns how far up the face a station is from its center, times the face's scale.
+fn Face.along(self, station: Station) -> Int {
+  (station.radius - @center.radius) * @run + (station.height - @center.height) * @rise
+}
+
+// The scale is the length of `run` and `rise` together.
+fn Face.scale_rounded_up(self) -> Size { (@run * @run + @rise * @rise - 1).isqrt() + 1 }
+
+// Returns how far a circle falls back from its tangent, at the sides of a stamp. It's rounded up.
+fn sagitta(width: Extent, radius: Radius) -> Size {
+  require width <= 2 * radius
+
+  radius - ((4 * radius * radius - width * width) / 4).isqrt()
+}
+
+expect sagitta(6000, 5000) == 1000 and sagitta(6001, 5000) == 1001 and sagitta(1000, 500) == 500
