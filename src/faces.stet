@@ -2,15 +2,21 @@
 //
 // This is all seen from the side, where the face is a straight line. The wall under its middle is
 // the profile. Toward its sides, the wall falls back toward the pot's axis, by up to a sagitta.
-import ./lengths { Extent, longest }
+import ./lengths { Extent, Length, longest }
 import ./pots { Stamp }
 import ./walls { Radius, Station, Wall }
 
 type Offset = Int where -longest <= it <= longest
 
 // The face is centered over `center`, and goes `run` outward for each `rise` upward.
-pub data Face { width: Extent, height: Extent, center: Station, run: Offset, rise: Offset }
-  where run != 0 or rise != 0
+pub data Face {
+  width: Extent,
+  height: Extent,
+  center: Station,
+  first: Station,  // the station at its lower end
+  run: Offset,
+  rise: Offset,
+} where run != 0 or rise != 0
 
 // The two ends of a face.
 pub table End | sign: Int {
@@ -29,6 +35,7 @@ pub fn held_against(wall: Wall, stamp: Stamp, center: Int) -> Face? {
     width: stamp.width,
     height: stamp.height,
     center: wall.exactly_at(center),
+    first,
     run: last.radius - first.radius,
     rise: last.height - first.height,
   }
@@ -60,12 +67,50 @@ fn Face.reach_past(self, station: Station, end: End) -> Int {
   @height.ceil_div(2) - (end.sign * @along(station) - bow).floor_div(@scale_rounded_up())
 }
 
+// Whether a stamp of this depth reaches all of the wall that's under it. The wall curves away from
+// it both up the pot and around it, and the two add up at its corners. `radius` is the narrowest.
+pub fn Face.lies_flat_on(self, under: [Station], radius: Radius, depth: Length) -> Bool {
+  if @width > 2 * radius or @is_folded(under) { return false }
+  (lowest, highest) = @elevations(under)
+
+  // A wall that leans is flatter, from side to side, than its radius suggests.
+  highest - lowest + sagitta(@width, radius) * @rise.abs() <= depth * @scale_rounded_down()
+}
+
+// Both sides of a thin flange lie close to one line, but a stamp can only reach one of them.
+fn Face.is_folded(self, under: [Station]) -> Bool {
+  any i in 1..under.size { @along(under[i]) < @along(under[i - 1]) }
+}
+
+// Returns how far the wall sinks below the line between the stations at the face's ends.
+pub fn Face.hollow(self, under: [Station]) -> Int {
+  max(@elevation(@first) - @elevations(under).0, 0).ceil_div(@scale_rounded_down())
+}
+
+// Returns the least and the greatest, of the stations and the face's center.
+fn Face.elevations(self, stations: [Station]) -> (Int, Int) {
+  var lowest = 0, highest = 0
+  for station in stations {
+    lowest = min(lowest, @elevation(station))
+    highest = max(highest, @elevation(station))
+  }
+
+  (lowest, highest)
+}
+
+// Returns how far a station stands out toward the stamp from its center, times the face's scale.
+fn Face.elevation(self, station: Station) -> Int {
+  (station.radius - @center.radius) * @rise - (station.height - @center.height) * @run
+}
+
 // Returns how far up the face a station is from its center, times the face's scale.
 fn Face.along(self, station: Station) -> Int {
   (station.radius - @center.radius) * @run + (station.height - @center.height) * @rise
 }
 
 // The scale is the length of `run` and `rise` together.
+fn Face.scale_rounded_down(self) -> Size { (@run * @run + @rise * @rise).isqrt() }
+
 fn Face.scale_rounded_up(self) -> Size { (@run * @run + @rise * @rise - 1).isqrt() + 1 }
 
 // Returns how far a circle falls back from its tangent, at the sides of a stamp. It's rounded up.

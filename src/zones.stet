@@ -1,8 +1,8 @@
 // Finds where each stamp can go, and how many impressions fit around the pot there.
 import ./faces
 import ./lengths { Extent, Length, millimeter }
-import ./pots { Pot, Stamp }
-import ./walls { Radius, Station, Wall }
+import ./pots { Pot }
+import ./walls { Radius }
 
 // A band that could hold one ring. `low`, `center` and `high` are distances along the wall.
 pub data Band {
@@ -40,17 +40,17 @@ pub fn band_at(pot: Pot, stamp_index: Size, center: Size) -> Band? {
   half_height = stamp.height.ceil_div(2)
   if not is_inside_margins(pot, center - half_height, center + half_height) { return none }
 
-  under = pot.wall.between(center - half_height, center + half_height)
-  radius = pot.wall.narrowest(center - half_height, center + half_height)
-  if not is_flat_enough(stamp, under, radius) { return none }
-
   face = try faces.held_against(pot.wall, stamp, center)
   low = try face.edge(pot.wall, center, :lower)
   high = try face.edge(pot.wall, center, :upper)
   if not is_inside_margins(pot, low, high) { return none }
 
+  under = pot.wall.between(low, high)
+  radius = pot.wall.narrowest(low, high)
+  if not face.lies_flat_on(under, radius, stamp.depth) { return none }
+
   // To reach the bottom of a hollow, the stamp sinks in at its ends, where there's less room.
-  pressed_radius = try Radius.of(pot.wall.narrowest(low, high) - unevenness(under).hollow)
+  pressed_radius = try Radius.of(radius - face.hollow(under))
   room = capacity(stamp.width, pot.spacing.gap, pressed_radius)
   if room < pot.spacing.symmetry { return none }
   Band { stamp: stamp_index, low, center, high, capacity: room }
@@ -87,55 +87,4 @@ pub fn zones_of(bands: [Band], stamp: Size) -> List<Zone> {
 
 fn is_inside_margins(pot: Pot, low: Int, high: Int) -> Bool {
   pot.spacing.margin <= low and high <= pot.wall.length - pot.spacing.margin
-}
-
-// The wall curves away from a flat stamp both up the pot and around it, and the two add up at the
-// stamp's corners.
-fn is_flat_enough(stamp: Stamp, under: [Station], radius: Radius) -> Bool {
-  stamp.width <= 2 * radius
-    and not folds_back(under)
-    and sag_along(under) + sag_around(stamp.width, under, radius) <= F64(stamp.depth)
-}
-
-fn chord(under: [Station]) -> walls.Point { under[under.size - 1].point() - under[0].point() }
-
-// x is 0 on an upright wall, and 1 or -1 on a level one.
-fn lean(under: [Station]) -> walls.Point { chord(under).normalize_or_zero() }
-
-// Both sides of a thin flange lie close to one line, but a stamp can only reach one of them.
-fn folds_back(under: [Station]) -> Bool {
-  direction = chord(under).normalize() else return true
-  any i in 1..under.size {
-    (under[i].point() - under[i - 1].point()).dot(direction) < 0.0
-  }
-}
-
-// How far the wall sinks below, and stands above, a straight line between two ends.
-data Unevenness { hollow: Size, bump: Size }
-
-fn unevenness(under: [Station]) -> Unevenness {
-  direction = lean(under)
-  var hollow = 0.0, bump = 0.0
-  for station in under {
-    offset = (station.point() - under[0].point()).cross(direction)
-    hollow = max(hollow, -offset)
-    bump = max(bump, offset)
-  }
-
-  Unevenness { hollow: rounded_up(hollow), bump: rounded_up(bump) }
-}
-
-fn sag_along(under: [Station]) -> F64 {
-  Unevenness { hollow, bump } = unevenness(under)
-  F64(hollow + bump)
-}
-
-fn rounded_up(length: F64) -> Size {
-  length.ceil().to_int() else panic("it's a length on the pot")
-}
-
-// A wall that leans is flatter, from side to side, than its radius suggests.
-fn sag_around(width: Extent, under: [Station], radius: Radius) -> F64 {
-  sagitta = F64(radius) - (F64(4 * radius * radius - width * width) / 4.0).sqrt()
-  sagitta * lean(under).y
 }

@@ -100,3 +100,33 @@ test "on any wall, a band holds all of an impression, and little more" (sketch: 
 test "a band holds the corners that hang over a shoulder, or that a wide stamp has on a cone" {
   expect_imprints_inside_their_bands(samples.pot(each(samples.awkward_pots)))
 }
+
+fn expect_stamps_to_reach_the_wall(pot: Pot) {
+  for band in all_bands(pot) {
+    stamp = pot.stamps[band.stamp]
+    imprint = imprints.press(pot.wall, stamp, band.center) else panic("it's on the pot")
+    expect imprint.depth() <= F64(stamp.depth) + 1e-6
+  }
+}
+
+test "wherever a stamp may go, it's deep enough to leave all of its mark" (sketch: Sketch) {
+  expect_stamps_to_reach_the_wall(sketch.pot())
+}
+
+test "a stamp isn't used where its corners hang over a shoulder that they can't reach" {
+  expect_stamps_to_reach_the_wall(samples.pot(each(samples.awkward_pots)))
+}
+
+// The planner errs on the safe side, by adding the worst curve along a band to the worst around it.
+// That at most doubles the depth that's needed, unless the stamp is wider than the wall's radius.
+test "a stamp may go wherever the wall is plainly flat and roomy enough" (sketch: Sketch) {
+  pot = Pot { ..sketch.pot(), spacing: pots.Spacing { symmetry: 1, gap: 0, margin: 0 } }
+  for index, stamp in pot.stamps {
+    for center in 0..=pot.wall.length by millimeter {
+      if band_at(pot, index, center) is not none { continue }
+      imprint = imprints.press(pot.wall, stamp, center, allowance: 200.0) else continue
+      if imprint.touches.any(touch => touch.radius < F64(stamp.width)) { continue }
+      expect imprint.depth() > 0.5 * F64(stamp.depth) - 10.0
+    }
+  }
+}
