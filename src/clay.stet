@@ -5,6 +5,7 @@
 // its band is there. So whatever is higher hides what's behind it.
 import markup
 import vectors { Vec3, vec2, vec3 }
+import ./faces
 import ./lengths { in_millimeters }
 import ./plans { Plan, Ring }
 import ./svg { number }
@@ -134,15 +135,16 @@ fn mouth(lip: Station) -> Html {
 data Placement { center: Vector, across: Vector, up: Vector }
 
 fn placements(plan: Plan, ring: Ring) -> List<Placement> {
-  reach = plan.stamp_of(ring).height.ceil_div(2)
-  under = plan.pot.wall.between(ring.band.center - reach, ring.band.center + reach)
-  (low, high) = (under[0].point(), under[under.size - 1].point())
-  middle = plan.center_of(ring).point().mix(low.mix(high, 0.5), 0.5)
+  face = faces.held_against(plan.pot.wall, plan.stamp_of(ring), ring.band.center)
+    else panic("no stamp lies on a fold")
+  up = vec2(F64(face.run), F64(face.rise)).normalize() else panic("a face has a direction")
+  outward = vec2(up.y, -up.x)
 
-  // The stamp sinks until its sides meet the wall, or they'd stick out past the pot's outline.
-  half_width = F64(plan.stamp_of(ring).width) / 2.0
-  center = vec2((middle.x.powi(2) - half_width.powi(2)).sqrt(), middle.y).scale(in_millimeters(1))
-  up = (high - low).normalize() else panic("no stamp lies on a fold")
+  // The stamp sinks until its sides meet the wall, or they'd stick out past the pot's outline. It
+  // goes straight in, since on a leaning wall any other way would slide it off its ring.
+  bulge = (face.center.point() - face.first.point()).dot(outward)
+  sunk = bulge / 2.0 + F64(faces.sagitta(face.width, face.center.radius)) * up.y
+  center = (face.center.point() - outward.scale(sunk)).scale(in_millimeters(1))
   ring.division.angles().map(angle => Placement {
     center: turned(center, angle),
     across: vec3(angle.cos(), 0.0, -angle.sin()),

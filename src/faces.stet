@@ -114,7 +114,7 @@ fn Face.scale_rounded_down(self) -> Size { (@run * @run + @rise * @rise).isqrt()
 fn Face.scale_rounded_up(self) -> Size { (@run * @run + @rise * @rise - 1).isqrt() + 1 }
 
 // Returns how far a circle falls back from its tangent, at the sides of a stamp. It's rounded up.
-fn sagitta(width: Extent, radius: Radius) -> Size {
+pub fn sagitta(width: Extent, radius: Radius) -> Size {
   require width <= 2 * radius
 
   radius - ((4 * radius * radius - width * width) / 4).isqrt()
