@@ -34,6 +34,17 @@ test "the command line's symmetry replaces the file's" with scenarios {
   })
 }
 
+test "both saved drawings are of the plan that's printed" with scenarios {
+  pot = pot_file.parse("symmetry 5\n{cup}") catch _ { panic("the cup is well formed") }
+  plan = search.best_plan(pot)
+  with_tool(() => {
+    expect run_command("cup out").exit_code == 0
+    expect run_command("cup out -s 5").stdout == report.text(plan)
+    expect read_file("out/pot.svg") == picture.draw(plan)
+    expect read_file("out/wheel.svg") == wheel.draw(plan)
+  })
+}
+
 test "each mistake has its message and exit code" with scenarios {
   with_tool(() => {
     write_file("bad", "point 0 80\ngap\n")

@@ -1,12 +1,8 @@
+import ./drawings { attribute, between, elements, measure, numbers, strokes }
 import ./samples { Sketch, mug }
 import ./search
 
 expect [0, 25, 26, 27, 702].map(index => letters(index)) == ["A", "Z", "AA", "AB", "AAA"]
-
-fn between(text: Str, opening: Str, closing: Str) -> Str {
-  (_, some(rest)) = text.cut_text(opening) else panic("the drawing has {opening}")
-  rest.cut_text(closing).0
-}
 
 // Returns the words of the key, after its headings, in rows of six.
 fn key_rows(drawing: Str) -> List<List<Text>> {
@@ -18,12 +14,17 @@ fn key_rows(drawing: Str) -> List<List<Text>> {
   cells.chunks(6).map(cells_of_row => copy cells_of_row)
 }
 
-fn tick_starts(drawing: Str, track_name: Str) -> List<Point> {
-  between(drawing, "id=\"track{track_name}\" d=\"M", "\"").split('M').map(tick => {
-    [x, y] = tick.cut('L').0.words().filter_map(word => word.to_float()) else panic("it's a point")
-    vec2(x, y)
-  })
+fn ticks_of(drawing: Str, track_name: Str) -> List<List<Point>> {
+  strokes(between(drawing, "id=\"track{track_name}\" d=\"", "\""))
 }
+
+// Returns the two lines of a track's caption, which follow its ticks and its circle.
+fn caption_of(drawing: Str, track_name: Str) -> List<Text> {
+  elements(between(drawing, "id=\"track{track_name}\"", "</g>"), "text")[..2].map(line => line)
+}
+
+// Seen from above, with the front nearest.
+fn toward(turn: F64) -> Point { vec2((tau * turn).sin(), (tau * turn).cos()) }
 
 // This reads the drawing as the potter would: from a row of the key to its track.
 test "each ring's track has a tick at each impression, outside the foot" (sketch: Sketch) {
@@ -42,15 +43,65 @@ test "each ring's track has a tick at each impression, outside the foot" (sketch
     expect ((lengths.parse(height) else -99) - plan.pot.wall.at(ring.band.center).height).abs()
       <= 50
 
-    ticks = tick_starts(drawing, track_name)
+    ticks = ticks_of(drawing, track_name)
     expect ticks.size == ring.division.count
     stagger = if ring.division.phase is :space { 0.5 } else { 0.0 }
+    radius = ticks[0][0].length()
     for i, tick in ticks {
-      angle = tau * (F64(i) + stagger) / F64(ticks.size)
-      expect (tick - vec2(angle.sin(), angle.cos()).scale(ticks[0].length())).length() < 0.02
-      expect tick.length() * 1000.0 > F64(plan.pot.wall.foot().radius)
+      direction = toward((F64(i) + stagger) / F64(ticks.size))
+      expect (tick[0] - direction.scale(radius)).length() < 0.02
+      expect (tick[1] - direction.scale(radius + 2.6)).length() < 0.02
+      expect tick[0].length() * 1000.0 > F64(plan.pot.wall.foot().radius)
     }
+
+    // She finds the track by its letter, which is just inside it.
+    caption = caption_of(drawing, track_name)
+    expect caption.map(line => between(line, ">", "<")) == [track_name, count]
+    expect caption.all(line => radius - 2.0 < measure(line, "y") < radius)
   }
+}
+
+test "the wheel is at full size, with the pot's foot, its spokes and tracks that are apart" (
+  sketch: Sketch,
+) {
+  pot = sketch.pot()
+  drawing = draw(search.best_plan(pot))
+  expect drawings.is_full_size(drawing)
+  bar = strokes(attribute(elements(drawing, "path")[0], "d"))[0]
+  expect (bar[3].x - bar[0].x).is_near(50.0, 0.011) and drawing.contains(">50 mm at full size<")
+
+  wheel = between(drawing, "<g transform=\"translate(", "</g>")
+  expect wheel.count("transform") == 0 and wheel.lines()[0].ends_with(")\">")
+  expect measure(elements(wheel, "circle")[0], "r").is_near(F64(sketch.foot) / 2.0, 0.006)
+
+  paths = elements(wheel, "path")
+  lines =
+    paths.filter(path => not path.contains(" id=")).flat_map(path => strokes(attribute(path, "d")))
+  expect lines.size == pot.spacing.symmetry
+  rim = lines[0][1].length()
+  for i, spoke in lines {
+    expect spoke[0] == vec2(0.0, 0.0)
+    expect (spoke[1] - toward(F64(i) / F64(lines.size)).scale(rim)).length() < 0.02
+  }
+
+  var clear_from = F64(sketch.foot) / 2.0
+  for path in paths.filter(path => path.contains(" id=")) {
+    tick = strokes(attribute(path, "d"))[0]
+    expect clear_from < tick[0].length() and tick[1].length() < rim
+    clear_from = tick[1].length()
+  }
+
+  [_, _, width, height] = numbers(attribute(drawing, "viewBox")) else panic("it's a box")
+  [x, y] = numbers(wheel.cut(')').0) else panic("it's a point")
+  expect rim < x < width - rim and rim < y < height - rim
+}
+
+test "each row of the key has a thumbnail of its ring's stamp" {
+  plan = search.best_plan(samples.pot(samples.jar))
+  icons = elements(between(draw(plan), ">stamp</text>", "</svg>"), "path")
+    .filter(path => path.contains("scale("))
+  expect icons.reversed().map(path => attribute(path, "d"))
+    == plan.rings.map(ring => svg.stamp_path(plan.pot.stamps[ring.band.stamp]))
 }
 
 test "a plain pot's wheel says so, and has no tracks" {
