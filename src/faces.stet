@@ -2,6 +2,8 @@
 //
 // This is all seen from the side, where the face is a straight line. The wall under its middle is
 // the profile. Toward its sides, the wall falls back toward the pot's axis, by up to a sagitta.
+part proofs/faces
+
 import ./lengths { Extent, Length, longest }
 import ./pots { Stamp }
 import ./walls { Radius, Station, Wall }
@@ -27,6 +29,12 @@ pub table End | sign: Int {
 // Holds a stamp parallel to the line between the stations at its two ends. Returns none if the wall
 // folds back so that they meet.
 pub fn held_against(wall: Wall, stamp: Stamp, center: Int) -> Face? {
+  claim if result is some(face) {
+    face.width == stamp.width
+      and face.height == stamp.height
+      and face.center == wall.exactly_at(center)
+  }
+
   half_height = stamp.height.ceil_div(2)
   under = wall.between(center - half_height, center + half_height)
   (first, last) = (under[0], under[under.size - 1])
@@ -47,8 +55,16 @@ pub fn held_against(wall: Wall, stamp: Stamp, center: Int) -> Face? {
 // That can be well past the stamp's own height. On a leaning wall the ring curves away from the
 // stamp's straight edge, and the wall that a corner then lands on may turn away from it.
 pub fn Face.edge(self, wall: Wall, center: Size, end: End) -> Size? {
+  claim if result is some(edge) {
+    edge <= wall.length
+      and 2 * end.sign * (edge - center) >= @height
+      and @is_clear_of(wall.exactly_at(edge), end.sign)
+  }
+
   var distance = center + end.sign * @height.ceil_div(2)
   while 0 <= distance <= wall.length {
+    invariant 2 * end.sign * (distance - center) >= @height
+
     station = wall.exactly_at(distance)
     if @width > 2 * station.radius { return none }
     overlap = @reach_past(station, end)
@@ -63,18 +79,40 @@ pub fn Face.edge(self, wall: Wall, center: Size, end: End) -> Size? {
 fn Face.reach_past(self, station: Station, end: End) -> Int {
   require @width <= 2 * station.radius
 
-  bow = max(end.sign * @run, 0) * sagitta(@width, station.radius)
-  @height.ceil_div(2) - (end.sign * @along(station) - bow).floor_div(@scale_rounded_up())
+  claim if result <= 0 { @is_clear_of(station, end.sign) }
+
+  (sag, scale) = (sagitta(@width, station.radius), @scale_rounded_up())
+  nearest = end.sign * @along(station) - max(end.sign * @run, 0) * sag
+  overlap = @height.ceil_div(2) - nearest.floor_div(scale)
+  prove if overlap <= 0 { @is_clear_of(station, end.sign) } by {
+    prove nearest >= nearest.floor_div(scale) * scale
+    prove 2 * nearest.floor_div(scale) * scale >= @height * scale
+    circle_is_clear(self, station, end.sign, sag, scale)
+  }
+
+  overlap
 }
 
 // Whether a stamp of this depth reaches all of the wall that's under it. The wall curves away from
 // it both up the pot and around it, and the two add up at its corners. `radius` is the narrowest.
 pub fn Face.lies_flat_on(self, under: [Station], radius: Radius, depth: Length) -> Bool {
+  proved require every station in under { radius <= station.radius }
+
+  claim if result { @reaches_all_of(under, depth) }
+
   if @width > 2 * radius or @is_folded(under) { return false }
   (lowest, highest) = @elevations(under)
+  (sag, scale) = (sagitta(@width, radius), @scale_rounded_down())
 
   // A wall that leans is flatter, from side to side, than its radius suggests.
-  highest - lowest + sagitta(@width, radius) * @rise.abs() <= depth * @scale_rounded_down()
+  if highest - lowest + sag * @rise.abs() > depth * scale { return false }
+  prove every a in under {
+    every b in under { @reaches_both(a, b, depth) }
+  } by {
+    both_are_reached(self, a, b, radius, sag, depth, scale)
+  }
+
+  true
 }
 
 // Both sides of a thin flange lie close to one line, but a stamp can only reach one of them.
@@ -89,6 +127,8 @@ pub fn Face.hollow(self, under: [Station]) -> Int {
 
 // Returns the least and the greatest, of the stations and the face's center.
 fn Face.elevations(self, stations: [Station]) -> (Int, Int) {
+  claim every station in stations { result.0 <= @elevation(station) <= result.1 }
+
   var lowest = 0, highest = 0
   for station in stations {
     lowest = min(lowest, @elevation(station))
@@ -117,7 +157,59 @@ fn Face.scale_rounded_up(self) -> Size { (@run * @run + @rise * @rise - 1).isqrt
 pub fn sagitta(width: Extent, radius: Radius) -> Size {
   require width <= 2 * radius
 
+  claim is_sagitta(result, width, radius)
+
   radius - ((4 * radius * radius - width * width) / 4).isqrt()
 }
 
 expect sagitta(6000, 5000) == 1000 and sagitta(6001, 5000) == 1001 and sagitta(1000, 500) == 500
+
+// A chord that's `sag` inside a circle is at least `width` long.
+pub spec fn is_sagitta(sag: Int, width: Int, radius: Int) -> Bool {
+  0 <= sag <= radius and 4 * (radius - sag) * (radius - sag) + width * width <= 4 * radius * radius
+}
+
+// The rest is what the claims mean, in exact geometry. A point of a station's circle is named by
+// `x`, which is how far out from the axis it looks from the side.
+
+// Whether that point is within the face's width, by Pythagoras.
+pub spec fn Face.spans(self, station: Station, x: Int) -> Bool {
+  0 <= x <= station.radius and 4 * (station.radius * station.radius - x * x) <= @width * @width
+}
+
+// Whether a distance, which is given times the face's scale, is at least half of its height.
+pub spec fn Face.is_past_an_end(self, scaled: Int) -> Bool {
+  scaled >= 0 and 4 * scaled * scaled >= @height * @height * (@run * @run + @rise * @rise)
+}
+
+// Whether a distance either way, which is given times the face's scale, is at most `depth`.
+pub spec fn Face.is_within(self, scaled: Int, depth: Int) -> Bool {
+  scaled * scaled <= depth * depth * (@run * @run + @rise * @rise)
+}
+
+// From one side of the face to the other, the circle passes above it (1) or below it (-1).
+pub spec fn Face.is_clear_of(self, station: Station, direction: Int) -> Bool {
+  @width <= 2 * station.radius and every x: Int {
+    if @spans(station, x) {
+      @is_past_an_end(
+        direction * ((x - @center.radius) * @run + (station.height - @center.height) * @rise)
+      )
+    }
+  }
+}
+
+// Within the face's width, no point of these circles is more than `depth` further from it than
+// another is.
+pub spec fn Face.reaches_all_of(self, stations: [Station], depth: Int) -> Bool {
+  every a in stations {
+    @width <= 2 * a.radius and every b in stations { @reaches_both(a, b, depth) }
+  }
+}
+
+pub spec fn Face.reaches_both(self, a: Station, b: Station, depth: Int) -> Bool {
+  every ax: Int, bx: Int {
+    if @spans(a, ax) and @spans(b, bx) {
+      @is_within((ax - bx) * @rise - (a.height - b.height) * @run, depth)
+    }
+  }
+}
