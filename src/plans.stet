@@ -1,5 +1,6 @@
 // A plan is the rings that go on a pot. This module has the rules that every plan has to meet,
 // however it was found, and the picture, the wheel and the report only take a Plan.
+import ./faces { Face }
 import ./pots { Pot, Stamp }
 import ./rhythm { Division }
 import ./walls { Station }
@@ -9,30 +10,28 @@ pub data Ring { band: Band, division: Division }
 
 // The rings are in order from the foot.
 pub type Plan { pub readonly pot: Pot, pub readonly rings: List<Ring> }
+  claim every ring in @rings { ring.division.count % @pot.spacing.symmetry == 0 }
+  claim every ring in @rings { is_inside_margins(@pot, ring.band) }
+  claim every ring in @rings { holds_its_stamp(@pot, ring.band) }
+  claim every ring in @rings { is_flat_enough(@pot, ring.band) }
+  claim every ring in @rings { has_room(@pot, ring) }
+  claim every ring in @rings { neighbors_are_apart(@pot, ring) }
+  claim every i in 1..@rings.size { rhythm.nests(@rings[i - 1].division, @rings[i].division) }
+
+  // No ring comes within the gap of any ring below it.
+  claim every i in 0..@rings.size {
+    every j in 0..i { @rings[j].band.high + @pot.spacing.gap <= @rings[i].band.low }
+  }
 
 // Returns none if the rings break a rule.
 pub fn Plan.of(take pot: Pot, take rings: List<Ring>) -> Plan? {
-  claim if result is some(plan) {
-    every ring in plan.rings { ring.division.count % plan.pot.spacing.symmetry == 0 }
-  }
+  claim if result is some(plan) { identical(plan.pot, pot) and plan.rings == rings }
 
-  // No ring comes within the gap of any ring below it.
-  claim if result is some(plan) {
-    every i in 0..plan.rings.size {
-      every j in 0..i {
-        plan.rings[j].band.high + plan.pot.spacing.gap <= plan.rings[i].band.low
-      }
+  // Nothing is refused without a reason.
+  claim if result is none {
+    any i in 0..rings.size {
+      not is_sound(pot, rings[i]) or (i > 0 and not may_follow(pot, rings[i - 1], rings[i]))
     }
-  }
-
-  claim if result is some(plan) {
-    every i in 1..plan.rings.size {
-      rhythm.nests(plan.rings[i - 1].division, plan.rings[i].division)
-    }
-  }
-
-  claim if result is some(plan) {
-    every ring in plan.rings { has_room(plan.pot, ring) }
   }
 
   for i, ring in rings {
@@ -58,8 +57,58 @@ pub fn Plan.beat(self) -> Int? {
 
 // Returns the clay between two impressions, measured around the pot at the band's narrow edge.
 pub fn Plan.least_gap(self, ring: Ring) -> Int {
+  spec width = @pot.stamps[ring.band.stamp].width
+  spec narrowest = @pot.wall.narrowest(ring.band.low, ring.band.high)
+  claim if @rings.has(ring) {
+    result >= @pot.spacing.gap
+      and zones.leaves_clay(result, ring.division.count, width, narrowest)
+      and not zones.leaves_clay(result + 1, ring.division.count, width, narrowest)
+  }
+
   radius = @pot.wall.narrowest(ring.band.low, ring.band.high)
   zones.circumference(radius) / ring.division.count - zones.arc_under(@stamp_of(ring).width, radius)
+}
+
+spec fn is_inside_margins(pot: Pot, band: Band) -> Bool {
+  pot.spacing.margin <= band.low < band.center < band.high <= pot.wall.length - pot.spacing.margin
+}
+
+// Returns the face of the band's stamp, if that's at its true size and on the band's center line.
+spec fn face_on(pot: Pot, band: Band) -> Face? {
+  stamp = try pot.stamps.get(band.stamp)
+  reach = stamp.height.ceil_div(2)
+  if not (band.low + reach <= band.center <= band.high - reach) { return none }
+  if band.high > pot.wall.length { return none }
+  face = try faces.held_against(pot.wall, stamp, band.center)
+  is_true_size = face.width == stamp.width and face.height == stamp.height
+  if is_true_size and face.center == pot.wall.exactly_at(band.center) { face } else { none }
+}
+
+// Both of the band's edges pass outside the stamp, corners and all, so they fence its mark in.
+spec fn holds_its_stamp(pot: Pot, band: Band) -> Bool {
+  opaque
+  face_on(pot, band) is some(face)
+    and face.is_clear_of(pot.wall.exactly_at(band.low), -1)
+    and face.is_clear_of(pot.wall.exactly_at(band.high), 1)
+}
+
+spec fn is_flat_enough(pot: Pot, band: Band) -> Bool {
+  opaque
+  face_on(pot, band) is some(face)
+    and face.reaches_all_of(pot.wall.between(band.low, band.high), pot.stamps[band.stamp].depth)
+}
+
+// At the band's narrow edge, the gap is left between the arcs that the impressions cover.
+spec fn neighbors_are_apart(pot: Pot, ring: Ring) -> Bool {
+  band = ring.band
+  stamp = pot.stamps.get(band.stamp) else return false
+  band.low <= band.high <= pot.wall.length
+    and zones.leaves_clay(
+      pot.spacing.gap,
+      ring.division.count,
+      stamp.width,
+      pot.wall.narrowest(band.low, band.high),
+    )
 }
 
 // The band is as tall as its stamp, and wherever its circumference is measured, that's enough for
@@ -75,7 +124,11 @@ spec fn has_room(pot: Pot, ring: Ring) -> Bool {
 }
 
 fn is_sound(pot: Pot, ring: Ring) -> Bool {
+  claim if result { is_inside_margins(pot, ring.band) }
+  claim if result { holds_its_stamp(pot, ring.band) }
+  claim if result { is_flat_enough(pot, ring.band) }
   claim if result { has_room(pot, ring) }
+  claim if result { neighbors_are_apart(pot, ring) }
 
   ring.band.stamp < pot.stamps.size
     and zones.band_at(pot, ring.band.stamp, ring.band.center) == ring.band

@@ -41,3 +41,25 @@ test "a band that's made up is refused" {
   )
   expect Plan.of(pot, [Ring { ..ring, band }]) is none
 }
+
+// The band is sound on the mug, and each pot differs from that in one way.
+test "a ring is refused in a margin, or where the wall is too curved for its stamp" {
+  ring = ring_at(squares(), 10, 6, :space)
+  expect Plan.of(squares(), [ring]) is not none
+
+  ridged = "point 0 80\npoint 9 80 corner\npoint 10 83 corner\npoint 11 80 corner\npoint 99 80\n"
+  other = each(
+    "{mug}margin 5.001\nstamp a square 10x10",
+    "point 0 80\npoint 19.999 80\nstamp a square 10x10",
+    "{mug}stamp a square 10x10 depth 0.313",
+    "{ridged}stamp a square 10x10",
+  )
+  expect Plan.of(samples.pot(other), [ring]) is none
+}
+
+// Four would fit by their straight widths, which with the gaps come to 88 mm of the 94.
+test "wide stamps are refused if the arcs that they cover leave less than the gap" {
+  pot = samples.pot("symmetry 1\npoint 0 30\npoint 40 30\nstamp big square 20x20 depth 5")
+  expect Plan.of(pot, [ring_at(pot, 20, 3, :space)]) is not none
+  expect Plan.of(pot, [ring_at(pot, 20, 4, :space)]) is none
+}

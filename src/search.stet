@@ -21,6 +21,8 @@ type Offers = Map<Division, Draft>
 data Successors { first: Size, end: Size, capacity: Size }
 
 pub fn best_plan(pot: Pot) -> Plan {
+  claim identical(result.pot, pot)
+
   Plan.of(pot, best_rings(pot, zones.all_bands(pot))) else panic("the search follows the rules")
 }
 

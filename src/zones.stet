@@ -20,6 +20,10 @@ pub fn capacity(width: Extent, gap: Length, radius: Radius) -> Size {
   // That many stamps at their full width, with a gap after each, don't reach all the way around.
   claim result * (width + gap) * 100_000 <= 2 * 314_159 * radius
 
+  // Nor do the arcs that they cover, though one more would.
+  claim every count in 1..=result { leaves_clay(gap, count, width, radius) }
+  claim not leaves_clay(gap, result + 1, width, radius)
+
   if width > 2 * radius { return 0 }
   circumference(radius) / (arc_under(width, radius) + gap)
 }
@@ -29,9 +33,22 @@ pub fn arc_under(width: Extent, radius: Radius) -> Size {
   require width <= 2 * radius
 
   claim result >= width
+  claim arc_over(width, radius) == result
 
   arc = F64(2 * radius) * (F64(width) / F64(2 * radius)).asin()
   arc.ceil().to_int(width, 2 * width) else panic("an arc is 1 to 1.58 times as long as its chord")
+}
+
+// The arc over a chord, rounded up to the micrometer. Half the chord is the sine of half its angle,
+// times the radius. No proof looks inside the arcsine.
+pub spec fn arc_over(chord: Extent, radius: Radius) -> Int? {
+  (F64(2 * radius) * (F64(chord) / F64(2 * radius)).asin()).ceil().to_int()
+}
+
+// Whether each of `count` equal shares of a circle holds the arc under a stamp, and `clay` besides.
+pub spec fn leaves_clay(clay: Int, count: Int, width: Extent, radius: Radius) -> Bool {
+  if count < 1 or width > 2 * radius { return false }
+  arc_over(width, radius) is some(arc) and count * (arc + clay) * 100_000 <= 2 * 314_159 * radius
 }
 
 // Returns the band for a ring around `center`, or none if the stamp can't go there.
@@ -49,9 +66,13 @@ pub fn band_at(pot: Pot, stamp_index: Size, center: Size) -> Band? {
   radius = pot.wall.narrowest(low, high)
   if not face.lies_flat_on(under, radius, stamp.depth) { return none }
 
-  // To reach the bottom of a hollow, the stamp sinks in at its ends, where there's less room.
+  // To reach the bottom of a hollow, the stamp sinks in at its ends. There has to be room down
+  // there, as well as on the surface.
   pressed_radius = try Radius.of(radius - face.hollow(under))
-  room = capacity(stamp.width, pot.spacing.gap, pressed_radius)
+  room = min(
+    capacity(stamp.width, pot.spacing.gap, radius),
+    capacity(stamp.width, pot.spacing.gap, pressed_radius),
+  )
   if room < pot.spacing.symmetry { return none }
   Band { stamp: stamp_index, low, center, high, capacity: room }
 }
