@@ -94,6 +94,36 @@ pub proof fn nested_rings_never_stack(sparse: Division, dense: Division, i: u32,
   prove sparse.half_steps(i) * ratio != dense.half_steps(j)
 }
 
+// It makes no difference which of two rings is on top.
+pub proof fn nesting_is_mutual(a: Division, b: Division) { claim nests(a, b) == nests(b, a) }
+
+// Each impression of the sparser ring is half a step past one of the denser ring's, which is the
+// middle of a space. Impression -1 is the last one, a turn earlier.
+pub proof fn nested_motifs_face_spaces(sparse: Division, dense: Division, i: u32) {
+  require sparse.count <= dense.count, nests(sparse, dense), i < sparse.count
+
+  claim any j in -1..dense.count {
+    sparse.half_steps(i) * dense.count == (dense.half_steps(j) + 1) * sparse.count
+  }
+
+  ratio = dense.count / sparse.count
+  j = (sparse.half_steps(i) * ratio - dense.half_steps(0) - 1) / 2
+  prove sparse.half_steps(i) * ratio == dense.half_steps(j) + 1
+  prove -1 <= j < dense.count
+}
+
+// Each spoke runs through the middle of an impression, or half a step before one, as the ring's
+// phase says. So all the rings of a plan line up on the spokes.
+pub proof fn lines_up_on_each_spoke(ring: Division, symmetry: Symmetry, spoke: u16) {
+  require ring.count % symmetry == 0, spoke < symmetry
+
+  spec steps = ring.half_steps(spoke * (ring.count / symmetry))
+  claim match ring.phase {
+    :impression => steps * symmetry == spoke * 2 * ring.count
+    :space => (steps - 1) * symmetry == spoke * 2 * ring.count
+  }
+}
+
 // Turning the pot from one spoke to the next brings each impression to where another one was.
 pub proof fn repeats_at_each_spoke(ring: Division, symmetry: Symmetry, i: u32) {
   require ring.count % symmetry == 0
