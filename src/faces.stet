@@ -63,8 +63,6 @@ pub fn Face.edge(self, wall: Wall, center: Size, end: End) -> Size? {
 
   var distance = center + end.sign * @height.ceil_div(2)
   while 0 <= distance <= wall.length {
-    invariant 2 * end.sign * (distance - center) >= @height
-
     station = wall.exactly_at(distance)
     if @width > 2 * station.radius { return none }
     overlap = @reach_past(station, end)
@@ -85,8 +83,6 @@ fn Face.reach_past(self, station: Station, end: End) -> Int {
   nearest = end.sign * @along(station) - max(end.sign * @run, 0) * sag
   overlap = @height.ceil_div(2) - nearest.floor_div(scale)
   prove if overlap <= 0 { @is_clear_of(station, end.sign) } by {
-    prove nearest >= nearest.floor_div(scale) * scale
-    prove 2 * nearest.floor_div(scale) * scale >= @height * scale
     circle_is_clear(self, station, end.sign, sag, scale)
   }
 

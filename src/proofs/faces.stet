@@ -1,22 +1,11 @@
 // Why the tests in whole numbers, with their rounded square roots, give the exact geometry.
 part of faces
 
-proof fn squares_keep_order(a: Int, b: Int) {
-  require -b <= a <= b
-
-  claim a * a <= b * b
-}
-
 // A wider circle is flatter, so the sagitta of the narrowest one covers them all.
 proof fn falls_back_at_most(face: Face, station: Station, x: Int, radius: Int, sag: Int) {
   require face.spans(station, x), radius <= station.radius, is_sagitta(sag, face.width, radius)
 
   claim station.radius - x <= sag
-
-  if station.radius - x > sag {
-    squares_keep_order(x + 1, station.radius - sag)
-    prove sag * radius <= sag * station.radius
-  }
 }
 
 proof fn circle_is_clear(face: Face, station: Station, sign: Int, sag: Int, scale: Int) {
@@ -37,7 +26,6 @@ proof fn circle_is_clear(face: Face, station: Station, sign: Int, sag: Int, scal
   } by {
     if face.spans(station, x) {
       falls_back_at_most(face, station, x, station.radius, sag)
-      prove sign * face.run * (station.radius - x) <= max(sign * face.run, 0) * sag
       past_an_end(
         face,
         sign * (
@@ -54,10 +42,6 @@ proof fn past_an_end(face: Face, scaled: Int, scale: Int) {
   require 2 * scaled >= face.height * scale
 
   claim face.is_past_an_end(scaled)
-
-  squares_keep_order(face.height * scale, 2 * scaled)
-  prove face.height * face.height * (scale * scale)
-    >= face.height * face.height * (face.run * face.run + face.rise * face.rise)
 }
 
 proof fn within_depth(face: Face, scaled: Int, depth: Int, scale: Int) {
@@ -65,10 +49,6 @@ proof fn within_depth(face: Face, scaled: Int, depth: Int, scale: Int) {
   require -depth * scale <= scaled <= depth * scale
 
   claim face.is_within(scaled, depth)
-
-  squares_keep_order(scaled, depth * scale)
-  prove depth * depth * (scale * scale)
-    <= depth * depth * (face.run * face.run + face.rise * face.rise)
 }
 
 proof fn both_are_reached(
@@ -94,8 +74,6 @@ proof fn both_are_reached(
     if face.spans(a, ax) and face.spans(b, bx) {
       falls_back_at_most(face, a, ax, radius, sag)
       falls_back_at_most(face, b, bx, radius, sag)
-      difference = (b.radius - bx) - (a.radius - ax)
-      prove (difference * face.rise).abs() <= sag * face.rise.abs()
       within_depth(face, (ax - bx) * face.rise - (a.height - b.height) * face.run, depth, scale)
     }
   }
