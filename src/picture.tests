@@ -119,6 +119,9 @@ test "the wall is painted from foot to lip, and each ring goes on once its band 
     expect is_disc_of(discs[discs.size - 1], place(pot, top))
     expect discs.size * max(pot.wall.length / 1000, 100) >= top - bottom
   }
+
+  rim = elements(stretches[plan.rings.size], "ellipse").last_items(2)[0]
+  expect is_disc_of(rim, pot.wall.lip().point().scale(0.001))
 }
 
 test "each ring's label names its stamp and count, and points at it" (sketch: Sketch) {

@@ -83,3 +83,10 @@ test "on a cone, the least gap is measured at the band's narrow edge" {
   pot = samples.pot("symmetry 12\nmargin 0.6\npoint 0 50.7\npoint 10 65.7\nstamp a square 10x10")
   expect printed_rings(search.best_plan(pot)).map(row => (row[2], row[6])) == [("12", "3.5")]
 }
+
+test "a stamp that fits but isn't chosen is marked, wherever it is in the file" {
+  (tall, short) = ("stamp tall square 10x10\n", "stamp short square 10x9\n")
+  stamps = each("{tall}{short}", "{short}{tall}")
+  lines = text(search.best_plan(samples.pot("point 0 80\npoint 20 80\n{stamps}"))).lines()
+  expect lines.has("  tall: 5.0 to 15.0") and lines.has("  short: 5.5 to 14.5 (not used)")
+}

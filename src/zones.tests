@@ -78,6 +78,13 @@ test "a wall that folds back on itself isn't flat, however thin the fold" {
   expect band_at(pot, 0, each(24, 36) * 1000) is not none
 }
 
+test "nor is a thin pleat, though the wall comes out from under both ends of the stamp" {
+  pleat = "point 0 80\npoint 0.001 140 corner\npoint 0.002 134 corner\npoint 0.003 200\n"
+  pot = samples.pot("{pleat}stamp a square 2x20")
+  expect band_at(pot, 0, each(21..=42) * 1000) is none
+  expect band_at(pot, 0, each(19, 44) * 1000) is not none
+}
+
 fn expect_imprints_inside_their_bands(pot: Pot) {
   for band in all_bands(pot) {
     stamp = pot.stamps[band.stamp]
