@@ -6,6 +6,8 @@
 - **Who chooses the symmetry?** Here the potter does, and it's 6 if she doesn't say.
 - **How flat is flat enough?** Here a stamp is a rigid, flat rectangle, and the wall under it may
   depart from flat by no more than the stamp's depth, which is 1 mm if she doesn't say.
+- **Does "overlap" include under the surface?** Here the gap is between the marks on the surface.
+  With little or no gap, deep stamps on the two sides of a sharp shoulder could meet in the clay.
 
 ## Rules that must always hold
 1. No ring ends with half a space. It holds a whole number of evenly spaced impressions, and that
@@ -24,8 +26,12 @@
 - The search prefers snug rings, small jumps in count and using every stamp, but it may leave a
   stamp out. The report says so.
 - A stamp takes up its whole rectangle, whatever its shape, and always stands upright.
-- A ring is centered on a whole millimeter along the wall. On a leaning or curved wall, its band is
-  a little taller than the stamp, to hold the corners.
+- A ring is centered on a whole millimeter along the wall. On a leaning or curved wall, its band
+  runs past the stamp on the side where the pot widens, as far as the corners land.
+- A stamp is pressed straight in, and all of it has to land on the wall, so no corner hangs past a
+  rim or a shoulder that it can't reach. Flatness is judged over the whole band at its narrowest
+  radius, so a stamp that would only just fit may be refused.
+- Margins, and the gap between rings, are measured along the wall.
 - Each point has to be higher than the last, so a level shoulder needs a slight rise. The wall never
   bulges past the measurements, so measure the widest and narrowest places.
 - A pot that no stamp fits isn't an error. It's drawn plain, and its wheel has no tracks.

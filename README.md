@@ -13,6 +13,9 @@ It prints the plan, and saves two drawings in the folder that you name, replacin
   each ring's track and its height, both from the table and along the wall from the foot. Each tick
   on that track is the middle of an impression. If you shrink it to fit, the angles stay right.
 
+The plan's **least gap** is the clay that's left between two neighbors in a ring, measured around
+the pot at the band's narrow edge.
+
 With a symmetry of 6, six spokes run up the pot. On each spoke, every ring has the middle of an
 impression or the middle of a space, and that's what lines the pattern up.
 
@@ -44,20 +47,41 @@ It exits with 1 for a mistake in the file, 2 for a bad command line or a file th
 and 3 if it can't write.
 
 ## How sure it is
-**Proved:** a ring's marks are evenly spaced, including the step that closes it. A count that's a
-multiple of the symmetry repeats at every spoke. Of two rings that nest, no impression is centered
-directly above another.
+**Proved:**
+- A ring's marks are evenly spaced, including the step that closes it.
+- A count that's a multiple of the symmetry repeats at every spoke, and has the middle of an
+  impression or of a space on each.
+- Of two rings that nest, each impression of the sparser one is opposite the middle of a space, and
+  none is centered directly above another.
+- The least gap, before it's rounded for printing, is what's left of each share of the narrow edge
+  after the arc under the stamp. It's never less than your `gap`.
 
-**Checked on every run,** before anything is drawn. It's proved that a plan only passes the check if:
-- every count is a multiple of the symmetry;
-- every band is as tall as its stamp, and has room around it for all its impressions at full width,
-  with the gap after each. That holds at each tenth of a millimeter up the band;
-- bands are at least the gap apart, and each ring nests with the next.
+**Checked on every run,** before anything is drawn. If the search ever failed the check, the program
+would stop. It's proved that the check keeps the pot and the rings that it's given, and that in a
+plan that passes:
+- every count is a multiple of the symmetry, and each ring nests with the next;
+- every band is inside the margins, and at least the gap from every other, along the wall;
+- both edges of a band pass outside its stamp at true size, corners and all;
+- all over a band, within the stamp's width, the wall departs from flat by no more than its depth;
+- at a band's narrow edge, the arcs that the impressions cover leave the gap after each.
 
-The check also refuses a band that's too curved for its stamp.
+**Where those proofs stop:**
+- The wall is taken as given: a circle at each tenth of a millimeter along the profile, in whole
+  micrometers. Finding a band's circles, and placing its edges between two of them, is only tested.
+  They include the one just outside each edge, so the narrow edge may be taken a little too small.
+- They hold for the slant at which the planner holds the stamp. That this follows the wall is only
+  tested, and so is refusing a wall that folds back on itself.
+- An arc's length comes from the library's arcsine, which they take on trust.
+- They're about the marks on the wall's surface. That neighbors in a ring don't meet below it, in a
+  hollow, is only tested. Nothing checks that two rings don't, on either side of a sharp shoulder.
+- A check that refused every ring would meet them, and so would a search that found none.
 
-**Only tested:** reading the file; the curve through the measurements; the measure of flatness; that
-a stamp's corners stay in its band (on cones); that nesting puts a motif in the middle of a space;
-that the search always finds a plan and leaves no usable zone plain; and the report and both
-drawings, including that stamps are drawn at their true size. The search looks for a handsome plan,
-and may miss the best one.
+**Only tested,** mostly on generated pots:
+- Against a model that presses each stamp into the wall in three dimensions: that its mark stays in
+  its band, that it's deep enough, that a plainly flat wall is accepted, and that the printed gap
+  is really there.
+- By reading the drawings back: that the picture has each ring's own stamp, at its true size and
+  height, at every mark that faces you, and that the wheel has a tick for every impression.
+- The printed table, reading the file, and the curve through the measurements.
+- That the search always finds a plan, and leaves no usable zone plain. It looks for a handsome
+  plan, and may miss the best one.
