@@ -137,3 +137,11 @@ test "a stamp may go wherever the wall is plainly flat and roomy enough" (sketch
     }
   }
 }
+
+// The groove's two sides are each 40 mm long, and are 2 mm apart at its mouth.
+test "no band lies so far into a groove that its stamp would cut the other side" {
+  groove = "point 0 140\npoint 20 140 corner\npoint 21 60 corner\npoint 22 140 corner\npoint 42 140"
+  pot = samples.pot("{groove}\nstamp a square 8x8")
+  expect band_at(pot, 0, each(37..=83) * 1000) is none
+  expect band_at(pot, 0, each(35, 85) * 1000) is not none
+}
