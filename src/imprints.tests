@@ -69,6 +69,30 @@ pub fn press(wall: Wall, stamp: Stamp, center: Int, allowance: F64 = -2.0) -> Im
   Imprint { touches }
 }
 
+// Returns the distances from the foot of all the stations that a stamp passes through, anywhere on
+// the pot. It starts out resting on its center, and is as thick as it's deep. `sunk` is how far
+// it's pressed in from there, and it's `allowance` larger on every side.
+pub fn cuts(wall: Wall, stamp: Stamp, center: Int, sunk: F64, allowance: F64) -> List<Int> {
+  up = upward(wall, stamp, center) else panic("the stamp lies on the wall")
+  outward = vec3(0.0, 1.0, 0.0).cross(up)
+  middle = profile_at(wall, center)
+  var distances = List<Int>()
+  for index, station in wall.stations {
+    here = station.point()
+    is_cut = lanes.any(lane => {
+      y = lane * F64(stamp.width) / 2.0
+      if y > here.x { return false }
+      offset = vec3((here.x * here.x - y * y).sqrt() - middle.x, y, here.y - middle.y)
+      offset.dot(up).abs() <= F64(stamp.height) / 2.0 + allowance
+        and -sunk - allowance <= offset.dot(outward) <= F64(stamp.depth) + allowance
+    })
+
+    if is_cut { distances.push(min(100 * index, wall.length)) }
+  }
+
+  distances
+}
+
 fn Imprint.range(self, measure: fn(Touch) -> F64) -> (F64, F64) {
   var least = F64.infinity(), most = -F64.infinity()
   for touch in @touches {
@@ -87,6 +111,9 @@ pub fn Imprint.depth(self) -> F64 {
   (lowest, highest) = @range(touch => touch.elevation)
   highest - lowest
 }
+
+// Returns how far the stamp has to sink below its center, to leave all of its mark.
+pub fn Imprint.sunk(self) -> F64 { -@range(touch => touch.elevation).0 }
 
 // Returns the least clay that's left between neighbors in a ring, measured around the pot.
 pub fn Imprint.clay_between(self, count: Int) -> F64 {

@@ -124,6 +124,17 @@ test "a stamp isn't used where its corners hang over a shoulder that they can't 
   expect_stamps_to_reach_the_wall(samples.pot(each(samples.awkward_pots)))
 }
 
+test "wherever a stamp may go, it cuts no part of the pot outside its band" (sketch: Sketch) {
+  pot = sketch.pot()
+  for band in all_bands(pot) {
+    stamp = pot.stamps[band.stamp]
+    imprint = imprints.press(pot.wall, stamp, band.center) else panic("it's on the pot")
+    for distance in imprints.cuts(pot.wall, stamp, band.center, imprint.sunk(), allowance: -2.0) {
+      expect band.low <= distance <= band.high
+    }
+  }
+}
+
 // The planner errs on the safe side, by adding the worst curve along a band to the worst around it.
 // That at most doubles the depth that's needed, unless the stamp is wider than the wall's radius.
 test "a stamp may go wherever the wall is plainly flat and roomy enough" (sketch: Sketch) {
