@@ -31,6 +31,7 @@
 - A stamp is pressed straight in, and all of it has to land on the wall, so no corner hangs past a
   rim or a shoulder that it can't reach. Flatness is judged over the whole band at its narrowest
   radius, so a stamp that would only just fit may be refused.
+- No ring goes where its stamp would cut another part of the pot, as deep in a groove or under a rim.
 - Margins, and the gap between rings, are measured along the wall.
 - Each point has to be higher than the last, so a level shoulder needs a slight rise. The wall never
   bulges past the measurements, so measure the widest and narrowest places.

@@ -137,7 +137,7 @@ data Placement { center: Vector, across: Vector, up: Vector }
 fn placements(plan: Plan, ring: Ring) -> List<Placement> {
   face = faces.held_against(plan.pot.wall, plan.stamp_of(ring), ring.band.center)
     else panic("no stamp lies on a fold")
-  up = vec2(F64(face.run), F64(face.rise)).normalize() else panic("a face has a direction")
+  up = face.up()
   outward = vec2(up.y, -up.x)
 
   // The stamp sinks until its sides meet the wall, or they'd stick out past the pot's outline. It

@@ -4,6 +4,7 @@
 // the profile. Toward its sides, the wall falls back toward the pot's axis, by up to a sagitta.
 part proofs/faces
 
+import vectors { vec2 }
 import ./lengths { Extent, Length, longest }
 import ./pots { Stamp }
 import ./walls { Radius, Station, Wall }
@@ -47,6 +48,11 @@ pub fn held_against(wall: Wall, stamp: Stamp, center: Int) -> Face? {
     run: last.radius - first.radius,
     rise: last.height - first.height,
   }
+}
+
+// Returns the direction from the face's lower end to its upper one.
+pub fn Face.up(self) -> walls.Point {
+  vec2(F64(@run), F64(@rise)).normalize() else panic("a face has a direction")
 }
 
 // Returns the distance from the foot at which the wall comes out from under one end of the face,

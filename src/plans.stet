@@ -84,7 +84,7 @@ spec fn face_on(pot: Pot, band: Band) -> Face? {
   if is_true_size and face.center == pot.wall.exactly_at(band.center) { face } else { none }
 }
 
-// Both of the band's edges pass outside the stamp, corners and all, so they fence its mark in.
+// Both of the band's edges pass outside the stamp, corners and all.
 spec fn holds_its_stamp(pot: Pot, band: Band) -> Bool {
   opaque
   face_on(pot, band) is some(face)

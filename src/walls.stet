@@ -86,6 +86,13 @@ pub fn Wall.between(self, low: Int, high: Int) -> [Station] {
   @stations[low / station_spacing..high.ceil_div(station_spacing) + 1]
 }
 
+// Returns the stations that `between` leaves out: those toward the foot, and those toward the lip.
+pub fn Wall.outside(self, low: Int, high: Int) -> ([Station], [Station]) {
+  require 0 <= low <= high <= @length
+
+  (@stations[..low / station_spacing], @stations[high.ceil_div(station_spacing) + 1..])
+}
+
 // Returns the smallest radius of a band. At a waist, that's inside the band and not at an edge.
 pub fn Wall.narrowest(self, low: Int, high: Int) -> Radius {
   require 0 <= low <= high <= @length

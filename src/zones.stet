@@ -1,4 +1,5 @@
 // Finds where each stamp can go, and how many impressions fit around the pot there.
+import ./clearance
 import ./faces
 import ./lengths { Extent, Length, millimeter }
 import ./pots { Pot }
@@ -65,6 +66,7 @@ pub fn band_at(pot: Pot, stamp_index: Size, center: Size) -> Band? {
   under = pot.wall.between(low, high)
   radius = pot.wall.narrowest(low, high)
   if not face.lies_flat_on(under, radius, stamp.depth) { return none }
+  if not clearance.is_unobstructed(face, stamp.depth, pot.wall, low, high) { return none }
 
   // To reach the bottom of a hollow, the stamp sinks in at its ends. There has to be room down
   // there, as well as on the surface.

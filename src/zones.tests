@@ -82,7 +82,9 @@ test "nor is a thin pleat, though the wall comes out from under both ends of the
   pleat = "point 0 80\npoint 0.001 140 corner\npoint 0.002 134 corner\npoint 0.003 200\n"
   pot = samples.pot("{pleat}stamp a square 2x20")
   expect band_at(pot, 0, each(21..=42) * 1000) is none
-  expect band_at(pot, 0, each(19, 44) * 1000) is not none
+
+  // These end where the pleat's layers start to lie over one another.
+  expect band_at(pot, 0, each(17, 46) * 1000) is not none
 }
 
 fn expect_imprints_inside_their_bands(pot: Pot) {
@@ -144,7 +146,12 @@ test "a stamp may go wherever the wall is plainly flat and roomy enough" (sketch
       if band_at(pot, index, center) is not none { continue }
       imprint = imprints.press(pot.wall, stamp, center, allowance: 200.0) else continue
       if imprint.touches.any(touch => touch.radius < F64(stamp.width)) { continue }
-      expect imprint.depth() > 0.5 * F64(stamp.depth) - 10.0
+      if imprint.depth() > 0.5 * F64(stamp.depth) - 10.0 { continue }
+
+      // The only reason left is that another part of the pot is in the way.
+      (bottom, top) = imprint.extent()
+      cuts = imprints.cuts(pot.wall, stamp, center, F64(stamp.depth), allowance: 200.0)
+      expect cuts.any(distance => F64(distance) < bottom - 25.0 or F64(distance) > top + 25.0)
     }
   }
 }
