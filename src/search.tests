@@ -1,5 +1,6 @@
 import math { tau }
 import vectors { Vec3, vec3 }
+import ./imprints
 import ./samples { Sketch, mug }
 import ./walls
 
@@ -103,5 +104,17 @@ test "on a cone, each corner of a stamp stays inside its band" (sketch: Sketch) 
       // Stations are rounded to the micrometer.
       expect F64(ring.band.low - 2) <= distance <= F64(ring.band.high + 2)
     }
+  }
+}
+
+test "stamps that sink into a step don't meet below its surface" {
+  profile = "point 0 10\npoint 23 11 corner\npoint 24 18\npoint 34 30\n"
+  pot = samples.pot("{profile}symmetry 1\ngap 0\nmargin 0\nstamp a square 3x13 depth 2.4")
+  for band in zones.all_bands(pot) {
+    imprint = imprints.press(pot.wall, pot.stamps[0], band.center) else panic("it's on the pot")
+    held = face(pot, Ring { band, division: Division { count: 1, phase: :space } }, 0.0)
+    pressed = held.center - held.across.cross(held.up).normalize_or_zero().scale(imprint.sunk())
+    corner = pressed + held.across - held.up
+    expect corner.y.atan2(corner.x) <= tau / F64(2 * band.capacity) + 0.001
   }
 }
