@@ -93,6 +93,14 @@ pub fn cuts(wall: Wall, stamp: Stamp, center: Int, sunk: F64, allowance: F64) ->
   distances
 }
 
+// Returns how far round the pot, from its middle, the stamp's corners get once it has sunk.
+pub fn corner_angle(wall: Wall, stamp: Stamp, center: Int, sunk: F64) -> F64 {
+  up = upward(wall, stamp, center) else panic("the stamp lies on the wall")
+  outward = vec3(0.0, 1.0, 0.0).cross(up)
+  x = profile_at(wall, center).x - sunk * outward.x - up.x.abs() * F64(stamp.height) / 2.0
+  (F64(stamp.width) / 2.0).atan2(x)
+}
+
 fn Imprint.range(self, measure: fn(Touch) -> F64) -> (F64, F64) {
   var least = F64.infinity(), most = -F64.infinity()
   for touch in @touches {

@@ -137,6 +137,17 @@ test "wherever a stamp may go, it cuts no part of the pot outside its band" (ske
   }
 }
 
+// With no gap, there's nothing to spare.
+test "in a full ring, stamps that are pressed in don't meet under the surface" (sketch: Sketch) {
+  pot = Pot { ..sketch.pot(), spacing: pots.Spacing { symmetry: 1, gap: 0, margin: 0 } }
+  for band in all_bands(pot) {
+    stamp = pot.stamps[band.stamp]
+    imprint = imprints.press(pot.wall, stamp, band.center) else panic("it's on the pot")
+    angle = imprints.corner_angle(pot.wall, stamp, band.center, imprint.sunk())
+    expect angle <= pi / F64(band.capacity)
+  }
+}
+
 // The planner errs on the safe side, by adding the worst curve along a band to the worst around it.
 // That at most doubles the depth that's needed, unless the stamp is wider than the wall's radius.
 test "a stamp may go wherever the wall is plainly flat and roomy enough" (sketch: Sketch) {
