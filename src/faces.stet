@@ -122,9 +122,12 @@ fn Face.is_folded(self, under: [Station]) -> Bool {
   any i in 1..under.size { @along(under[i]) < @along(under[i - 1]) }
 }
 
-// Returns how far the wall sinks below the line between the stations at the face's ends.
-pub fn Face.hollow(self, under: [Station]) -> Int {
-  max(@elevation(@first) - @elevations(under).0, 0).ceil_div(@scale_rounded_down())
+// Returns how near the pot's axis the face's inner end comes, once it has sunk to the lowest of the
+// wall that's under it. It's rounded down.
+pub fn Face.pressed_radius(self, under: [Station]) -> Int {
+  scale = @scale_rounded_down()
+  sunk = (-@elevations(under).0).ceil_div(scale)
+  @center.radius - (sunk * @rise + @height.ceil_div(2) * @run.abs()).ceil_div(scale)
 }
 
 // Returns the least and the greatest, of the stations and the face's center.

@@ -70,7 +70,7 @@ pub fn band_at(pot: Pot, stamp_index: Size, center: Size) -> Band? {
 
   // To reach the bottom of a hollow, the stamp sinks in at its ends. There has to be room down
   // there, as well as on the surface.
-  pressed_radius = try Radius.of(radius - face.hollow(under))
+  pressed_radius = try Radius.of(face.pressed_radius(under))
   room = min(
     capacity(stamp.width, pot.spacing.gap, radius),
     capacity(stamp.width, pot.spacing.gap, pressed_radius),
