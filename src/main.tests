@@ -1,4 +1,5 @@
 // These tests run the real main on a simulated machine.
+import sim
 import server/scenarios { CommandResult, read_file, run_command, write_file }
 
 const cup = "name Cup\npoint 0 80\npoint 50 80\nstamp box square 10x10\nstamp moon dot 30x30\n"
@@ -82,5 +83,20 @@ test "a folder that can't be made is reported, and no plan is printed" with scen
     write_file("taken", "")
     result = run_command("cup taken")
     expect result.exit_code == 3 and result.stdout == "" and result.stderr.contains("taken")
+  })
+}
+
+test "a run that's cut short doesn't leave its picture beside an earlier wheel" with scenarios {
+  with_tool(() => {
+    expect run_command("cup out").exit_code == 0
+    (old_picture, old_wheel) = (read_file("out/pot.svg"), read_file("out/wheel.svg"))
+    _ = sim.pause_at_file_operation(
+      each(1..=60),
+      1m,
+      () => run_command("cup out -s 5"),
+      _ => {
+        expect read_file("out/pot.svg") == old_picture or read_file("out/wheel.svg") != old_wheel
+      },
+    )
   })
 }
