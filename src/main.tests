@@ -1,6 +1,7 @@
 // These tests run the real main on a simulated machine.
 import sim
-import server/scenarios { CommandResult, read_file, run_command, write_file }
+import server/scenarios { CommandResult, check_concurrent, read_file, run_command, write_file }
+import ./drawings
 
 const cup = "name Cup\npoint 0 80\npoint 50 80\nstamp box square 10x10\nstamp moon dot 30x30\n"
 
@@ -99,4 +100,30 @@ test "a run that's cut short doesn't leave its picture beside an earlier wheel" 
       },
     )
   })
+}
+
+// Returns the symmetries that the folder's drawings are for. A blank wheel is for none.
+fn symmetries_drawn() -> Set<Int> {
+  var found = Set<Int>()
+  pot_svg = read_file("out/pot.svg") else panic("there's a picture")
+  found.add(drawings.between(pot_svg, "symmetry ", ",").to_int() else panic("it's a number"))
+
+  wheel_svg = read_file("out/wheel.svg") else panic("there's a wheel")
+  if not wheel_svg.is_empty() { found.add(wheel_svg.count("d=\"M0 0L")) }
+  found
+}
+
+test "whatever fails, the drawings that are left are of one plan" with scenarios {
+  with_tool(() => {
+    expect run_command("cup out").exit_code == 0
+    result = simulate(() => run_command("cup out -s 5"))
+    expect symmetries_drawn().size == 1
+    if result.exit_code == 0 {
+      expect symmetries_drawn() == Set.of([5]) and read_file("out/wheel.svg") != ""
+    }
+  })
+}
+
+test "two runs at once leave the drawings of one or the other" with scenarios {
+  with_tool(() => check_concurrent("cup out -s 4", "cup out -s 5"))
 }
