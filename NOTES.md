@@ -37,4 +37,6 @@
   bulges past the measurements, so measure the widest and narrowest places.
 - A pot that no stamp fits isn't an error. It's drawn plain, and its wheel has no tracks.
 - The same file always gives the same plan.
+- A run that fails or is killed while it saves may leave wheel.svg empty, but never beside the picture
+  of another plan. Runs that save in the same folder take turns.
 - A drawing never replaces the pot's own file.

@@ -51,6 +51,10 @@ fn save_drawings(plan: Plan, options: Options) {
     }
   }
 
+  // The folder must never hold the picture of one plan and the wheel of another. So runs take
+  // turns, and the old wheel is blanked before the new picture goes in.
+  _lock = io.lock("{folder}/")
+  io.save("{folder}/wheel.svg", "")
   for (name, drawing) in drawings { io.save("{folder}/{name}", drawing) }
 }
 
