@@ -25,6 +25,10 @@ test "no band lies across a sharp shoulder" {
   expect band_at(pot, 0, each(45, 55) * 1000) is not none
 }
 
+test "nor does a zone" {
+  expect zones_in("{bicone}stamp a square 10x10") == [(5, 50), (49, 95)]
+}
+
 test "a tight curve splits a zone" {
   profile = "point 0 80\npoint 40 140 corner\npoint 44 140 corner\npoint 84 80\n"
   expect zones_in("{profile}stamp a square 10x20 depth 0.5") == [(5, 50), (53, 99)]
