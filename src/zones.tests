@@ -34,6 +34,29 @@ test "a tight curve splits a zone" {
   expect zones_in("{profile}stamp a square 10x20 depth 0.5") == [(5, 50), (53, 99)]
 }
 
+test "a ring can slide from one end of a zone to the other, and each band is in one" (
+  sketch: Sketch,
+) {
+  pot = sketch.pot()
+  everything = all_bands(pot)
+  for stamp in 0..pot.stamps.size {
+    bands = everything.filter(band => band.stamp == stamp)
+    zones = zones_of(everything, stamp)
+    centers = Set.of(bands.map(band => band.center / millimeter))
+    expect bands.all(band => zones.any(zone => zone.low <= band.low and band.high <= zone.high))
+    expect zones.size == centers.count(center => not centers.has(center + 1))
+    for zone in zones {
+      expect bands.filter(band => band.low == zone.low).any(bottom => {
+        var top = bottom.center / millimeter
+        while centers.has(top + 1) { top += 1 }
+        bands.any(
+          band => bottom.center <= band.center <= top * millimeter and band.high == zone.high
+        )
+      })
+    }
+  }
+}
+
 // On a globe, the stamp's corners are furthest from the wall.
 test "a globe takes a stamp only if the stamp's corners reach it" {
   var globe = ""
