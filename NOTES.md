@@ -32,6 +32,8 @@
   rim or a shoulder that it can't reach. Flatness is judged over the whole band at its narrowest
   radius, so a stamp that would only just fit may be refused.
 - No ring goes where its stamp would cut another part of the pot, as deep in a groove or under a rim.
+- A ring can slide along any one of its stamp's listed zones. Two zones may overlap at a shoulder,
+  where the stamp can hang a little way over from either side, but can't lie across.
 - Margins, and the gap between rings, are measured along the wall.
 - Each point has to be higher than the last, so a level shoulder needs a slight rise. The wall never
   bulges past the measurements, so measure the widest and narrowest places.

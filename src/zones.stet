@@ -94,15 +94,19 @@ pub fn all_bands(pot: Pot) -> List<Band> {
 // A stretch of the wall, by its distances from the foot.
 pub data Zone { low: Size, high: Size }
 
-// Returns the stretches that one stamp's bands cover, from the foot up.
+// Returns the stretches that a ring of one stamp can slide along, from the foot up. The two on
+// either side of a shoulder may overlap, if the stamp can hang a little way over it.
 pub fn zones_of(bands: [Band], stamp: Size) -> List<Zone> {
-  var zones = List<Zone>()
-  for band in bands.filter(band => band.stamp == stamp) {
-    if edit zones.last() is some(zone) and band.low <= zone.high {
+  var zones = List<Zone>(), last_center = 0
+  for band in bands.filter(band => band.stamp == stamp).sorted_by(band => band.center) {
+    if edit zones.last() is some(zone) and band.center == last_center + millimeter {
+      zone.low = min(zone.low, band.low)
       zone.high = max(zone.high, band.high)
     } else {
       zones.push(Zone { low: band.low, high: band.high })
     }
+
+    last_center = band.center
   }
 
   zones

@@ -46,12 +46,12 @@ test "a ring can slide from one end of a zone to the other, and each band is in 
     expect bands.all(band => zones.any(zone => zone.low <= band.low and band.high <= zone.high))
     expect zones.size == centers.count(center => not centers.has(center + 1))
     for zone in zones {
+      tops = bands.filter(band => band.high == zone.high)
       expect bands.filter(band => band.low == zone.low).any(bottom => {
-        var top = bottom.center / millimeter
-        while centers.has(top + 1) { top += 1 }
-        bands.any(
-          band => bottom.center <= band.center <= top * millimeter and band.high == zone.high
-        )
+        tops.any(top => {
+          (from, to) = (min(bottom.center, top.center), max(bottom.center, top.center))
+          bands.count(band => from <= band.center <= to) == (to - from) / millimeter + 1
+        })
       })
     }
   }
