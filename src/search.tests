@@ -29,6 +29,11 @@ test "a thin, sparse ring isn't slipped in just to change the count" {
   expect Set.of(found) == Set.of([12, 24])
 }
 
+test "nor is one on a tall pot, where a new count has more rings to pay it back" {
+  stamps = "stamp a leaf 19x18\nstamp b leaf 14x5\nstamp c leaf 6x25"
+  expect counts("symmetry 5\npoint 0 142\npoint 158 142\n{stamps}").all(count => count >= 15)
+}
+
 test "a pot that's too curved for every stamp is left plain" {
   expect counts("{mug}stamp a square 30x10\nstamp b dot 20x20") == []
 }
