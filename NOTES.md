@@ -22,7 +22,8 @@
 ## Other rules that a user would notice
 - From one ring to the next, the count stays the same, or is multiplied or divided by a whole
   number. That's the common rhythm, and it and the stagger carry on across a plain zone.
-- Every stretch that could take a ring gets one, even if the rhythm makes that ring sparse.
+- Every stretch that could take a ring gets one, even if the rhythm makes that ring sparse. But a
+  ring that's less than half full is a last resort, and an upright wall never has one.
 - The search prefers snug rings, small jumps in count and using every stamp, but it may leave a
   stamp out. The report says so.
 - A stamp takes up its whole rectangle, whatever its shape, and always stands upright.

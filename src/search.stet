@@ -10,6 +10,10 @@ import ./zones { Band }
 
 const beam_width = 12
 
+// A ring that's less than half full is a last resort, so it costs more than the others can earn.
+// Otherwise one would be slipped in as a bridge between two counts that share no rhythm.
+const sparse_ring_cost = 1e9
+
 // The top ring of a draft. `below` is the position of the draft that it extends.
 data Draft { ring: Ring, below: Size?, score: F64 }
 
@@ -119,6 +123,8 @@ fn rings_of(top: Draft, drafts: [Draft]) -> List<Ring> {
 // A ring is worth the millimeters of wall that it decorates, if it's snug. A stamp is worth most
 // the first time, so that each gets its turn.
 fn worth(pot: Pot, ring: Ring, earlier_uses: Int) -> F64 {
+  if 2 * ring.division.count < ring.band.capacity { return -sparse_ring_cost }
+
   snugness = F64(ring.division.count) / F64(ring.band.capacity)
   freshness = if earlier_uses == 0 { 2.0 } else { 1.0 / (1.0 + 0.1 * F64(earlier_uses)) }
   in_millimeters(pot.stamps[ring.band.stamp].height) * snugness * snugness * freshness

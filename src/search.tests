@@ -35,14 +35,14 @@ test "nor is one on a tall pot, where a new count has more rings to pay it back"
 }
 
 // Repeating the shortest stamp at its snuggest count always fills an upright wall.
-test "on an upright wall, every ring is at least a third full" (sketch: Sketch) {
+test "on an upright wall, every ring is at least half full" (sketch: Sketch) {
   foot = walls.Measurement { height: 0, diameter: 2000 * sketch.foot }
   pot = Pot {
     ..sketch.pot(),
     wall: walls.Wall([foot, walls.Measurement { ..foot, height: 200_000 }]),
   }
 
-  for ring in best_plan(pot).rings { expect 3 * ring.division.count >= ring.band.capacity }
+  for ring in best_plan(pot).rings { expect 2 * ring.division.count >= ring.band.capacity }
 }
 
 test "a pot that's too curved for every stamp is left plain" {
