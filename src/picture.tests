@@ -152,3 +152,11 @@ test "all of the pot is on the page" (sketch: Sketch) {
     expect rx < x < width - rx and ry < y + measure(disc, "cy") < height - ry
   }
 }
+
+test "a pot that's measured from below its foot gets the same page as one that isn't" {
+  pages = ["point 0 80\npoint 50 80", "point 300 80\npoint 350 80"].map(profile => {
+    attribute(draw(search.best_plan(samples.pot("{profile}\nstamp a square 10x10"))), "viewBox")
+  })
+
+  expect pages[0] == pages[1]
+}
