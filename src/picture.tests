@@ -143,14 +143,18 @@ test "each ring's label names its stamp and count, and points at it" (sketch: Sk
   }
 }
 
-test "all of the pot is on the page" (sketch: Sketch) {
-  picture = draw(search.best_plan(sketch.pot()))
+test "all of the pot is on the page, with only a border below it" (sketch: Sketch, lift: u8) {
+  picture = draw(search.best_plan(sketch.pot(lift)))
   [_, _, width, height] = numbers(attribute(picture, "viewBox")) else panic("it's a box")
   [x, y] = numbers(between(picture, "<g transform=\"translate(", ")\">")) else panic("it's a point")
+  var bottom = 0.0
   for disc in elements(picture, "ellipse").filter(disc => disc.contains("#lean")) {
     (rx, ry) = (measure(disc, "rx"), measure(disc, "ry"))
     expect rx < x < width - rx and ry < y + measure(disc, "cy") < height - ry
+    bottom = max(bottom, y + measure(disc, "cy") + ry)
   }
+
+  expect height - bottom < 0.12 * max(width, height)
 }
 
 test "a pot that's measured from below its foot gets the same page as one that isn't" {

@@ -54,9 +54,10 @@ pub data Sketch {
   margin: Tenths,
 }
 
-pub fn Sketch.pot(self) -> Pot {
-  var text = "symmetry {@symmetry}\ngap {@gap}e-1\nmargin {@margin}e-1\npoint 0 {@foot}\n"
-  var height = 0
+// `lift` is the height of the first point.
+pub fn Sketch.pot(self, lift: Int = 0) -> Pot {
+  var text = "symmetry {@symmetry}\ngap {@gap}e-1\nmargin {@margin}e-1\npoint {lift} {@foot}\n"
+  var height = lift
   for (rise, diameter, is_corner) in @points {
     height += rise
     ending = if is_corner { "corner" } else { "" }
