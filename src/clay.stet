@@ -1,5 +1,5 @@
-// Draws the decorated pot, seen from the front and a little above. The origin is the middle of its
-// foot.
+// Draws the decorated pot, seen from the front and a little above. The origin is on its axis, at
+// height 0.
 //
 // The pot is painted as a pile of thin discs, from the foot up, and each ring goes on as soon as
 // its band is there. So whatever is higher hides what's behind it.

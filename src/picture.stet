@@ -42,7 +42,7 @@ pub fn draw(plan: Plan) -> Text {
 
 // Returns the top left and the bottom right of the pot on the page.
 fn bounds(plan: Plan) -> (Point, Point) {
-  var low = vec2(0.0, 0.0), high = low
+  var low = clay.ellipse_of(plan.pot.wall.foot()).0, high = low
   for station in plan.pot.wall.stations {
     (center, radii) = clay.ellipse_of(station)
     low = low.min(center - radii)
