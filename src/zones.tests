@@ -114,6 +114,14 @@ test "nor is a thin pleat, though the wall comes out from under both ends of the
   expect band_at(pot, 0, each(17, 46) * 1000) is not none
 }
 
+// The groove's two sides are each 40 mm long, and are 2 mm apart at its mouth.
+test "no band lies so far into a groove that its stamp would cut the other side" {
+  groove = "point 0 140\npoint 20 140 corner\npoint 21 60 corner\npoint 22 140 corner\npoint 42 140"
+  pot = samples.pot("{groove}\nstamp a square 8x8")
+  expect band_at(pot, 0, each(37..=83) * 1000) is none
+  expect band_at(pot, 0, each(35, 85) * 1000) is not none
+}
+
 fn expect_imprints_inside_their_bands(pot: Pot) {
   for band in all_bands(pot) {
     stamp = pot.stamps[band.stamp]
@@ -153,8 +161,7 @@ test "a stamp isn't used where its corners hang over a shoulder that they can't 
   expect_stamps_to_reach_the_wall(samples.pot(each(samples.awkward_pots)))
 }
 
-test "wherever a stamp may go, it cuts no part of the pot outside its band" (sketch: Sketch) {
-  pot = sketch.pot()
+fn expect_cuts_inside_their_bands(pot: Pot) {
   for band in all_bands(pot) {
     stamp = pot.stamps[band.stamp]
     imprint = imprints.press(pot.wall, stamp, band.center) else panic("it's on the pot")
@@ -162,6 +169,15 @@ test "wherever a stamp may go, it cuts no part of the pot outside its band" (ske
       expect band.low <= distance <= band.high
     }
   }
+}
+
+test "wherever a stamp may go, it cuts no part of the pot outside its band" (sketch: Sketch) {
+  expect_cuts_inside_their_bands(sketch.pot())
+}
+
+test "a stamp isn't used where it would have to sink right through a thin rim" {
+  rim = "point 0 10\npoint 1 75 corner\npoint 13 10\npoint 14 10\n"
+  expect_cuts_inside_their_bands(samples.pot("{rim}symmetry 1\nstamp a square 3x13 depth 0.2"))
 }
 
 // With no gap, there's nothing to spare.
@@ -192,12 +208,4 @@ test "a stamp may go wherever the wall is plainly flat and roomy enough" (sketch
       expect cuts.any(distance => F64(distance) < bottom - 25.0 or F64(distance) > top + 25.0)
     }
   }
-}
-
-// The groove's two sides are each 40 mm long, and are 2 mm apart at its mouth.
-test "no band lies so far into a groove that its stamp would cut the other side" {
-  groove = "point 0 140\npoint 20 140 corner\npoint 21 60 corner\npoint 22 140 corner\npoint 42 140"
-  pot = samples.pot("{groove}\nstamp a square 8x8")
-  expect band_at(pot, 0, each(37..=83) * 1000) is none
-  expect band_at(pot, 0, each(35, 85) * 1000) is not none
 }
