@@ -6,8 +6,15 @@
 - **Who chooses the symmetry?** Here the potter does, and it's 6 if she doesn't say.
 - **How flat is flat enough?** Here a stamp is a rigid, flat rectangle, and the wall under it may
   depart from flat by no more than the stamp's depth, which is 1 mm if she doesn't say.
-- **Does "overlap" include under the surface?** Here the gap is between the marks on the surface.
-  With little or no gap, deep stamps on the two sides of a sharp shoulder could meet in the clay.
+- **Does "overlap" include under the surface?** Here the gap is between the marks on the surface,
+  and a stamp is taken to go in only as far as it must to leave all of its mark. Pressed to their
+  full depth, rings on the two sides of a sharp rim can meet in the clay, even with the default gap
+  and depth. They do on `point 0 60`, `point 20 160 corner`, `point 40 60`, with a 10x9 stamp. The
+  alternative is to keep rings back from such a rim, and to measure the gap at the full depth.
+- **How much room does a stamp need in front of the wall?** Here it's only as thick as it's deep,
+  with no handle or fingers. So a ring may be planned in a gourd's waist, or under a flared lip,
+  with only a few millimeters to work in. The alternative is for the file to give each stamp's
+  length.
 
 ## Rules that must always hold
 1. No ring ends with half a space. It holds a whole number of evenly spaced impressions, and that
@@ -32,7 +39,8 @@
 - A stamp is pressed straight in, and all of it has to land on the wall, so no corner hangs past a
   rim or a shoulder that it can't reach. Flatness is judged over the whole band at its narrowest
   radius, so a stamp that would only just fit may be refused.
-- No ring goes where its stamp would cut another part of the pot, as deep in a groove or under a rim.
+- No ring goes where its stamp would cut another part of the pot, as deep in a groove or under a
+  rim.
 - A ring can slide along any one of its stamp's listed zones. Two zones may overlap at a shoulder,
   where the stamp can hang a little way over from either side, but can't lie across.
 - Margins, and the gap between rings, are measured along the wall.
@@ -40,6 +48,6 @@
   bulges past the measurements, so measure the widest and narrowest places.
 - A pot that no stamp fits isn't an error. It's drawn plain, and its wheel has no tracks.
 - The same file always gives the same plan.
-- A run that fails or is killed while it saves may leave wheel.svg empty, but never beside the picture
-  of another plan. Runs that save in the same folder take turns.
+- A run that fails or is killed while it saves may leave wheel.svg empty, but never beside the
+  picture of another plan. Runs that save in the same folder take turns.
 - A drawing never replaces the pot's own file.

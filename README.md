@@ -11,7 +11,8 @@ It prints the plan, and saves two drawings in the folder that you name, replacin
 - **pot.svg** is the decorated pot.
 - **wheel.svg** is the dividing wheel. Print it at full size and stand the pot on it. Its key gives
   each ring's track and its height, both from the table and along the wall from the foot. Each tick
-  on that track is the middle of an impression. If you shrink it to fit, the angles stay right.
+  on that track is the middle of an impression. If you shrink it to fit, the angles stay right,
+  but the pot's foot may then cover the tracks.
 
 The plan's **least gap** is the clay that's left between two neighbors in a ring, measured around
 the pot at the band's narrow edge.
@@ -48,7 +49,8 @@ and 3 if it can't write.
 
 ## How sure it is
 **Proved:**
-- A ring's marks are evenly spaced, including the step that closes it.
+- A ring's marks are evenly spaced, including the step that closes it. That's as fractions of a
+  turn, and making angles of them for the drawings is only tested.
 - A count that's a multiple of the symmetry repeats at every spoke, and has the middle of an
   impression or of a space on each.
 - Of two rings that nest, each impression of the sparser one is opposite the middle of a space, and
@@ -72,8 +74,11 @@ plan that passes:
 - They hold for the slant at which the planner holds the stamp. That this follows the wall is only
   tested, and so is refusing a wall that folds back on itself.
 - An arc's length comes from the library's arcsine, which they take on trust.
-- They're about the marks on the wall's surface. That neighbors in a ring don't meet below it, in a
-  hollow, is only tested. Nothing checks that two rings don't, on either side of a sharp shoulder.
+- They're about the wall inside a band. That a stamp cuts no other part of the pot, such as the far
+  side of a groove, is only tested. Nothing checks that there's room for its handle.
+- They're about the marks on the wall's surface. That neighbors in a ring don't meet below it, when
+  they're pressed just far enough, is only tested. Nothing checks that they don't at their full
+  depth, or that two rings don't, on either side of a sharp rim.
 - A check that refused every ring would meet them, and so would a search that found none.
 
 **Only tested,** mostly on generated pots:
@@ -82,6 +87,7 @@ plan that passes:
   is really there.
 - By reading the drawings back: that the picture has each ring's own stamp, at its true size and
   height, at every mark that faces you, and that the wheel has a tick for every impression.
-- The printed table, reading the file, and the curve through the measurements.
+- The printed table and zones, reading the file, and the curve through the measurements.
+- That a failed, killed or simultaneous run never leaves the drawings of two different plans.
 - That the search always finds a plan, and leaves no usable zone plain. It looks for a handsome
   plan, and may miss the best one.
