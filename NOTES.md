@@ -1,20 +1,11 @@
 # Notes
 
 ## Open questions about the spec
-- **Does "nest" mean that rings interlock?** Here it doesn't. Each motif of the sparser ring sits
-  opposite the middle of a space in the denser one, but each ring keeps to a band of its own.
-- **Who chooses the symmetry?** Here the potter does, and it's 6 if she doesn't say.
-- **How flat is flat enough?** Here a stamp is a rigid, flat rectangle, and the wall under it may
-  depart from flat by no more than the stamp's depth, which is 1 mm if she doesn't say.
 - **Does "overlap" include under the surface?** Here the gap is between the marks on the surface,
   and a stamp is taken to go in only as far as it must to leave all of its mark. Pressed to their
   full depth, rings on the two sides of a sharp rim can meet in the clay, even with the default gap
   and depth. They do on `point 0 60`, `point 20 160 corner`, `point 40 60`, with a 10x9 stamp. The
   alternative is to keep rings back from such a rim, and to measure the gap at the full depth.
-- **How much room does a stamp need in front of the wall?** Here it's only as thick as it's deep,
-  with no handle or fingers. So a ring may be planned in a gourd's waist, or under a flared lip,
-  with only a few millimeters to work in. The alternative is for the file to give each stamp's
-  length.
 
 ## Rules that must always hold
 1. No ring ends with half a space. It holds a whole number of evenly spaced impressions, and that
@@ -27,6 +18,13 @@
 6. The picture and the wheel show the same rings as the plan, with a mark for every impression.
 
 ## Other rules that a user would notice
+- Rings nest by their stagger, each in a band of its own. Each motif of the sparser ring sits
+  opposite the middle of a space in the denser one.
+- The potter chooses the symmetry.
+- Flat enough means within the stamp's depth. A stamp is a rigid, flat rectangle, and the wall under
+  it may depart from flat by no more than that.
+- A stamp needs no room for a handle. It's only as thick as it's deep, so a ring may be planned in a
+  gourd's waist, or under a flared lip, with only a few millimeters to work in.
 - From one ring to the next, the count stays the same, or is multiplied or divided by a whole
   number. That's the common rhythm, and it and the stagger carry on across a plain zone.
 - Every stretch that could take a ring gets one, even if the rhythm makes that ring sparse. But a
