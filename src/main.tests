@@ -59,6 +59,15 @@ test "each mistake has its message and exit code" with scenarios {
   })
 }
 
+test "a shape with no area is a mistake in the file, and nothing is saved" with scenarios {
+  with_tool(() => {
+    write_file("bad", "point 0 40\npoint 20 40\nshape slash 0,0 1,1 2,2\nstamp tile slash 10x10\n")
+    message = "bands: bad: line 3: the shape's corners all lie on one straight line\n"
+    expect run_command("bad out") == CommandResult { exit_code: 1, stderr: message }
+    expect read_file("out/pot.svg") is none and read_file("out/wheel.svg") is none
+  })
+}
+
 test "saves the drawings in a new folder, and escapes the names in them" with scenarios {
   with_tool(() => {
     write_file("odd", cup.replace("Cup", "<Cup> & co"))
