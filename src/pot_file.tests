@@ -60,6 +60,39 @@ test "says where and what each mistake is" {
 expect complaint("stamp a fish 5x5")
   .starts_with("line 1: fish isn't an earlier `shape`, or one of dot,")
 
+type Coordinate = Int where -100_000 <= it <= 100_000
+type Step = Int where -30 <= it <= 30
+type Exponent = Int where -20 <= it <= 20
+
+// Corners along a line, in any order and units. They're exact as decimals, but seldom as floats.
+data Row { start: [Coordinate; 2], stride: [Step; 2], places: [Step; 3], unit: Exponent }
+
+// `aside` is how far the corner is from the line, in strides.
+fn Row.corner(self, place: Int, aside: Int = 0) -> Text {
+  x = @start[0] + place * @stride[0] - aside * @stride[1]
+  y = @start[1] + place * @stride[1] + aside * @stride[0]
+  "{x}e{@unit},{y}e{@unit}"
+}
+
+fn complaint_about_shape(corners: Str) -> Text {
+  complaint("point 0 40\npoint 20 40\nshape mine {corners}\nstamp a mine 10x10")
+}
+
+test "a shape is refused unless one of its corners is out of line" (row: Row, position: u8) {
+  var corners = row.places.map(place => row.corner(place))
+  expect complaint_about_shape(corners.join(" ")).starts_with("line 3: the shape")
+  corners.append([row.corner(0), row.corner(1)])
+  expect complaint_about_shape(corners.join(" ")).starts_with("line 3: the shape")
+
+  if row.stride == [0, 0] { return }
+  corners.insert(position % 6, row.corner(0, aside: 1))
+  expect complaint_about_shape(corners.join(" ")) == "accepted"
+}
+
+test "an outline may cross itself, or be a mere sliver" {
+  expect complaint_about_shape(each("0,0 2,2 2,0 0,2", "0,0 1,1.000000001 2,2")) == "accepted"
+}
+
 test "a damaged file is read or refused, and never crashes" (position: u16, new_byte: u8?) {
   var input = copy every_kind_of_line.bytes
   index = Int(position) % input.size
