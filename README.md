@@ -35,7 +35,7 @@ Lengths are in millimeters, up to 2000, and `#` starts a comment. examples/ has 
 |-|-|
 | `point HEIGHT DIAMETER` | A measurement of the outside. Give two or more, from the foot up. The wall curves smoothly through each, unless you add `corner`. |
 | `stamp NAME SHAPE WIDTHxHEIGHT` | A stamp, at least 1 mm each way. Add `depth MM` if it reaches more or less than 1 mm into the clay. A deeper stamp can go on a tighter curve. |
-| `shape NAME X,Y X,Y X,Y ...` | A shape of your own, by its corners, in any units, with y running up. Put it before its stamp. |
+| `shape NAME X,Y X,Y X,Y ...` | A shape of your own, by its corners, in any units, with y running up. The outline may cross itself, but the corners can't all lie on one straight line. Put it before its stamp. |
 | `symmetry NUMBER` | Every count is a multiple of this, from 1 to 360. The default is 6. |
 | `gap MM` | The least clay between impressions. The default is 2. |
 | `margin MM` | What's left plain at the foot and the lip. The default is 5. |

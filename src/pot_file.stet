@@ -96,8 +96,7 @@ fn Reading.add_shape(edit self, name: Str, corners: [Str]) {
       else fail BadLine { message: "expected a corner such as 3,4.5, not {corner}" }
   })
 
-  @drawn_shapes[name] = Shape.of([outline])
-    else fail BadLine { message: "the shape needs both a width and a height" }
+  @drawn_shapes[name] = Shape.of([outline]) catch flaw { fail BadLine { message: flaw.message } }
 }
 
 fn Reading.shape_named(self, name: Str) -> Shape? {

@@ -11,23 +11,41 @@ pub type Outline = List<Point>
 // The outlines exactly fill a square from -0.5 to 0.5, so a stamp's size is its shape's size.
 pub type Shape { pub readonly outlines: List<Outline> }
 
-// Accepts outlines in any units. Returns none unless they have both a width and a height.
-pub fn Shape.of(outlines: [Outline]) -> Shape? {
+pub table Flaw | message: Str {
+  no_size      | "the shape needs both a width and a height"
+  straight     | "the shape's corners all lie on one straight line"
+}
+
+// Accepts outlines in any units.
+pub fn Shape.of(outlines: [Outline]) -> Shape {
   points = outlines.flat_map(outline => outline)
-  var low = try points.first(), high = low
+  var low = points.first() else fail Flaw.no_size
+  var high = low
   for point in points {
-    if not point.is_finite() { return none }
+    if not point.is_finite() { fail Flaw.no_size }
     low = low.min(point)
     high = high.max(point)
   }
 
   size = high - low
-  if not (size.is_finite() and size.x > 0.0 and size.y > 0.0) { return none }
-  Shape {
+  if not (size.is_finite() and size.x > 0.0 and size.y > 0.0) { fail Flaw.no_size }
+  shape = Shape {
     outlines: outlines.map(
       outline => outline.map(point => (point - low).over(size) - vec2(0.5, 0.5))
     ),
   }
+
+  // A corner such as 0.1,0.3 was rounded as it was read, by more the further it is from 0,0.
+  rounding = low.abs().max(high.abs()).over(size).scale(5.0 * F64.epsilon())
+  if shape.is_straight(rounding.x + rounding.y) { fail Flaw.straight }
+  shape
+}
+
+// A straight line that fills the square is one of its two diagonals.
+fn Shape.is_straight(self, tolerance: F64) -> Bool {
+  [1.0, -1.0].any(slope => {
+    @outlines.all(outline => outline.all(point => point.y.is_near(slope * point.x, tolerance)))
+  })
 }
 
 // The shapes that a potter can name without drawing them.
@@ -59,7 +77,7 @@ pub fn Stock.shape(self) -> Shape {
     :rosette => List.filled_by(8, i => petal(F64(i) / 8.0)) + [circle(0.17)]
   }
 
-  Shape.of(outlines) else panic("a stock shape has a width and a height")
+  Shape.of(outlines) catch _ { panic("a stock shape has an area") }
 }
 
 fn polygon(corners: [(Int, Int)]) -> Outline { corners.map(((x, y)) => vec2(F64(x), F64(y))) }
@@ -112,7 +130,7 @@ test "a drawn shape may be in any units" {
 }
 
 test "a shape needs a width and a height" {
-  expect Shape.of([]) is none
-  expect Shape.of([polygon([(0, 1), (1, 1), (2, 1)])]) is none
-  expect Shape.of([[vec2(0.0, 0.0), vec2(1.0, 1.0), vec2(F64.nan(), 0.0)]]) is none
+  expect Shape.of([]) fails :no_size
+  expect Shape.of([polygon([(0, 1), (1, 1), (2, 1)])]) fails :no_size
+  expect Shape.of([[vec2(0.0, 0.0), vec2(1.0, 1.0), vec2(F64.nan(), 0.0)]]) fails :no_size
 }
