@@ -36,6 +36,45 @@ test "the command line's symmetry replaces the file's" with scenarios {
   })
 }
 
+fn expect_printed(pot: Str, expected: Str) {
+  with_tool(() => {
+    write_file("a.pot", pot)
+    expect run_command("a.pot out") == CommandResult { stdout: expected }
+  })
+}
+
+const no_tiles = """
+  Pot: no stamp fits this pot, so it's left plain
+
+  Where each stamp fits, in mm along the wall from the foot:
+    tile: nowhere, since the wall is too curved, narrow or short
+
+  """
+
+fn ring_of_tiles(count: Int, symmetry: Int, gap: Str) -> Text {
+  """
+    Pot: 1 ring, {count} impressions, symmetry {symmetry}, every count a multiple of {count}
+
+    ring  stamp  count  on the spokes  height  along wall  least gap
+       1  tile      {count}  impression       10.0        10.0        {gap}
+
+    Where each stamp fits, in mm along the wall from the foot:
+      tile: 5.0 to 15.0
+
+    """
+}
+
+test "a narrow neck gets as many impressions as fit at their full depth" with scenarios {
+  (lines, expected) = each(
+    ("symmetry 2\ngap 0\nstamp tile square 10x10 depth 3", ring_of_tiles(10, 2, "2.5")),
+    ("symmetry 12\ngap 0\nstamp tile square 10x10 depth 3", "{no_tiles}"),
+    ("symmetry 12\ngap 0\nstamp tile square 10x10 depth 1", ring_of_tiles(12, 12, "0.4")),
+    ("symmetry 2\nstamp tile square 10x10 depth 3", ring_of_tiles(10, 2, "2.5")),
+    ("symmetry 2\nshape bow 0,0 2,2 2,0 0,2\nstamp tile bow 10x10", ring_of_tiles(10, 2, "2.5")),
+  )
+  expect_printed("point 0 40\npoint 20 40\n{lines}", expected)
+}
+
 test "both saved drawings are of the plan that's printed" with scenarios {
   pot = pot_file.parse("symmetry 5\n{cup}") catch _ { panic("the cup is well formed") }
   plan = search.best_plan(pot)
