@@ -59,7 +59,10 @@ pub fn press(wall: Wall, stamp: Stamp, center: Int, allowance: F64 = -2.0) -> Im
         }
 
         if F64(direction) * offset.dot(up) >= half_height { break }
-        next = (distance + direction * stride).clamp(0, wall.length)
+
+        // In a hollow, the stamp first touches at its very end, so that gets a closer look.
+        step = if F64(direction) * offset.dot(up) > half_height - F64(stride) { 1 } else { stride }
+        next = (distance + direction * step).clamp(0, wall.length)
         if next == distance { return none }
         distance = next
       }
@@ -67,6 +70,16 @@ pub fn press(wall: Wall, stamp: Stamp, center: Int, allowance: F64 = -2.0) -> Im
   }
 
   Imprint { touches }
+}
+
+// Returns how far the stamp has sunk below its center, once it has gone in by its depth from where
+// it first touches. It's `allowance` longer at each end, if the pot has room for that. A longer
+// stamp touches sooner, so by default this errs on the shallow side.
+pub fn full_depth(wall: Wall, stamp: Stamp, center: Int, allowance: F64 = 2.0) -> F64 {
+  imprint = press(wall, stamp, center, allowance)
+    else press(wall, stamp, center)
+    else panic("the stamp lies on the wall")
+  F64(stamp.depth) - imprint.range(touch => touch.elevation).1
 }
 
 // Returns the distances from the foot of all the stations that a stamp passes through, anywhere on

@@ -191,6 +191,29 @@ test "in a full ring, stamps that are pressed in don't meet under the surface" (
   }
 }
 
+fn expect_neighbors_apart(pot: Pot) {
+  for band in all_bands(pot) {
+    stamp = pot.stamps[band.stamp]
+    sunk = imprints.full_depth(pot.wall, stamp, band.center)
+    angle = imprints.corner_angle(pot.wall, stamp, band.center, sunk - 2.0)
+    expect angle <= pi / F64(band.capacity)
+
+    // One more would be short of the gap on the surface, or meet its neighbors below it.
+    radius = pot.wall.narrowest(band.low, band.high)
+    if band.capacity == capacity(stamp.width, pot.spacing.gap, radius) { continue }
+    deeper = imprints.full_depth(pot.wall, stamp, band.center, allowance: -4.0) + 2.0
+    expect imprints.corner_angle(pot.wall, stamp, band.center, deeper) > pi / F64(band.capacity + 1)
+  }
+}
+
+test "a band holds as many as stay apart at their full depth, where they need no gap" (
+  sketch: Sketch,
+) {
+  pot = sketch.pot()
+  expect_neighbors_apart(pot)
+  expect_neighbors_apart(Pot { ..pot, spacing: pots.Spacing { symmetry: 1, gap: 0, margin: 0 } })
+}
+
 // The planner errs on the safe side, by adding the worst curve along a band to the worst around it.
 // That at most doubles the depth that's needed, unless the stamp is wider than the wall's radius.
 test "a stamp may go wherever the wall is plainly flat and roomy enough" (sketch: Sketch) {
