@@ -37,6 +37,9 @@
 - A stamp is pressed straight in, and all of it has to land on the wall, so no corner hangs past a
   rim or a shoulder that it can't reach. Flatness is judged over the whole band at its narrowest
   radius, so a stamp that would only just fit may be refused.
+- A stamp's full depth is its whole rectangle, pressed straight in by its `depth` from where it
+  first touches the wall. Down there, impressions may touch. The gap is only kept on the surface.
+- No ring goes where its stamp, at its full depth, would get as far as the pot's axis.
 - No ring goes where its stamp would cut another part of the pot, as deep in a groove or under a
   rim.
 - A ring can slide along any one of its stamp's listed zones. Two zones may overlap at a shoulder,

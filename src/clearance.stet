@@ -1,5 +1,7 @@
-// Whether a stamp can be pressed in without cutting some other part of the pot, such as the far
-// side of a groove. The stamp is taken to be only as thick as it's deep, with no handle.
+// Where a stamp first touches the wall, and whether it can be pressed in without cutting some other
+// part of the pot, such as the far side of a groove. The stamp is taken to be only as thick as it's
+// deep, with no handle.
+import arrays
 import vectors { vec2 }
 import ./faces { Face }
 import ./lengths { Length }
@@ -30,19 +32,56 @@ fn ends_of(station: Station, face: Face) -> [Point; 2] {
   [nearest, nearest - vec2(F64(fall), 0.0)]
 }
 
+// Returns how far outward each piece of the wall stands, if it's in line with the face. A piece
+// runs from one station to the next, under the face's middle or under its sides. The rest of the
+// wall lies between those two.
+fn pieces_in_line(face: Face, stations: [Station]) -> List<Span> {
+  (up, outward) = (face.up(), face.outward())
+  places = stations.map(station => {
+    arrays.map(ends_of(station, face), point => vec2(point.dot(up), point.dot(outward)))
+  })
+
+  // Stations are rounded to the micrometer, and a wall that's that near an end only grazes it.
+  reach = F64(face.height) / 2.0 - 1.0
+  var pieces = List<Span>()
+  for i in 1..places.size {
+    for lane in 0..2 {
+      if clipped(places[i - 1][lane], places[i][lane], reach) is some(piece) { pieces.push(piece) }
+    }
+  }
+
+  pieces
+}
+
+// Returns the span of y, over the part of a straight line whose x is within `reach` of 0.
+fn clipped(a: Point, b: Point, reach: F64) -> Span? {
+  (left, right) = if a.x <= b.x { (a, b) } else { (b, a) }
+  if right.x < -reach or reach < left.x { return none }
+  run = right.x - left.x
+  from = if left.x < -reach { left.mix(right, (-reach - left.x) / run) } else { left }
+  to = if reach < right.x { left.mix(right, (reach - left.x) / run) } else { right }
+  Span { low: min(from.y, to.y), high: max(from.y, to.y) }
+}
+
+// Returns how far in front of its center the face is, when it first touches its band. The band may
+// run on past the face's ends, and what's there doesn't stop it.
+pub fn first_touch(face: Face, band: [Station]) -> F64 {
+  var touch = 0.0
+  for piece in pieces_in_line(face, band) { touch = max(touch, piece.high) }
+
+  touch
+}
+
 // Whether the stamp misses all of the wall but the band from `low` to `high`. It starts out resting
 // on its center, and sinks until it reaches all of the band.
 pub fn is_unobstructed(face: Face, depth: Length, wall: Wall, low: Size, high: Size) -> Bool {
-  up = face.up()
-  outward = vec2(up.y, -up.x)
+  (up, outward) = (face.up(), face.outward())
   var floor = 0.0
   for station in wall.between(low, high) {
     floor = min(floor, span_of(ends_of(station, face), outward).low)
   }
 
-  end = up.scale(F64(face.height) / 2.0)
-  (back, front) = (outward.scale(F64(depth)), outward.scale(floor))
-  corners = [back + end, back - end, front + end, front - end]
+  corners = face.swept(F64(depth), floor)
 
   // A level line cuts that rectangle if it's at the same height, and overlaps it both ways.
   (length, thickness) = (span_of(corners, up), span_of(corners, outward))

@@ -55,6 +55,20 @@ pub fn Face.up(self) -> walls.Point {
   vec2(F64(@run), F64(@rise)).normalize() else panic("a face has a direction")
 }
 
+// Returns the direction straight out from the wall. A stamp is pressed the opposite way.
+pub fn Face.outward(self) -> walls.Point {
+  up = @up()
+  vec2(up.y, -up.x)
+}
+
+// Returns the corners of the rectangle that the face sweeps, between two distances outward. All are
+// measured from its center.
+pub fn Face.swept(self, from: F64, to: F64) -> [walls.Point; 4] {
+  end = @up().scale(F64(@height) / 2.0)
+  (start, stop) = (@outward().scale(from), @outward().scale(to))
+  [start + end, start - end, stop - end, stop + end]
+}
+
 // Returns the distance from the foot at which the wall comes out from under one end of the face,
 // corners and all. Returns none if it never does, or gets narrower than the face first.
 //
@@ -120,14 +134,6 @@ pub fn Face.lies_flat_on(self, under: [Station], radius: Radius, depth: Length) 
 // Both sides of a thin flange lie close to one line, but a stamp can only reach one of them.
 fn Face.is_folded(self, under: [Station]) -> Bool {
   any i in 1..under.size { @along(under[i]) < @along(under[i - 1]) }
-}
-
-// Returns how near the pot's axis the face's inner end comes, once it has sunk to the lowest of the
-// wall that's under it. It's rounded down.
-pub fn Face.pressed_radius(self, under: [Station]) -> Int {
-  scale = @scale_rounded_down()
-  sunk = (-@elevations(under).0).ceil_div(scale)
-  @center.radius - (sunk * @rise + @height.ceil_div(2) * @run.abs()).ceil_div(scale)
 }
 
 // Returns the least and the greatest, of the stations and the face's center.

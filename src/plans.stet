@@ -1,5 +1,7 @@
 // A plan is the rings that go on a pot. This module has the rules that every plan has to meet,
 // however it was found, and the picture, the wheel and the report only take a Plan.
+import ./clearance
+import ./cuts
 import ./faces { Face }
 import ./pots { Pot, Stamp }
 import ./rhythm { Division }
@@ -16,6 +18,8 @@ pub type Plan { pub readonly pot: Pot, pub readonly rings: List<Ring> }
   claim every ring in @rings { is_flat_enough(@pot, ring.band) }
   claim every ring in @rings { has_room(@pot, ring) }
   claim every ring in @rings { neighbors_are_apart(@pot, ring) }
+  claim every ring in @rings { is_cut_to_full_depth(@pot, ring.band) }
+  claim every ring in @rings { ring.division.count * ring.band.cut.angle <= cuts.whole_turn }
   claim every i in 1..@rings.size { rhythm.nests(@rings[i - 1].division, @rings[i].division) }
 
   // No ring comes within the gap of any ring below it.
@@ -98,6 +102,14 @@ spec fn is_flat_enough(pot: Pot, band: Band) -> Bool {
     and face.reaches_all_of(pot.wall.between(band.low, band.high), pot.stamps[band.stamp].depth)
 }
 
+// The band's cut is the one that its own stamp makes there.
+spec fn is_cut_to_full_depth(pot: Pot, band: Band) -> Bool {
+  opaque
+  face = face_on(pot, band) else return false
+  touch = clearance.first_touch(face, pot.wall.between(band.low, band.high))
+  cuts.press(face, touch, pot.stamps[band.stamp].depth) == band.cut
+}
+
 // At the band's narrow edge, the gap is left between the arcs that the impressions cover.
 spec fn neighbors_are_apart(pot: Pot, ring: Ring) -> Bool {
   band = ring.band
@@ -129,6 +141,8 @@ fn is_sound(pot: Pot, ring: Ring) -> Bool {
   claim if result { is_flat_enough(pot, ring.band) }
   claim if result { has_room(pot, ring) }
   claim if result { neighbors_are_apart(pot, ring) }
+  claim if result { is_cut_to_full_depth(pot, ring.band) }
+  claim if result { ring.division.count * ring.band.cut.angle <= cuts.whole_turn }
 
   ring.band.stamp < pot.stamps.size
     and zones.band_at(pot, ring.band.stamp, ring.band.center) == ring.band

@@ -1,5 +1,6 @@
 // Finds where each stamp can go, and how many impressions fit around the pot there.
 import ./clearance
+import ./cuts { Cut }
 import ./faces
 import ./lengths { Extent, Length, millimeter }
 import ./pots { Pot }
@@ -11,7 +12,8 @@ pub data Band {
   low: Size,
   center: Size,
   high: Size,
-  capacity: Size,  // the most impressions that fit around its narrow edge
+  capacity: Size,  // the most impressions that fit, both at its narrow edge and at their full depth
+  cut: Cut,
 }
 
 // Pi is rounded down, so that no ring counts on clay that isn't there.
@@ -68,15 +70,10 @@ pub fn band_at(pot: Pot, stamp_index: Size, center: Size) -> Band? {
   if not face.lies_flat_on(under, radius, stamp.depth) { return none }
   if not clearance.is_unobstructed(face, stamp.depth, pot.wall, low, high) { return none }
 
-  // To reach the bottom of a hollow, the stamp sinks in at its ends. There has to be room down
-  // there, as well as on the surface.
-  pressed_radius = try Radius.of(face.pressed_radius(under))
-  room = min(
-    capacity(stamp.width, pot.spacing.gap, radius),
-    capacity(stamp.width, pot.spacing.gap, pressed_radius),
-  )
+  cut = try cuts.press(face, clearance.first_touch(face, under), stamp.depth)
+  room = min(capacity(stamp.width, pot.spacing.gap, radius), cut.capacity())
   if room < pot.spacing.symmetry { return none }
-  Band { stamp: stamp_index, low, center, high, capacity: room }
+  Band { stamp: stamp_index, low, center, high, capacity: room, cut }
 }
 
 // Returns every band that's centered on a whole millimeter, in order of their lower edges.

@@ -8,8 +8,9 @@ fn zones_in(text: Str) -> List<(Int, Int)> {
 
 test "a mug takes a small stamp from margin to margin" {
   expect zones_in("{mug}stamp a square 10x10") == [(5, 95)]
-  expect band_at(samples.pot("{mug}stamp a square 10x10"), 0, 50_000)
-    == Band { stamp: 0, low: 45_000, center: 50_000, high: 55_000, capacity: 20 }
+  band = band_at(samples.pot("{mug}stamp a square 10x10"), 0, 50_000)
+  expect band
+    is some(Band { stamp: 0, low: 45_000, center: 50_000, high: 55_000, capacity: 20, .. })
 }
 
 // A chord of 17.78 mm is 1 mm from a circle of radius 40 mm.
@@ -189,6 +190,15 @@ test "in a full ring, stamps that are pressed in don't meet under the surface" (
     angle = imprints.corner_angle(pot.wall, stamp, band.center, imprint.sunk())
     expect angle <= pi / F64(band.capacity)
   }
+}
+
+// At a depth of 3 mm, the four faces make a square.
+test "at their full depth, neighbors may touch" {
+  neck = "symmetry 1\ngap 0\npoint 0 16\npoint 20 16\nstamp a square 10x10"
+  expect band_at(samples.pot("{neck} depth 3"), 0, 10_000)?.capacity == 4
+  expect band_at(samples.pot("{neck} depth 3.001"), 0, 10_000)?.capacity == 3
+  expect band_at(samples.pot("{neck} depth 7.999"), 0, 10_000)?.capacity == 2
+  expect band_at(samples.pot("{neck} depth {each(8, 17, 2000)}"), 0, 10_000) is none
 }
 
 fn expect_neighbors_apart(pot: Pot) {
