@@ -75,6 +75,11 @@ test "a narrow neck gets as many impressions as fit at their full depth" with sc
   expect_printed("point 0 40\npoint 20 40\n{lines}", expected)
 }
 
+test "a sharp rim is left plain, if the stamp would come out on its other side" with scenarios {
+  rim = "point 0 60\npoint 20 160 corner\npoint 40 60\n"
+  expect_printed("margin 43\n{rim}stamp tile square 10x9 depth 3\n", no_tiles)
+}
+
 test "both saved drawings are of the plan that's printed" with scenarios {
   pot = pot_file.parse("symmetry 5\n{cup}") catch _ { panic("the cup is well formed") }
   plan = search.best_plan(pot)

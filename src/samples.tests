@@ -12,6 +12,9 @@ pub const mug = "point 0 80\npoint 100 80\n"
 // Two cones, each 50 mm along its slope, that meet at a sharp shoulder.
 pub const bicone = "point 0 80\npoint 40 140 corner\npoint 80 80\n"
 
+// Its sharp shoulder is 79 mm along the wall.
+pub const seed_jar = "point 0 80\npoint 45 210 corner\npoint 70 50\nstamp bar square 13x4 depth 3\n"
+
 // A round jar with a tight shoulder and a waisted neck.
 pub const jar = """
   point 0 76

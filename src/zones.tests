@@ -181,6 +181,11 @@ test "a stamp isn't used where it would have to sink right through a thin rim" {
   expect_cuts_inside_their_bands(samples.pot("{rim}symmetry 1\nstamp a square 3x13 depth 0.2"))
 }
 
+// The slopes meet at 52 degrees, so they're 3 mm apart at 2.3 mm from the shoulder.
+test "a zone stops short of where its stamp would come out under a shoulder" {
+  expect zones_in(samples.seed_jar) == [(6, 76), (81, 157)]
+}
+
 // With no gap, there's nothing to spare.
 test "in a full ring, stamps that are pressed in don't meet under the surface" (sketch: Sketch) {
   pot = Pot { ..sketch.pot(), spacing: pots.Spacing { symmetry: 1, gap: 0, margin: 0 } }
