@@ -73,3 +73,24 @@ pub fn Sketch.pot(self, lift: Int = 0) -> Pot {
 
   pot(text)
 }
+
+type Slope = Int where 5 <= it <= 85
+
+// Few sketches have a sharp shoulder. This is two cones that meet at one, at any angle.
+pub data Shoulder { degrees_below: Slope, degrees_above: Slope, length: Tenths, rest: Sketch }
+
+// Each cone is 20 to 24 mm long, and the stamps are short and deep.
+pub fn Shoulder.pot(self) -> Pot {
+  length = 20.0 + F64(@length) / 10.0
+  (below, above) = (F64(@degrees_below).to_radians(), F64(@degrees_above).to_radians())
+  widest = F64(@rest.foot) + 2.0 * length
+  var text = "symmetry {@rest.symmetry}\ngap {@rest.gap}e-1\nmargin {@rest.margin}e-1\n"
+  text += "point 0 {widest - 2.0 * length * below.cos()}\n"
+  text += "point {length * below.sin()} {widest} corner\n"
+  text += "point {length * (below.sin() + above.sin())} {widest - 2.0 * length * above.cos()}\n"
+  for i, (width, tall, depth) in @rest.stamps {
+    text += "stamp s{i} square {width}x{tall / 3} depth {depth + 20}e-1\n"
+  }
+
+  pot(text)
+}

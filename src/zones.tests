@@ -165,15 +165,19 @@ test "a stamp isn't used where its corners hang over a shoulder that they can't 
 fn expect_cuts_inside_their_bands(pot: Pot) {
   for band in all_bands(pot) {
     stamp = pot.stamps[band.stamp]
-    imprint = imprints.press(pot.wall, stamp, band.center) else panic("it's on the pot")
-    for distance in imprints.cuts(pot.wall, stamp, band.center, imprint.sunk(), allowance: -2.0) {
+    sunk = imprints.full_depth(pot.wall, stamp, band.center)
+    for distance in imprints.cuts(pot.wall, stamp, band.center, sunk, allowance: -2.0) {
       expect band.low <= distance <= band.high
     }
   }
 }
 
-test "wherever a stamp may go, it cuts no part of the pot outside its band" (sketch: Sketch) {
+test "at its full depth, a stamp cuts no part of the pot outside its band" (sketch: Sketch) {
   expect_cuts_inside_their_bands(sketch.pot())
+}
+
+test "nor does it come out through the other side of a shoulder" (shoulder: samples.Shoulder) {
+  expect_cuts_inside_their_bands(shoulder.pot())
 }
 
 test "a stamp isn't used where it would have to sink right through a thin rim" {
