@@ -16,6 +16,7 @@
    stamp stays plain.
 5. Neighboring rings nest, and the pattern lines up from foot to neck.
 6. The picture and the wheel show the same rings as the plan, with a mark for every impression.
+7. No stamp, at its full depth, cuts or comes out through another part of the wall.
 
 ## Other rules that a user would notice
 - Rings nest by their stagger, each in a band of its own. Each motif of the sparser ring sits
@@ -40,8 +41,8 @@
 - A stamp's full depth is its whole rectangle, pressed straight in by its `depth` from where it
   first touches the wall. Down there, impressions may touch. The gap is only kept on the surface.
 - No ring goes where its stamp, at its full depth, would get as far as the pot's axis.
-- No ring goes where its stamp would cut another part of the pot, as deep in a groove or under a
-  rim.
+- A stamp's zones leave out any place where it would cut or come out through another part of the
+  wall, as deep in a groove, under a rim or beside a sharp shoulder.
 - A ring can slide along any one of its stamp's listed zones. Two zones may overlap at a shoulder,
   where the stamp can hang a little way over from either side, but can't lie across.
 - Margins, and the gap between rings, are measured along the wall.

@@ -73,31 +73,28 @@ pub fn first_touch(face: Face, band: [Station]) -> F64 {
 }
 
 // Whether the stamp misses all of the wall but the band from `low` to `high`. It starts out resting
-// on its center, and sinks until it reaches all of the band.
-pub fn is_unobstructed(face: Face, depth: Length, wall: Wall, low: Size, high: Size) -> Bool {
-  (up, outward) = (face.up(), face.outward())
-  var floor = 0.0
-  for station in wall.between(low, high) {
-    floor = min(floor, span_of(ends_of(station, face), outward).low)
-  }
-
-  corners = face.swept(F64(depth), floor)
-
-  // A level line cuts that rectangle if it's at the same height, and overlaps it both ways.
-  (length, thickness) = (span_of(corners, up), span_of(corners, outward))
+// on its center, and sinks until it's `depth` past its first touch.
+pub fn is_unobstructed(
+  face: Face,
+  touch: F64,
+  depth: Length,
+  wall: Wall,
+  low: Size,
+  high: Size,
+) -> Bool {
+  thickness = Span { low: touch - F64(depth), high: F64(depth) }
+  corners = face.swept(thickness.high, thickness.low)
   (below, above) = wall.outside(low, high)
   not [below, above].any(stations => {
-    level_with(corners, stations, face).any(station => {
-      ends = ends_of(station, face)
-      span_of(ends, up).overlaps(length) and span_of(ends, outward).overlaps(thickness)
-    })
+    pieces_in_line(face, level_with(corners, stations, face))
+      .any(piece => piece.overlaps(thickness))
   })
 }
 
-// Returns the stations that are between the lowest corner and the highest.
+// Returns the stations that are between the lowest corner and the highest, and the next each way.
 fn level_with(corners: [Point], stations: [Station], face: Face) -> [Station] {
   heights = span_of(corners, vec2(0.0, 1.0))
   first = stations.partition_point(each => F64(each.height - face.center.height) <= heights.low)
-  rest = stations[first..]
-  rest[..rest.partition_point(each => F64(each.height - face.center.height) < heights.high)]
+  end = stations.partition_point(each => F64(each.height - face.center.height) < heights.high)
+  stations[max(first - 1, 0)..min(max(first, end) + 1, stations.size)]
 }

@@ -86,11 +86,12 @@ pub fn Wall.between(self, low: Int, high: Int) -> [Station] {
   @stations[low / station_spacing..high.ceil_div(station_spacing) + 1]
 }
 
-// Returns the stations that `between` leaves out: those toward the foot, and those toward the lip.
+// Returns the rest of the wall, toward the foot and toward the lip. Each part shares a station with
+// `between`.
 pub fn Wall.outside(self, low: Int, high: Int) -> ([Station], [Station]) {
   require 0 <= low <= high <= @length
 
-  (@stations[..low / station_spacing], @stations[high.ceil_div(station_spacing) + 1..])
+  (@stations[..low / station_spacing + 1], @stations[high.ceil_div(station_spacing)..])
 }
 
 // Returns the smallest radius of a band. At a waist, that's inside the band and not at an edge.

@@ -68,9 +68,11 @@ pub fn band_at(pot: Pot, stamp_index: Size, center: Size) -> Band? {
   under = pot.wall.between(low, high)
   radius = pot.wall.narrowest(low, high)
   if not face.lies_flat_on(under, radius, stamp.depth) { return none }
-  if not clearance.is_unobstructed(face, stamp.depth, pot.wall, low, high) { return none }
 
-  cut = try cuts.press(face, clearance.first_touch(face, under), stamp.depth)
+  touch = clearance.first_touch(face, under)
+  if not clearance.is_unobstructed(face, touch, stamp.depth, pot.wall, low, high) { return none }
+
+  cut = try cuts.press(face, touch, stamp.depth)
   room = min(capacity(stamp.width, pot.spacing.gap, radius), cut.capacity())
   if room < pot.spacing.symmetry { return none }
   Band { stamp: stamp_index, low, center, high, capacity: room, cut }

@@ -98,12 +98,14 @@ expect capacity(1000, 0, 770) == 4
 
 test "a wall that folds back on itself isn't flat, however thin the fold" {
   flange = "point 0 80\npoint 0.001 140 corner\npoint 0.002 80\n"
-  pot = samples.pot("{flange}stamp a square 2x10")
+  pot = samples.pot("{flange}stamp a square 2x10 depth {each(0, 1)}")
   expect band_at(pot, 0, each(26..=34) * 1000) is none
 
   // At 25 and 35, the stamp's middle just reaches the rim, so its corners hang past it.
   expect band_at(pot, 0, each(25, 35) * 1000) is none
-  expect band_at(pot, 0, each(24, 36) * 1000) is not none
+
+  // Further in it's flat, but a stamp with any depth goes right through it.
+  expect (band_at(pot, 0, each(24, 36) * 1000) is none) == (pot.stamps[0].depth > 0)
 }
 
 test "nor is a thin pleat, though the wall comes out from under both ends of the stamp" {
@@ -111,8 +113,10 @@ test "nor is a thin pleat, though the wall comes out from under both ends of the
   pot = samples.pot("{pleat}stamp a square 2x20")
   expect band_at(pot, 0, each(21..=42) * 1000) is none
 
-  // These end where the pleat's layers start to lie over one another.
-  expect band_at(pot, 0, each(17, 46) * 1000) is not none
+  // These end where the pleat's layers start to lie over one another. At 17, the stamp's corners
+  // are just past that, and would come out through the other two.
+  expect band_at(pot, 0, 17_000) is none
+  expect band_at(pot, 0, each(16, 46) * 1000) is not none
 }
 
 // The groove's two sides are each 40 mm long, and are 2 mm apart at its mouth.
