@@ -55,6 +55,13 @@ test "a neck that only holds the symmetry's count is still decorated" {
   expect found.last() == 6 and found[0] >= 72
 }
 
+// Neither stamp comes out through the other slope, but they meet unless they're 2.3 mm from it.
+test "rings on the two sides of a shoulder are kept apart, or one is left out" {
+  pot = "{samples.bicone}gap 1\nstamp a square 10x10 depth 3\n"
+  expect counts("{pot}margin 39").size == 1
+  expect counts("{pot}margin 37").size == 2
+}
+
 test "no stretch is left plain that could take another ring" (sketch: Sketch) {
   pot = sketch.pot()
   rings = best_plan(pot).rings
