@@ -2,7 +2,7 @@
 // flat rectangle straight into the wall, in three dimensions, and looks at which points of the wall
 // are under it. It uses none of the planner's measures of room or flatness.
 import math { tau }
-import vectors { Vec3, vec3 }
+import vectors { Vec3, vec2, vec3 }
 import ./pots { Stamp }
 import ./walls { Wall }
 
@@ -112,6 +112,53 @@ pub fn corner_angle(wall: Wall, stamp: Stamp, center: Int, sunk: F64) -> F64 {
   outward = vec3(0.0, 1.0, 0.0).cross(up)
   x = profile_at(wall, center).x - sunk * outward.x - up.x.abs() * F64(stamp.height) / 2.0
   (F64(stamp.width) / 2.0).atan2(x)
+}
+
+// The space that a stamp's face passes through, from its first touch to its full depth. The corners
+// are as they look from the side, in order.
+pub type Block { corners: List<walls.Point>, width: F64 }
+
+// It's `allowance` larger on every side.
+pub fn block(wall: Wall, stamp: Stamp, center: Int, allowance: F64) -> Block {
+  slant = upward(wall, stamp, center) else panic("the stamp lies on the wall")
+  (up, inward) = (vec2(slant.x, slant.z), vec2(-slant.z, slant.x))
+  start = full_depth(wall, stamp, center, allowance) - F64(stamp.depth) - allowance
+  stop = full_depth(wall, stamp, center, -allowance) + allowance
+  end = F64(stamp.height) / 2.0 + allowance
+  corners = [(end, start), (end, stop), (-end, stop), (-end, start)].map(((along, sunk)) => {
+    profile_at(wall, center) + up.scale(along) + inward.scale(sunk)
+  })
+
+  Block { corners: if start < stop { corners } else { [] }, width: F64(stamp.width) + 2.0 * allowance }
+}
+
+// Returns the least and the greatest distance from the pot's axis, at one height.
+fn Block.radii_at(self, height: F64) -> (F64, F64)? {
+  var least = F64.infinity(), most = -F64.infinity()
+  for i, from in @corners {
+    to = @corners[(i + 1) % 4]
+    if from.y == to.y or height < min(from.y, to.y) or height > max(from.y, to.y) { continue }
+    x = from.mix(to, (height - from.y) / (to.y - from.y)).x
+    least = min(least, x)
+    most = max(most, vec2(x, @width / 2.0).length())
+  }
+
+  if least <= most { (least, most) } else { none }
+}
+
+// Whether some turn around the pot would bring part of one block into the other.
+pub fn Block.meets(self, other: Block) -> Bool {
+  heights = (@corners + other.corners).map(corner => corner.y).sorted_by(height => height)
+  for i in 1..heights.size {
+    for step in 0..=40 {
+      height = heights[i - 1] + (heights[i] - heights[i - 1]) * F64(step) / 40.0
+      mine = @radii_at(height) else continue
+      theirs = other.radii_at(height) else continue
+      if mine.0 < theirs.1 and theirs.0 < mine.1 { return true }
+    }
+  }
+
+  false
 }
 
 fn Imprint.range(self, measure: fn(Touch) -> F64) -> (F64, F64) {

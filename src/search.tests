@@ -1,7 +1,7 @@
 import math { tau }
 import vectors { Vec3, vec3 }
 import ./imprints
-import ./samples { Sketch, mug }
+import ./samples { Shoulder, Sketch, mug }
 import ./walls
 
 fn counts(text: Str) -> List<Int> {
@@ -60,6 +60,35 @@ test "rings on the two sides of a shoulder are kept apart, or one is left out" {
   pot = "{samples.bicone}gap 1\nstamp a square 10x10 depth 3\n"
   expect counts("{pot}margin 39").size == 1
   expect counts("{pot}margin 37").size == 2
+}
+
+fn block(pot: Pot, band: Band, allowance: F64) -> imprints.Block {
+  imprints.block(pot.wall, pot.stamps[band.stamp], band.center, allowance)
+}
+
+fn expect_rings_apart(pot: Pot) {
+  blocks = best_plan(pot).rings.map(ring => block(pot, ring.band, allowance: -2.0))
+  for i, upper in blocks {
+    for lower in blocks[..i] { expect not lower.meets(upper) }
+  }
+}
+
+test "at their full depth, no two rings cut the same clay" (sketch: Sketch) {
+  pot = sketch.pot()
+  expect_rings_apart(pot)
+  expect_rings_apart(Pot { ..pot, spacing: pots.Spacing { ..pot.spacing, gap: 0 } })
+}
+
+test "nor do they inside a shoulder, even with other rings between them" (shoulder: Shoulder) {
+  expect_rings_apart(shoulder.pot())
+}
+
+test "a seed jar gets rings on both slopes, which don't meet" {
+  pot = samples.pot(samples.seed_jar)
+  expect_rings_apart(pot)
+  centers = best_plan(pot).rings.map(ring => ring.band.center)
+  expect centers.count(center => center < 79_000) >= 10
+  expect centers.count(center => center > 79_000) >= 10
 }
 
 test "no stretch is left plain that could take another ring" (sketch: Sketch) {
