@@ -1,11 +1,12 @@
 # Notes
 
 ## Open questions about the spec
-- **Does "overlap" include under the surface?** Here the gap is between the marks on the surface,
-  and a stamp is taken to go in only as far as it must to leave all of its mark. Pressed to their
-  full depth, rings on the two sides of a sharp rim can meet in the clay, even with the default gap
-  and depth. They do on `point 0 60`, `point 20 160 corner`, `point 40 60`, with a 10x9 stamp. The
-  alternative is to keep rings back from such a rim, and to measure the gap at the full depth.
+- **Are the base and the inside "another part of the wall"?** Here they aren't, since the file only
+  gives the outside, from foot to lip. So a stamp may be deeper than the clay is thick, and on a wall
+  that leans in from the foot, a deep one may reach below the base unless the margin keeps it back.
+  The alternative is for the file to give the clay's thickness.
+- **Is an outline that retraces itself a mistake?** `0,0 1,0 1,1 1,0` has no area, but its corners
+  aren't on one line, so here it's accepted. The alternative is to refuse whatever fills nothing.
 
 ## Rules that must always hold
 1. No ring ends with half a space. It holds a whole number of evenly spaced impressions, and that
@@ -17,6 +18,8 @@
 5. Neighboring rings nest, and the pattern lines up from foot to neck.
 6. The picture and the wheel show the same rings as the plan, with a mark for every impression.
 7. No stamp, at its full depth, cuts or comes out through another part of the wall.
+8. With every stamp pressed to its full depth, no two impressions cut the same clay, in one ring or
+   in two.
 
 ## Other rules that a user would notice
 - Rings nest by their stagger, each in a band of its own. Each motif of the sparser ring sits
@@ -43,6 +46,12 @@
 - No ring goes where its stamp, at its full depth, would get as far as the pot's axis.
 - A stamp's zones leave out any place where it would cut or come out through another part of the
   wall, as deep in a groove, under a rim or beside a sharp shoulder.
+- Two rings are kept as far apart as their stamps need at full depth, however they're staggered. In
+  the pot's cross section, a straight line has to pass between all that one ring's stamp sweeps and
+  all that the other's does. So beside a shoulder, or on a curve with a small gap, rings may be more
+  than the gap apart, and part of a zone may stay plain.
+- Rings are placed from the foot up. Where a rim is only thick enough for rings on one side, it's
+  mostly the underside that gets them.
 - A ring can slide along any one of its stamp's listed zones. Two zones may overlap at a shoulder,
   where the stamp can hang a little way over from either side, but can't lie across.
 - Margins, and the gap between rings, are measured along the wall.

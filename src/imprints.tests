@@ -129,7 +129,10 @@ pub fn block(wall: Wall, stamp: Stamp, center: Int, allowance: F64) -> Block {
     profile_at(wall, center) + up.scale(along) + inward.scale(sunk)
   })
 
-  Block { corners: if start < stop { corners } else { [] }, width: F64(stamp.width) + 2.0 * allowance }
+  Block {
+    corners: if start < stop { corners } else { [] },
+    width: F64(stamp.width) + 2.0 * allowance,
+  }
 }
 
 // Returns the least and the greatest distance from the pot's axis, at one height.

@@ -27,6 +27,13 @@ pub type Plan { pub readonly pot: Pot, pub readonly rings: List<Ring> }
     every j in 0..i { @rings[j].band.high + @pot.spacing.gap <= @rings[i].band.low }
   }
 
+  // Nor does it cut their clay, at its full depth.
+  claim every i in 0..@rings.size {
+    every j in 0..i {
+      cuts.has_line_between(@rings[j].band.cut, @rings[i].band.cut)
+    }
+  }
+
 // Returns none if the rings break a rule.
 pub fn Plan.of(take pot: Pot, take rings: List<Ring>) -> Plan? {
   claim if result is some(plan) { identical(plan.pot, pot) and plan.rings == rings }
@@ -34,13 +41,16 @@ pub fn Plan.of(take pot: Pot, take rings: List<Ring>) -> Plan? {
   // Nothing is refused without a reason.
   claim if result is none {
     any i in 0..rings.size {
-      not is_sound(pot, rings[i]) or (i > 0 and not may_follow(pot, rings[i - 1], rings[i]))
+      not is_sound(pot, rings[i])
+        or (i > 0 and not may_follow(pot, rings[i - 1], rings[i]))
+        or runs_into(rings[..i], rings[i])
     }
   }
 
   for i, ring in rings {
     if not is_sound(pot, ring) { return none }
     if i > 0 and not may_follow(pot, rings[i - 1], ring) { return none }
+    if runs_into(rings[..i], ring) { return none }
   }
 
   Plan { pot, rings }
@@ -153,4 +163,9 @@ fn is_sound(pot: Pot, ring: Ring) -> Bool {
 fn may_follow(pot: Pot, below: Ring, above: Ring) -> Bool {
   below.band.high + pot.spacing.gap <= above.band.low
     and rhythm.nests(below.division, above.division)
+}
+
+// Inside a sharp shoulder, a ring can meet one that's several rings away along the wall.
+fn runs_into(lower: [Ring], ring: Ring) -> Bool {
+  lower.any(other => not other.band.cut.is_apart_from(ring.band.cut))
 }

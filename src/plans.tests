@@ -63,3 +63,22 @@ test "wide stamps are refused if the arcs that they cover leave less than the ga
   expect Plan.of(pot, [ring_at(pot, 20, 3, :space)]) is not none
   expect Plan.of(pot, [ring_at(pot, 20, 4, :space)]) is none
 }
+
+test "a count is refused if the impressions meet at their full depth" {
+  pot = samples.pot("symmetry 1\ngap 0\npoint 0 40\npoint 20 40\nstamp a square 10x10 depth 3")
+  expect Plan.of(pot, [ring_at(pot, 10, 10, :space)]) is not none
+  expect Plan.of(pot, [ring_at(pot, 10, 11, :space)]) is none
+}
+
+// The rim is 50 mm along the wall, and 20 mm in from there, the pot is only 4 mm thick.
+test "rings that meet in the clay are refused, even with another between them" {
+  disc = "point 0 100\npoint 5 200 corner\npoint 10 100\n"
+  pot = samples.pot("{disc}stamp deep square 4x4 depth 3\nstamp shallow square 4x4")
+  between = zones.band_at(pot, 1, 40_000) else panic("the test's band exists")
+  lower: List<Ring> = [
+    ring_at(pot, 30, 6, :space),
+    Ring { band: between, division: Division { count: 6, phase: :impression } },
+  ]
+  expect Plan.of(pot, lower + [ring_at(pot, 70, 6, :space)]) is none
+  expect Plan.of(pot, lower + [ring_at(pot, 75, 6, :space)]) is not none
+}

@@ -3,6 +3,7 @@
 // A draft is a stack of rings. Each band keeps the best few drafts that end on it, and offers them
 // to the bands that could come next. The rules decide what can come next, and the score is taste.
 import ./lengths { in_millimeters }
+import ./obstacles { Obstacle }
 import ./plans { Plan, Ring }
 import ./pots { Pot }
 import ./rhythm { Division }
@@ -20,9 +21,9 @@ data Draft { ring: Ring, below: Size?, score: F64 }
 // The best draft so far for each way to divide one band.
 type Offers = Map<Division, Draft>
 
-// The bands from `first` up to `end` could come next. They're positions in the list of all bands.
-// `capacity` is the largest of theirs.
-data Successors { first: Size, end: Size, capacity: Size }
+// The bands that could come next, by their positions in the list of all bands. `capacity` is the
+// largest of theirs.
+data Successors { bands: List<Size>, capacity: Size }
 
 pub fn best_plan(pot: Pot) -> Plan {
   claim identical(result.pot, pot)
@@ -33,7 +34,7 @@ pub fn best_plan(pot: Pot) -> Plan {
 fn best_rings(pot: Pot, bands: [Band]) -> List<Ring> {
   top = bands.map(band => band.high).max() else return []
   var offers = List.filled(bands.size, Offers())
-  for index in 0..successors(bands, 0, pot.spacing.gap).end {
+  for index in successors(bands, 0, pot.spacing.gap, []).bands {
     band = bands[index]
     for division in rhythm.openings(pot.spacing.symmetry, band.capacity) {
       ring = Ring { band, division }
@@ -43,19 +44,24 @@ fn best_rings(pot: Pot, bands: [Band]) -> List<Ring> {
   }
 
   var drafts = List<Draft>(), uses = List<List<Int>>(), finished = List<Draft>()
+  var obstacles_of = List<List<Obstacle>>()
+  lowest_cuts = obstacles.lowest_cuts(bands)
   for index, band in bands {
-    next = successors(bands, band.high + pot.spacing.gap, pot.spacing.gap)
+    first = bands.partition_point(above => above.low < band.high + pot.spacing.gap)
+    obstacle = obstacles.find(bands, lowest_cuts, index, first)
     for draft in survivors(replace(edit offers[index], Offers()), pot.spacing.symmetry) {
-      if next.first == next.end {
+      ahead = obstacles_with(obstacles_of, draft, obstacle, first)
+      next = successors(bands, first, pot.spacing.gap, ahead)
+      if next.bands.is_empty() {
         finished.push(Draft { ..draft, score: draft.score - slack_cost(top - band.high) })
         continue
       }
 
       used = uses_with(uses, draft, pot.stamps.size)
       sequels = rhythm.sequels(draft.ring.division, pot.spacing.symmetry, next.capacity)
-      for later in next.first..next.end {
+      for later in next.bands {
         above = bands[later]
-        base = draft.score - slack_cost(above.low - bands[next.first].low)
+        base = draft.score - slack_cost(above.low - bands[first].low)
         for division in sequels {
           if division.count > above.capacity { continue }
           ring = Ring { band: above, division }
@@ -66,6 +72,7 @@ fn best_rings(pot: Pot, bands: [Band]) -> List<Ring> {
 
       drafts.push(draft)
       uses.push(used)
+      obstacles_of.push(ahead)
     }
   }
 
@@ -73,18 +80,19 @@ fn best_rings(pot: Pot, bands: [Band]) -> List<Ring> {
   rings_of(best, drafts)
 }
 
-// Finds the bands that start at `floor` or above, but not so high that another ring would fit
-// below them. So a stretch is only left plain if no stamp can go there.
-fn successors(bands: [Band], floor: Int, gap: Int) -> Successors {
-  first = bands.partition_point(band => band.low < floor)
-  var end = first, ceiling = Int.max_value(), capacity = 0
-  while end < bands.size and bands[end].low < ceiling {
-    ceiling = min(ceiling, bands[end].high + gap)
-    capacity = max(capacity, bands[end].capacity)
-    end += 1
+// Finds the bands from `first` on that no obstacle rules out, but not so high that another ring
+// would fit below them. So a stretch is only left plain if no stamp can go there.
+fn successors(bands: [Band], first: Size, gap: Int, ahead: [Obstacle]) -> Successors {
+  var next = Successors { bands: [], capacity: 0 }, ceiling = Int.max_value()
+  for index in first..bands.size {
+    if bands[index].low >= ceiling { break }
+    if ahead.any(obstacle => obstacle.rules_out(bands, index)) { continue }
+    ceiling = min(ceiling, bands[index].high + gap)
+    next.capacity = max(next.capacity, bands[index].capacity)
+    next.bands.push(index)
   }
 
-  Successors { first, end, capacity }
+  next
 }
 
 fn offer(edit offers: Offers, draft: Draft) {
@@ -108,6 +116,23 @@ fn uses_with(uses: [List<Int>], draft: Draft, stamp_count: Size) -> List<Int> {
   var used = if draft.below is some(below) { copy uses[below] } else { List.filled(stamp_count, 0) }
   used[draft.ring.band.stamp] += 1
   used
+}
+
+// Returns the obstacles that a draft's rings put in the way of the bands from `first` on, given
+// those of earlier drafts, and of its own top ring.
+fn obstacles_with(
+  earlier: [List<Obstacle>],
+  draft: Draft,
+  own: Obstacle?,
+  first: Size,
+) -> List<Obstacle> {
+  var ahead = List<Obstacle>()
+  if draft.below is some(below) {
+    ahead = earlier[below].filter(obstacle => obstacle.last >= first)
+  }
+
+  if own is some(obstacle) { ahead.push(obstacle) }
+  ahead
 }
 
 fn rings_of(top: Draft, drafts: [Draft]) -> List<Ring> {

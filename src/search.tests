@@ -87,18 +87,35 @@ test "a seed jar gets rings on both slopes, which don't meet" {
   pot = samples.pot(samples.seed_jar)
   expect_rings_apart(pot)
   centers = best_plan(pot).rings.map(ring => ring.band.center)
-  expect centers.count(center => center < 79_000) >= 10
+  expect centers.count(center => center < 79_000) >= 9
   expect centers.count(center => center > 79_000) >= 10
 }
 
-test "no stretch is left plain that could take another ring" (sketch: Sketch) {
-  pot = sketch.pot()
+fn expect_no_room_for_another_ring(pot: Pot) {
   rings = best_plan(pot).rings
   for band in zones.all_bands(pot) {
-    expect rings.any(ring => {
+    is_taken = rings.any(ring => {
       ring.band.low < band.high + pot.spacing.gap and band.low < ring.band.high + pot.spacing.gap
     })
+
+    if is_taken { continue }
+
+    // The planner takes a cut's outline to be straight from corner to corner.
+    pressed = block(pot, band, allowance: 100.0)
+    expect rings.any(ring => block(pot, ring.band, allowance: 100.0).meets(pressed))
   }
+}
+
+test "no stretch is left plain that could take another ring" (sketch: Sketch) {
+  expect_no_room_for_another_ring(sketch.pot())
+}
+
+test "nor is one beside a shoulder" (shoulder: Shoulder) {
+  expect_no_room_for_another_ring(shoulder.pot())
+}
+
+test "with no gap, the rings on an upright wall touch all the way down" {
+  expect counts("{mug}gap 0\nstamp a square 10x10 depth 3").size == 9
 }
 
 // A stamp held flat against the wall. `across` and `up` reach from its center to its edges.
