@@ -37,17 +37,19 @@ fn ends_of(station: Station, face: Face) -> [Point; 2] {
 // wall lies between those two.
 fn pieces_in_line(face: Face, stations: [Station]) -> List<Span> {
   (up, outward) = (face.up(), face.outward())
-  places = stations.map(station => {
-    arrays.map(ends_of(station, face), point => vec2(point.dot(up), point.dot(outward)))
-  })
 
   // Stations are rounded to the micrometer, and a wall that's that near an end only grazes it.
   reach = F64(face.height) / 2.0 - 1.0
-  var pieces = List<Span>()
-  for i in 1..places.size {
-    for lane in 0..2 {
-      if clipped(places[i - 1][lane], places[i][lane], reach) is some(piece) { pieces.push(piece) }
+  var pieces = List<Span>(), previous: [Point; 2]? = none
+  for station in stations {
+    ends = arrays.map(ends_of(station, face), end => vec2(end.dot(up), end.dot(outward)))
+    if previous is some(starts) {
+      for lane in 0..2 {
+        if clipped(starts[lane], ends[lane], reach) is some(piece) { pieces.push(piece) }
+      }
     }
+
+    previous = ends
   }
 
   pieces

@@ -67,7 +67,9 @@ pub fn Cut.heights(self) -> (Int, Int) { @extent(0, 1) }
 pub fn Cut.is_apart_from(self, other: Cut) -> Bool {
   claim if result { has_line_between(self, other) }
 
+  // Most are plainly above one another or, on a plate, inside one another.
   is_parted(self, other, 0, 1)
+    or is_parted(self, other, 1, 0)
     or is_parted_by_a_side(self, other)
     or is_parted_by_a_side(other, self)
 }

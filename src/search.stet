@@ -15,8 +15,9 @@ const beam_width = 12
 // Otherwise one would be slipped in as a bridge between two counts that share no rhythm.
 const sparse_ring_cost = 1e9
 
-// The top ring of a draft. `below` is the position of the draft that it extends.
-data Draft { ring: Ring, below: Size?, score: F64 }
+// The top ring of a draft. `band` is a position in the list of all bands, which are too large to
+// copy into every offer. `below` is the position of the draft that it extends.
+data Draft { band: Size, division: Division, below: Size?, score: F64 }
 
 // The best draft so far for each way to divide one band.
 type Offers = Map<Division, Draft>
@@ -37,9 +38,8 @@ fn best_rings(pot: Pot, bands: [Band]) -> List<Ring> {
   for index in successors(bands, 0, pot.spacing.gap, []).bands {
     band = bands[index]
     for division in rhythm.openings(pot.spacing.symmetry, band.capacity) {
-      ring = Ring { band, division }
-      score = worth(pot, ring, 0) - slack_cost(band.low - bands[0].low)
-      offer(edit offers[index], Draft { ring, below: none, score })
+      score = worth(pot, band, division, 0) - slack_cost(band.low - bands[0].low)
+      offer(edit offers[index], Draft { band: index, division, below: none, score })
     }
   }
 
@@ -57,16 +57,17 @@ fn best_rings(pot: Pot, bands: [Band]) -> List<Ring> {
         continue
       }
 
-      used = uses_with(uses, draft, pot.stamps.size)
-      sequels = rhythm.sequels(draft.ring.division, pot.spacing.symmetry, next.capacity)
+      used = uses_with(uses, draft, band.stamp, pot.stamps.size)
+      sequels = rhythm.sequels(draft.division, pot.spacing.symmetry, next.capacity)
       for later in next.bands {
         above = bands[later]
         base = draft.score - slack_cost(above.low - bands[first].low)
         for division in sequels {
           if division.count > above.capacity { continue }
-          ring = Ring { band: above, division }
-          score = base + worth(pot, ring, used[above.stamp]) - jump_cost(draft.ring, ring)
-          offer(edit offers[later], Draft { ring, below: drafts.size, score })
+          score = base
+            + worth(pot, above, division, used[above.stamp])
+            - jump_cost(draft.division, division)
+          offer(edit offers[later], Draft { band: later, division, below: drafts.size, score })
         }
       }
 
@@ -77,7 +78,7 @@ fn best_rings(pot: Pot, bands: [Band]) -> List<Ring> {
   }
 
   best = finished.max_by(draft => draft.score) else panic("a sparsest draft always gets through")
-  rings_of(best, drafts)
+  rings_of(best, drafts, bands)
 }
 
 // Finds the bands from `first` on that no obstacle rules out, but not so high that another ring
@@ -96,8 +97,8 @@ fn successors(bands: [Band], first: Size, gap: Int, ahead: [Obstacle]) -> Succes
 }
 
 fn offer(edit offers: Offers, draft: Draft) {
-  if offers.get(draft.ring.division) is some(rival) and rival.score >= draft.score { return }
-  offers[draft.ring.division] = draft
+  if offers.get(draft.division) is some(rival) and rival.score >= draft.score { return }
+  offers[draft.division] = draft
 }
 
 // A ring with just the symmetry's count can be followed on any band, so keeping those as well
@@ -105,16 +106,17 @@ fn offer(edit offers: Offers, draft: Draft) {
 fn survivors(offers: Offers, symmetry: pots.Symmetry) -> List<Draft> {
   var kept = List<Draft>()
   for rank, draft in offers.values().sorted_by(draft => -draft.score) {
-    if rank < beam_width or draft.ring.division.count == symmetry { kept.push(draft) }
+    if rank < beam_width or draft.division.count == symmetry { kept.push(draft) }
   }
 
   kept
 }
 
-// Returns how many of a draft's rings each stamp makes, given the same for earlier drafts.
-fn uses_with(uses: [List<Int>], draft: Draft, stamp_count: Size) -> List<Int> {
+// Returns how many of a draft's rings each stamp makes, given the same for earlier drafts. `stamp`
+// is its top ring's.
+fn uses_with(uses: [List<Int>], draft: Draft, stamp: Size, stamp_count: Size) -> List<Int> {
   var used = if draft.below is some(below) { copy uses[below] } else { List.filled(stamp_count, 0) }
-  used[draft.ring.band.stamp] += 1
+  used[stamp] += 1
   used
 }
 
@@ -135,29 +137,29 @@ fn obstacles_with(
   ahead
 }
 
-fn rings_of(top: Draft, drafts: [Draft]) -> List<Ring> {
-  var rings: List<Ring> = [top.ring], below = top.below
+fn rings_of(top: Draft, drafts: [Draft], bands: [Band]) -> List<Ring> {
+  var stack: List<Draft> = [top], below = top.below
   while below is some(index) {
-    rings.push(drafts[index].ring)
+    stack.push(drafts[index])
     below = drafts[index].below
   }
 
-  rings.reversed()
+  stack.reversed().map(draft => Ring { band: bands[draft.band], division: draft.division })
 }
 
 // A ring is worth the millimeters of wall that it decorates, if it's snug. A stamp is worth most
 // the first time, so that each gets its turn.
-fn worth(pot: Pot, ring: Ring, earlier_uses: Int) -> F64 {
-  if 2 * ring.division.count < ring.band.capacity { return -sparse_ring_cost }
+fn worth(pot: Pot, band: Band, division: Division, earlier_uses: Int) -> F64 {
+  if 2 * division.count < band.capacity { return -sparse_ring_cost }
 
-  snugness = F64(ring.division.count) / F64(ring.band.capacity)
+  snugness = F64(division.count) / F64(band.capacity)
   freshness = if earlier_uses == 0 { 2.0 } else { 1.0 / (1.0 + 0.1 * F64(earlier_uses)) }
-  in_millimeters(pot.stamps[ring.band.stamp].height) * snugness * snugness * freshness
+  in_millimeters(pot.stamps[band.stamp].height) * snugness * snugness * freshness
 }
 
 // The eye sees nesting best when the counts are equal, and hardly at all beyond three to one.
-fn jump_cost(below: Ring, above: Ring) -> F64 {
-  (a, b) = (below.division.count, above.division.count)
+fn jump_cost(below: Division, above: Division) -> F64 {
+  (a, b) = (below.count, above.count)
   match max(a, b) / min(a, b) {
     1 => 0.0
     2 => 0.7
