@@ -23,6 +23,28 @@ test "a jar gets every stamp, in snug rings" {
   expect plan.rings.all(ring => 2 * ring.division.count > ring.band.capacity)
 }
 
+const example_jar: [u8] = embed "../examples/jar.pot"
+const example_mug: [u8] = embed "../examples/mug.pot"
+
+fn rings_in_words(file: [u8]) -> Text {
+  plan = best_plan(samples.pot(file.utf8_lossy()))
+  rings = plan.rings.map(ring => {
+    "{ring.division.count} {plan.stamp_of(ring).name} at {ring.band.center / 1000}"
+  })
+
+  rings.join(", ")
+}
+
+test "the example jar and mug keep their rings" {
+  expect rings_in_words(example_jar)
+    == "24 willow at 16, 24 tooth at 32, 24 willow at 48, 24 flower at 68, 24 flower at 87, "
+      + "48 willow at 107, 24 flower at 127, 72 seed at 140, 36 willow at 154, 18 willow at 175, "
+      + "18 tooth at 191, 18 tooth at 202, 18 tooth at 213, 18 tooth at 224, 18 tooth at 235"
+  expect rings_in_words(example_mug)
+    == "12 fish at 11, 12 fish at 23, 12 fish at 35, 12 fish at 47, 12 wave at 58, 12 fish at 69, "
+      + "12 fish at 81, 24 bubble at 91"
+}
+
 test "a thin, sparse ring isn't slipped in just to change the count" {
   stamps = "stamp fish dot 18x10 depth 1.2\nstamp wave arch 13x7\nstamp bubble ring 6x6"
   found = counts("symmetry 4\ngap 1.5\npoint 0 80\npoint 100 84\n{stamps}")
@@ -98,11 +120,10 @@ fn expect_no_room_for_another_ring(pot: Pot) {
       ring.band.low < band.high + pot.spacing.gap and band.low < ring.band.high + pot.spacing.gap
     })
 
-    if is_taken { continue }
-
-    // The planner takes a cut's outline to be straight from corner to corner.
-    pressed = block(pot, band, allowance: 100.0)
-    expect rings.any(ring => block(pot, ring.band, allowance: 100.0).meets(pressed))
+    // The planner takes a cut's outline to be straight from corner to corner, so it's a little
+    // larger than the model's.
+    expect is_taken
+      or rings.any(ring => block(pot, ring.band, 100.0).meets(block(pot, band, 100.0)))
   }
 }
 
