@@ -11,6 +11,7 @@ pub const whole_turn = 1 << 40
 type Angle = Int where 1 <= it <= whole_turn / 2
 
 type Coordinate = Int where -4 * longest <= it <= 4 * longest
+type Offset = Int where -8 * longest <= it <= 8 * longest
 
 // A place in the pot's cross section, which is a circle around its axis.
 pub data Corner { radius: Coordinate, height: Coordinate }
@@ -88,16 +89,18 @@ fn is_parted_by_a_side(cut: Cut, other: Cut) -> Bool {
 }
 
 // Whether one cut ends before the other starts, in the direction that goes `out` for each `up`.
-fn is_parted(a: Cut, b: Cut, out: Int, up: Int) -> Bool {
+fn is_parted(a: Cut, b: Cut, out: Offset, up: Offset) -> Bool {
   claim if result { has_line_between(a, b) and has_line_between(b, a) }
 
   if out == 0 and up == 0 { return false }
   (a_start, a_end) = a.extent(out, up)
   (b_start, b_end) = b.extent(out, up)
+  prove if a_end <= b_start { comes_before(a, b, out, up) and comes_before(b, a, -out, -up) }
+  prove if b_end <= a_start { comes_before(b, a, out, up) and comes_before(a, b, -out, -up) }
   a_end <= b_start or b_end <= a_start
 }
 
-fn Cut.extent(self, out: Int, up: Int) -> (Int, Int) {
+fn Cut.extent(self, out: Offset, up: Offset) -> (Int, Int) {
   claim every corner in @corners {
     result.0 <= corner.radius * out + corner.height * up <= result.1
   }
