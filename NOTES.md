@@ -2,9 +2,9 @@
 
 ## Open questions about the spec
 - **Are the base and the inside "another part of the wall"?** Here they aren't, since the file only
-  gives the outside, from foot to lip. So a stamp may be deeper than the clay is thick, and on a wall
-  that leans in from the foot, a deep one may reach below the base unless the margin keeps it back.
-  The alternative is for the file to give the clay's thickness.
+  gives the outside, from foot to lip. So a stamp may be deeper than the clay is thick, and on a
+  wall that leans in from the foot, a deep one may reach below the base unless the margin keeps it
+  back. The alternative is for the file to give the clay's thickness.
 - **Is an outline that retraces itself a mistake?** `0,0 1,0 1,1 1,0` has no area, but its corners
   aren't on one line, so here it's accepted. The alternative is to refuse whatever fills nothing.
 
@@ -33,6 +33,7 @@
   number. That's the common rhythm, and it and the stagger carry on across a plain zone.
 - Every stretch that could take a ring gets one, even if the rhythm makes that ring sparse. But a
   ring that's less than half full is a last resort, and an upright wall never has one.
+- A ring is full when it has as many as fit, both on the surface and at full depth.
 - The search prefers snug rings, small jumps in count and using every stamp, but it may leave a
   stamp out. The report says so.
 - A stamp takes up its whole rectangle, whatever its shape, and always stands upright.

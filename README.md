@@ -15,7 +15,11 @@ It prints the plan, and saves two drawings in the folder that you name, replacin
   but the pot's foot may then cover the tracks.
 
 The plan's **least gap** is the clay that's left between two neighbors in a ring, measured around
-the pot at the band's narrow edge.
+the pot at the band's narrow edge, on the surface.
+
+You can press each stamp all the way in, by its depth from where it first touches. Down there,
+impressions may touch, but they don't cut the same clay, or come out through another part of the
+wall. So rings keep back from a sharp shoulder, and a narrow neck takes fewer of a deep stamp.
 
 With a symmetry of 6, six spokes run up the pot. On each spoke, every ring has the middle of an
 impression or the middle of a space, and that's what lines the pattern up.
@@ -34,10 +38,10 @@ Lengths are in millimeters, up to 2000, and `#` starts a comment. examples/ has 
 | Line | What it says |
 |-|-|
 | `point HEIGHT DIAMETER` | A measurement of the outside. Give two or more, from the foot up. The wall curves smoothly through each, unless you add `corner`. |
-| `stamp NAME SHAPE WIDTHxHEIGHT` | A stamp, at least 1 mm each way. Add `depth MM` if it reaches more or less than 1 mm into the clay. A deeper stamp can go on a tighter curve. |
+| `stamp NAME SHAPE WIDTHxHEIGHT` | A stamp, at least 1 mm each way. Add `depth MM` if it reaches more or less than 1 mm into the clay. A deeper stamp can go on a tighter curve, but needs more room in the clay. |
 | `shape NAME X,Y X,Y X,Y ...` | A shape of your own, by its corners, in any units, with y running up. The outline may cross itself, but the corners can't all lie on one straight line. Put it before its stamp. |
 | `symmetry NUMBER` | Every count is a multiple of this, from 1 to 360. The default is 6. |
-| `gap MM` | The least clay between impressions. The default is 2. |
+| `gap MM` | The least clay between impressions, on the surface. The default is 2. |
 | `margin MM` | What's left plain at the foot and the lip. The default is 5. |
 | `name WORDS` | The drawings' title. |
 
@@ -65,7 +69,10 @@ plan that passes:
 - every band is inside the margins, and at least the gap from every other, along the wall;
 - both edges of a band pass outside its stamp at true size, corners and all;
 - all over a band, within the stamp's width, the wall departs from flat by no more than its depth;
-- at a band's narrow edge, the arcs that the impressions cover leave the gap after each.
+- at a band's narrow edge, the arcs that the impressions cover leave the gap after each;
+- the angles that a ring's impressions take at their full depth add up to no more than a turn;
+- in the pot's cross section, a straight line passes between the outlines of any two rings at their
+  full depth.
 
 **Where those proofs stop:**
 - The wall is taken as given: a circle at each tenth of a millimeter along the profile, in whole
@@ -74,20 +81,21 @@ plan that passes:
 - They hold for the slant at which the planner holds the stamp. That this follows the wall is only
   tested, and so is refusing a wall that folds back on itself.
 - An arc's length comes from the library's arcsine, which they take on trust.
-- They're about the wall inside a band. That a stamp cuts no other part of the pot, such as the far
-  side of a groove, is only tested. Nothing checks that there's room for its handle.
-- They're about the marks on the wall's surface. That neighbors in a ring don't meet below it, when
-  they're pressed just far enough, is only tested. Nothing checks that they don't at their full
-  depth, or that two rings don't, on either side of a sharp rim.
+- Each ring's angle and outline at full depth come from its own stamp and band. Working them out,
+  from where the stamp first touches, is only tested, to a few micrometers.
+- They're about the wall inside a band. That a stamp at its full depth doesn't cut or come out
+  through another part of the wall, such as the far side of a groove or a shoulder, is only tested.
+  Nothing checks that there's room for its handle, or knows where the pot's inside and base are.
 - A check that refused every ring would meet them, and so would a search that found none.
 
 **Only tested,** mostly on generated pots:
 - Against a model that presses each stamp into the wall in three dimensions: that its mark stays in
   its band, that it's deep enough, that a plainly flat wall is accepted, and that the printed gap
-  is really there.
+  is really there. At full depth, that no two impressions meet, and that a band has room for as many
+  as really fit.
 - By reading the drawings back: that the picture has each ring's own stamp, at its true size and
   height, at every mark that faces you, and that the wheel has a tick for every impression.
 - The printed table and zones, reading the file, and the curve through the measurements.
 - That a failed, killed or simultaneous run never leaves the drawings of two different plans.
-- That the search always finds a plan, and leaves no usable zone plain. It looks for a handsome
+- That the search always finds a plan, and leaves no room for another ring. It looks for a handsome
   plan, and may miss the best one.
