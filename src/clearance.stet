@@ -1,7 +1,6 @@
 // Where a stamp first touches the wall, and whether it can be pressed in without cutting some other
 // part of the pot, such as the far side of a groove. The stamp is taken to be only as thick as it's
 // deep, with no handle.
-import arrays
 import vectors { vec2 }
 import ./faces { Face }
 import ./lengths { Length }
@@ -42,7 +41,8 @@ fn pieces_in_line(face: Face, stations: [Station]) -> List<Span> {
   reach = F64(face.height) / 2.0 - 1.0
   var pieces = List<Span>(), previous: [Point; 2]? = none
   for station in stations {
-    ends = arrays.map(ends_of(station, face), end => vec2(end.dot(up), end.dot(outward)))
+    [middle, side] = ends_of(station, face)
+    ends = [vec2(middle.dot(up), middle.dot(outward)), vec2(side.dot(up), side.dot(outward))]
     if previous is some(starts) {
       for lane in 0..2 {
         if clipped(starts[lane], ends[lane], reach) is some(piece) { pieces.push(piece) }

@@ -95,8 +95,14 @@ fn is_parted(a: Cut, b: Cut, out: Offset, up: Offset) -> Bool {
   if out == 0 and up == 0 { return false }
   (a_start, a_end) = a.extent(out, up)
   (b_start, b_end) = b.extent(out, up)
-  prove if a_end <= b_start { comes_before(a, b, out, up) and comes_before(b, a, -out, -up) }
-  prove if b_end <= a_start { comes_before(b, a, out, up) and comes_before(a, b, -out, -up) }
+  prove if a_end <= b_start {
+    comes_before(a, b, out, up) and comes_before(b, a, -out, -up)
+  }
+
+  prove if b_end <= a_start {
+    comes_before(b, a, out, up) and comes_before(a, b, -out, -up)
+  }
+
   a_end <= b_start or b_end <= a_start
 }
 
