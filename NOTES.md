@@ -1,12 +1,9 @@
 # Notes
 
 ## Open questions about the spec
-- **Are the base and the inside "another part of the wall"?** Here they aren't, since the file only
-  gives the outside, from foot to lip. So a stamp may be deeper than the clay is thick, and on a
-  wall that leans in from the foot, a deep one may reach below the base unless the margin keeps it
-  back. The alternative is for the file to give the clay's thickness.
-- **Is an outline that retraces itself a mistake?** `0,0 1,0 1,1 1,0` has no area, but its corners
-  aren't on one line, so here it's accepted. The alternative is to refuse whatever fills nothing.
+- **Is `nearest is along ...` measured from the ring's center, or from the place as it's written?**
+  Here it's from the center, after rounding. So if a stamp fits at 40 and 60, a ring at 50.4 is told
+  40, as a tie. The alternative would tell it 60.
 
 ## Rules that must always hold
 1. No ring ends with half a space. It holds a whole number of evenly spaced impressions, and that
@@ -20,6 +17,10 @@
 7. No stamp, at its full depth, cuts or comes out through another part of the wall.
 8. With every stamp pressed to its full depth, no two impressions cut the same clay, in one ring or
    in two.
+9. Every ring that I ask for is in the plan, with my stamp, place and count, or my file is refused.
+10. No band reaches into a plain stretch, and the program never adds a stamp where my lines forbid
+    it.
+11. My layout is never refused if some plan could keep it and the rules above.
 
 ## Other rules that a user would notice
 - Rings nest by their stagger, each in a band of its own. Each motif of the sparser ring sits
@@ -31,8 +32,17 @@
   gourd's waist, or under a flared lip, with only a few millimeters to work in.
 - From one ring to the next, the count stays the same, or is multiplied or divided by a whole
   number. That's the common rhythm, and it and the stagger carry on across a plain zone.
-- Every stretch that could take a ring gets one, even if the rhythm makes that ring sparse. But a
-  ring that's less than half full is a last resort, and an upright wall never has one.
+- Room that the layout allows is only left unused where no ring could be added and still nest,
+  however all the rings were then staggered. That holds even if the rhythm makes the ring sparse.
+  But a ring that's less than half full is a last resort, and an upright wall only has one if the
+  potter's lines force it.
+- Counts are chosen first, and the stagger last. Then each of the potter's rings, from the foot up,
+  has an impression on the spokes if all the rings can still nest.
+- A place can't be negative, but may be more than 2000, since a wall can be longer than that. A
+  stretch that's wholly past the lip, or below a raised foot, covers nothing and isn't a mistake. A
+  ring below a raised foot is one whose stamp doesn't fit there.
+- Only one mistake is reported at a time. For counts that can't nest, it names the lowest run of the
+  potter's rings that can't, leaving out any ring at either end that makes no difference.
 - A ring is full when it has as many as fit, both on the surface and at full depth.
 - The search prefers snug rings, small jumps in count and using every stamp, but it may leave a
   stamp out. The report says so.
@@ -44,6 +54,9 @@
   radius, so a stamp that would only just fit may be refused.
 - A stamp's full depth is its whole rectangle, pressed straight in by its `depth` from where it
   first touches the wall. Down there, impressions may touch. The gap is only kept on the surface.
+- The base and the inside aren't "another part of the wall". So a stamp may be deeper than the clay
+  is thick, and low on a wall that leans in, it may reach below the base.
+- An outline that retraces itself, such as `0,0 1,0 1,1 1,0`, is accepted.
 - No ring goes where its stamp, at its full depth, would get as far as the pot's axis.
 - A stamp's zones leave out any place where it would cut or come out through another part of the
   wall, as deep in a groove, under a rim or beside a sharp shoulder.
@@ -58,7 +71,8 @@
 - Margins, and the gap between rings, are measured along the wall.
 - Each point has to be higher than the last, so a level shoulder needs a slight rise. The wall never
   bulges past the measurements, so measure the widest and narrowest places.
-- A pot that no stamp fits isn't an error. It's drawn plain, and its wheel has no tracks.
+- A pot that no stamp fits isn't an error. It's drawn plain, and its wheel has no tracks. The
+  layout is only blamed for a plain pot if some stamp fits.
 - The same file always gives the same plan.
 - A run that fails or is killed while it saves may leave wheel.svg empty, but never beside the
   picture of another plan. Runs that save in the same folder take turns.
