@@ -16,6 +16,14 @@ pub fn parse(text: Str) -> Length? {
   Length.of(try (number * F64(millimeter)).round().to_int())
 }
 
+// Reads a place on the pot in the same way. It has no limit, since a wall can be longer than its
+// pot is tall, and all places that are too large for a Size are equally past the lip.
+pub fn parse_place(text: Str) -> Size? {
+  number = try text.to_float()
+  if not number.is_finite() or number < 0.0 { return none }
+  (number * F64(millimeter)).round().to_int_clamped(0, 1 << 56)
+}
+
 pub fn in_millimeters(length: Int) -> F64 { F64(length) / F64(millimeter) }
 
 // Writes millimeters to a tenth, which is as fine as a potter can mark.
@@ -23,6 +31,8 @@ pub fn rounded(length: Int) -> Text { in_millimeters(length).to_fixed(1) }
 
 expect parse("12.5") == 12_500 and parse("0") == 0 and parse("2000") == longest
 expect parse(each("", "-1", "2000.001", "12mm", "nan", "inf", "1e300")) is none
+expect parse_place("2500.5") == 2_500_500 and parse_place("1e300") == 1 << 56
+expect parse_place(each("", "-1", "12mm", "nan", "inf")) is none
 expect rounded(12_340) == "12.3"
 
 test "every length reads back as it was written" (length: Length) {

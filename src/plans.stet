@@ -34,6 +34,13 @@ pub type Plan { pub readonly pot: Pot, pub readonly rings: List<Ring> }
     }
   }
 
+  // No band reaches into a plain stretch.
+  claim every ring in @rings {
+    every stretch in @pot.layout.plain {
+      ring.band.high <= stretch.from or stretch.to <= ring.band.low
+    }
+  }
+
 // Returns none if the rings break a rule.
 pub fn Plan.of(take pot: Pot, take rings: List<Ring>) -> Plan? {
   claim if result is some(plan) { identical(plan.pot, pot) and plan.rings == rings }
@@ -42,6 +49,7 @@ pub fn Plan.of(take pot: Pot, take rings: List<Ring>) -> Plan? {
   claim if result is none {
     any i in 0..rings.size {
       not is_sound(pot, rings[i])
+        or not pot.layout.allows(rings[i].band)
         or (i > 0 and not may_follow(pot, rings[i - 1], rings[i]))
         or runs_into(rings[..i], rings[i])
     }
@@ -49,6 +57,7 @@ pub fn Plan.of(take pot: Pot, take rings: List<Ring>) -> Plan? {
 
   for i, ring in rings {
     if not is_sound(pot, ring) { return none }
+    if not pot.layout.allows(ring.band) { return none }
     if i > 0 and not may_follow(pot, rings[i - 1], ring) { return none }
     if runs_into(rings[..i], ring) { return none }
   }

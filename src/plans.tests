@@ -6,7 +6,7 @@ fn ring_at(pot: Pot, center: Int, count: Int, phase: rhythm.Phase) -> Ring {
 }
 
 // Twenty of these fit around the mug.
-fn squares() -> Pot { samples.pot("{mug}stamp a square 10x10") }
+fn squares(layout: Str = "") -> Pot { samples.pot("{mug}stamp a square 10x10\n{layout}") }
 
 test "sound rings make a plan, and so do no rings" {
   pot = squares()
@@ -81,4 +81,10 @@ test "rings that meet in the clay are refused, even with another between them" {
   ]
   expect Plan.of(pot, lower + [ring_at(pot, 70, 6, :space)]) is none
   expect Plan.of(pot, lower + [ring_at(pot, 75, 6, :space)]) is not none
+}
+
+test "a band may touch a plain stretch, but is refused if it reaches into one" {
+  rings: List<Ring> = [ring_at(squares(), 20, 18, :space)]
+  expect Plan.of(squares("plain 0 15\nplain 25 30"), rings) is not none
+  expect Plan.of(squares(each("plain 0 15.001", "plain 24.999 30", "plain 19 21")), rings) is none
 }

@@ -1,5 +1,6 @@
 // Reads the file in which the potter describes her pot and her stamps. README.md has its format.
 import vectors { vec2 }
+import ./layouts { Layout, Stretch }
 import ./lengths { Extent, Length }
 import ./pots { Pot, Spacing, Stamp, Symmetry }
 import ./shapes { Shape, Stock }
@@ -14,6 +15,14 @@ pub fn Mistake.describe(self) -> Text {
 
 type BadLine { message: Text }
 
+// How a line measures its places: up from the table, or along the wall from the foot.
+type Measure = height | along
+
+// A line of the layout, as it's written. It may come before the points and the stamps that it
+// needs.
+type Request = plain(Span)
+data Span { measure: Measure, from: Size, to: Size }
+
 // What the lines so far have said.
 type Reading {
   name: Text = "Pot",
@@ -22,13 +31,14 @@ type Reading {
   measurements: List<Measurement> = [],
   drawn_shapes: Map<Text, Shape> = Map(),
   stamps: List<Stamp> = [],
+  requests: Map<Int, Request> = Map(),  // by their lines
 }
 
 pub fn parse(text: Str) -> Pot {
   var reading = Reading {}
   for index, line in text.trim_prefix("\u{feff}").lines() {
     (content, _) = line.cut('#')
-    reading.add_line(content.words().list()) catch e {
+    reading.add_line(index + 1, content.words().list()) catch e {
       fail Mistake { line: index + 1, message: e.message }
     }
   }
@@ -39,10 +49,12 @@ pub fn parse(text: Str) -> Pot {
     fail Mistake { line: none, message: "the pot needs at least one `stamp` line" }
   }
 
-  Pot { name: reading.name, wall: Wall(profile), stamps: reading.stamps, spacing: reading.spacing }
+  wall = Wall(profile)
+  layout = layout_of(reading.requests, wall)
+  Pot { name: reading.name, wall, stamps: reading.stamps, spacing: reading.spacing, layout }
 }
 
-fn Reading.add_line(edit self, words: [Str]) {
+fn Reading.add_line(edit self, line: Int, words: [Str]) {
   keyword = words.first() else return
   if keyword is "name" | "symmetry" | "gap" | "margin" {
     if @settings_given.has(keyword) { fail BadLine { message: "`{keyword}` is given twice" } }
@@ -60,6 +72,8 @@ fn Reading.add_line(edit self, words: [Str]) {
     ["stamp", name, shape, size] => @add_stamp(name, shape, size, pots.default_depth)
     ["stamp", name, shape, size, "depth", depth] =>
       @add_stamp(name, shape, size, parse_length("the depth", depth))
+    ["plain", from, to] => @requests[line] = :plain(parse_span(:height, from, to))
+    ["plain", "along", from, to] => @requests[line] = :plain(parse_span(:along, from, to))
     else => fail BadLine { message: "expected {expected_form(keyword)}" }
   }
 }
@@ -72,7 +86,8 @@ table expected_form(keyword: Str) -> Str {
   "point"    => "`point HEIGHT DIAMETER`, and then `corner` or nothing"
   "shape"    => "`shape NAME X,Y X,Y X,Y ...`"
   "stamp"    => "`stamp NAME SHAPE WIDTHxHEIGHT`, and then `depth MM` or nothing"
-  else       => "name, symmetry, gap, margin, point, shape or stamp"
+  "plain"    => "`plain FROM TO` or `plain along FROM TO`"
+  else       => "name, symmetry, gap, margin, point, shape, stamp or plain"
 }
 
 fn Reading.add_point(edit self, height: Str, diameter: Str, is_corner: Bool) {
@@ -122,6 +137,42 @@ fn Reading.add_stamp(edit self, name: Str, shape_name: Str, size: Str, depth: Le
     height: parse_extent("the height", height),
     depth,
   })
+}
+
+fn layout_of(requests: Map<Int, Request>, wall: Wall) -> Layout {
+  var layout = Layout {}
+  for line, request in requests {
+    match request {
+      :plain(span) => layout.plain.push(span.stretch(wall, line))
+    }
+  }
+
+  layout
+}
+
+fn Measure.distance(self, wall: Wall, place: Size) -> Size {
+  match self {
+    :height => wall.distance_at(place)
+    :along => place
+  }
+}
+
+fn Span.stretch(self, wall: Wall, line: Int) -> Stretch {
+  Stretch { line, from: @measure.distance(wall, @from), to: @measure.distance(wall, @to) }
+}
+
+fn parse_span(measure: Measure, from: Str, to: Str) -> Span {
+  span = Span { measure, from: parse_place(from), to: parse_place(to) }
+  if span.from >= span.to {
+    fail BadLine { message: "FROM has to be below TO, but {from} isn't below {to}" }
+  }
+
+  span
+}
+
+fn parse_place(text: Str) -> Size {
+  lengths.parse_place(text)
+    else fail BadLine { message: "a place has to be 0 or more millimeters, not {text}" }
 }
 
 fn parse_corner(text: Str) -> shapes.Point? {

@@ -11,6 +11,8 @@ const every_kind_of_line = """
   shape tooth 0,0 4,0 2,3
   stamp tooth tooth 8x6.5
   stamp willow leaf 9x20 depth 1.25
+  plain 20 9999
+  plain along 2.5 10
   """
 
 test "reads every kind of line" {
@@ -21,6 +23,10 @@ test "reads every kind of line" {
   expect pot.stamps == [
     Stamp { name: "tooth", shape: Stock.triangle.shape(), width: 8000, height: 6500, depth: 1000 },
     Stamp { name: "willow", shape: Stock.leaf.shape(), width: 9000, height: 20_000, depth: 1250 },
+  ]
+  expect pot.layout.plain == [
+    Stretch { line: 13, from: 25_000, to: 70_000 },
+    Stretch { line: 14, from: 2500, to: 10_000 },
   ]
 }
 
@@ -38,7 +44,7 @@ test "says where and what each mistake is" {
   (text, expected) = each(
     ("", "the pot needs at least two `point` lines"),
     ("point 0 9\npoint 9 9", "the pot needs at least one `stamp` line"),
-    ("\nhandle 3", "line 2: expected name, symmetry, gap, margin, point, shape or stamp"),
+    ("\nhandle 3", "line 2: expected name, symmetry, gap, margin, point, shape, stamp or plain"),
     ("gap 1 2", "line 1: expected `gap MM`"),
     ("gap 1\ngap 2", "line 2: `gap` is given twice"),
     ("margin -1", "line 1: the margin has to be from 0 to 2000 millimeters, not -1"),
@@ -53,6 +59,10 @@ test "says where and what each mistake is" {
     ("stamp a dot 5", "line 1: expected a size such as 12x18, not 5"),
     ("stamp a dot 5xnan", "line 1: the height has to be from 1 to 2000 millimeters, not nan"),
     ("stamp a dot 5x5\nstamp a dot 6x6", "line 2: there's already a stamp a"),
+    ("plain 5", "line 1: expected `plain FROM TO` or `plain along FROM TO`"),
+    ("plain -1 5", "line 1: a place has to be 0 or more millimeters, not -1"),
+    ("plain 5 5.0", "line 1: FROM has to be below TO, but 5 isn't below 5.0"),
+    ("plain along 9 5", "line 1: FROM has to be below TO, but 9 isn't below 5"),
   )
   expect complaint(text) == expected
 }

@@ -1,4 +1,5 @@
 // What the potter brings: a pot, her stamps, and how she wants them spaced.
+import ./layouts { Layout }
 import ./lengths { Extent, Length, millimeter }
 import ./shapes { Shape }
 import ./walls { Wall }
@@ -23,4 +24,4 @@ pub data Spacing {
   margin: Length = 5 * millimeter,  // left plain at the foot and the lip
 }
 
-pub data Pot { name: Text, wall: Wall, stamps: List<Stamp>, spacing: Spacing }
+pub data Pot { name: Text, wall: Wall, stamps: List<Stamp>, spacing: Spacing, layout: Layout }

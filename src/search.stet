@@ -29,7 +29,8 @@ data Successors { bands: List<Size>, capacity: Size }
 pub fn best_plan(pot: Pot) -> Plan {
   claim identical(result.pot, pot)
 
-  Plan.of(pot, best_rings(pot, zones.all_bands(pot))) else panic("the search follows the rules")
+  bands = zones.all_bands(pot).filter(band => pot.layout.allows(band))
+  Plan.of(pot, best_rings(pot, bands)) else panic("the search follows the rules")
 }
 
 fn best_rings(pot: Pot, bands: [Band]) -> List<Ring> {

@@ -78,6 +78,23 @@ pub fn Wall.exactly_at(self, distance: Int) -> Station {
   }
 }
 
+// Returns the distance from the foot at which the wall is at a height, or else its nearer end.
+pub fn Wall.distance_at(self, height: Size) -> Size {
+  if height <= @foot().height { return 0 }
+  if height >= @lip().height { return @length }
+
+  // On a wall that's nearly level, several stations are rounded to the same height.
+  first = @stations.partition_point(station => station.height < height)
+  end = @stations.partition_point(station => station.height <= height)
+  if first < end { return (@distance_of(first) + @distance_of(end - 1)) / 2 }
+
+  (below, above) = (@stations[first - 1].height, @stations[first].height)
+  (from, to) = (@distance_of(first - 1), @distance_of(first))
+  from + (to - from) * (height - below) / (above - below)
+}
+
+fn Wall.distance_of(self, station: Size) -> Size { min(station * station_spacing, @length) }
+
 // Returns the stations from one distance to another, with the one just outside where an end falls
 // between two.
 pub fn Wall.between(self, low: Int, high: Int) -> [Station] {

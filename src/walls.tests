@@ -1,4 +1,5 @@
 import math { pi }
+import ./samples { Sketch }
 
 fn measured(height: Int, diameter: Int, is_corner: Bool = false) -> Measurement {
   Measurement { height: height * 1000, diameter: diameter * 1000, is_corner }
@@ -65,4 +66,16 @@ test "the wall rises from foot to lip, and never bulges past its measurements" (
     expect around.any(each => each.diameter <= 2 * station.radius)
     expect around.any(each => each.diameter >= 2 * station.radius)
   }
+}
+
+test "the wall is at a height, at the distance that's found for it" (sketch: Sketch, share: u16) {
+  wall = sketch.pot(lift: 7).wall
+  height = 7000 + (wall.lip().height - 7000) * Int(share) / 65_535
+  expect (wall.exactly_at(wall.distance_at(height)).height - height).abs() <= 1
+  expect wall.distance_at(0) == 0 and wall.distance_at(wall.lip().height + 1) == wall.length
+}
+
+test "a height is found on a plate that's nearly level" {
+  plate = samples.pot("point 0 200\npoint 0.5 2000\nstamp a dot 4x4").wall
+  expect (plate.distance_at(250) - 450_000).abs() <= station_spacing
 }
