@@ -4,6 +4,7 @@ import server/scenarios { CommandResult, check_concurrent, read_file, run_comman
 import ./drawings
 
 const cup = "name Cup\npoint 0 80\npoint 50 80\nstamp box square 10x10\nstamp moon dot 30x30\n"
+const tiled_mug = "point 0 80\npoint 100 80\nstamp tile square 10x10\n"
 
 fn with_tool(scene: fn()) {
   scenarios.run(main, autostart: false, files: [("cup", cup)], scene)
@@ -78,6 +79,40 @@ test "a narrow neck gets as many impressions as fit at their full depth" with sc
 test "a sharp rim is left plain, if the stamp would come out on its other side" with scenarios {
   rim = "point 0 60\npoint 20 160 corner\npoint 40 60\n"
   expect_printed("margin 43\n{rim}stamp tile square 10x9 depth 3\n", no_tiles)
+}
+
+test "the report and both drawings say if it's the layout that leaves a pot plain" with scenarios {
+  layout = "plain 0 100"
+  expected = """
+    Pot: your layout leaves this pot plain
+
+    Where each stamp fits, in mm along the wall from the foot:
+      tile: 5.0 to 95.0 (not used)
+
+    """
+  with_tool(() => {
+    write_file("a.pot", "{tiled_mug}{layout}")
+    expect run_command("a.pot out") == CommandResult { stdout: expected }
+    for name in ["out/pot.svg", "out/wheel.svg"] {
+      expect (read_file(name) else "").contains("your layout leaves this pot plain")
+    }
+
+    expect run_command("a.pot out -s 21") == CommandResult { stdout: no_tiles }
+  })
+}
+
+test "a stamp's zones are listed whatever the layout says" with scenarios {
+  expected = """
+    Pot: 1 ring, 18 impressions, symmetry 6, every count a multiple of 18
+
+    ring  stamp  count  on the spokes  height  along wall  least gap
+       1  tile      18  impression       45.0        45.0        3.9
+
+    Where each stamp fits, in mm along the wall from the foot:
+      tile: 5.0 to 95.0
+
+    """
+  expect_printed("{tiled_mug}plain 0 40\nplain 50 120\n", expected)
 }
 
 test "both saved drawings are of the plan that's printed" with scenarios {

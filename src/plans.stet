@@ -3,6 +3,7 @@
 import ./clearance
 import ./cuts
 import ./faces { Face }
+import ./layouts { Layout }
 import ./pots { Pot, Stamp }
 import ./rhythm { Division }
 import ./walls { Station }
@@ -69,6 +70,11 @@ pub fn Plan.stamp_of(self, ring: Ring) -> Stamp { @pot.stamps[ring.band.stamp] }
 
 // Returns the line that a ring's impressions are centered on.
 pub fn Plan.center_of(self, ring: Ring) -> Station { @pot.wall.at(ring.band.center) }
+
+// Whether there are no rings, though some stamp fits.
+pub fn Plan.is_plain_by_layout(self) -> Bool {
+  @rings.is_empty() and @pot.layout != Layout {} and not zones.all_bands(@pot).is_empty()
+}
 
 // Returns the largest count that every ring's is a multiple of, or none if there are no rings.
 pub fn Plan.beat(self) -> Int? {

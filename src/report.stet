@@ -6,6 +6,7 @@ import ./plans { Plan }
 import ./zones
 
 pub fn summary(plan: Plan) -> Text {
+  if plan.is_plain_by_layout() { return "your layout leaves this pot plain" }
   beat = plan.beat() else return "no stamp fits this pot, so it's left plain"
   rings = plan.rings.size.with_noun("ring", "rings")
   total = plan.rings.sum(ring => ring.division.count).with_noun("impression", "impressions")

@@ -136,7 +136,13 @@ const name_column = 106.0
 // The top ring comes first, as it does on the pot.
 fn key(plan: Plan, tracks: [Track]) -> List<Html> {
   if plan.rings.is_empty() {
-    return [svg.label(vec2(0.0, 0.0), "No stamp fits this pot.", Lettering { size: 3.0 })]
+    reason = if plan.is_plain_by_layout() {
+      "There are no tracks, since your layout leaves this pot plain."
+    } else {
+      "No stamp fits this pot."
+    }
+
+    return [svg.label(vec2(0.0, 0.0), reason, Lettering { size: 3.0 })]
   }
 
   var parts = row(0.0, columns.map(column => column.0), "stamp", ink)
