@@ -5,12 +5,59 @@ import ./zones { Band }
 // `line` is where she asked for it, in the pot's file.
 pub data Stretch { line: Int, from: Size, to: Size }
 
-pub data Layout { plain: List<Stretch> = [] }
+// An `only` line. `stamp` is a position in the pot's stamps.
+pub data Permit { stamp: Size, stretch: Stretch }
+
+pub data Layout { plain: List<Stretch> = [], only: List<Permit> = [] }
 
 // A band may touch the stretch's edge.
 pub fn Stretch.is_reached_by(self, band: Band) -> Bool { band.low < @to and @from < band.high }
 
 // Whether the program may add a ring on this band.
 pub fn Layout.allows(self, band: Band) -> Bool {
-  not @plain.any(stretch => stretch.is_reached_by(band))
+  claim result == (@keeps_plain(band) and @lets_stamp_go(band))
+
+  if @plain.any(stretch => stretch.is_reached_by(band)) { return false }
+  if @only.any(permit => permit.stamp == band.stamp) { return @permits_all_of(band) }
+  true
+}
+
+// Walks up the band from one stretch to the next, so that those that touch or overlap are joined.
+fn Layout.permits_all_of(self, band: Band) -> Bool {
+  claim result == every place in band.low..band.high { @permits(band.stamp, place) }
+
+  var reached = band.low
+  while reached < band.high {
+    invariant band.low <= reached
+    invariant every place in band.low..reached { @permits(band.stamp, place) }
+
+    permit = @only.first_where(each => {
+      each.stamp == band.stamp and each.stretch.from <= reached < each.stretch.to
+    }) else return false
+
+    reached = permit.stretch.to
+  }
+
+  true
+}
+
+// The rest is what the claims mean.
+
+pub spec fn Layout.keeps_plain(self, band: Band) -> Bool {
+  every stretch in @plain { band.high <= stretch.from or stretch.to <= band.low }
+}
+
+// Either no line names the stamp, or its `only` lines cover every micrometer of the band.
+pub spec fn Layout.lets_stamp_go(self, band: Band) -> Bool {
+  if any permit in @only { permit.stamp == band.stamp } {
+    every place in band.low..band.high { @permits(band.stamp, place) }
+  } else {
+    true
+  }
+}
+
+spec fn Layout.permits(self, stamp: Int, place: Int) -> Bool {
+  any permit in @only {
+    permit.stamp == stamp and permit.stretch.from <= place < permit.stretch.to
+  }
 }

@@ -82,7 +82,7 @@ test "a sharp rim is left plain, if the stamp would come out on its other side" 
 }
 
 test "the report and both drawings say if it's the layout that leaves a pot plain" with scenarios {
-  layout = "plain 0 100"
+  layout = each("plain 0 100", "only tile 40 60\nplain 49 51")
   expected = """
     Pot: your layout leaves this pot plain
 

@@ -35,12 +35,9 @@ pub type Plan { pub readonly pot: Pot, pub readonly rings: List<Ring> }
     }
   }
 
-  // No band reaches into a plain stretch.
-  claim every ring in @rings {
-    every stretch in @pot.layout.plain {
-      ring.band.high <= stretch.from or stretch.to <= ring.band.low
-    }
-  }
+  // No band reaches into a plain stretch, and no stamp is added where the potter forbids it.
+  claim every ring in @rings { @pot.layout.keeps_plain(ring.band) }
+  claim every ring in @rings { @pot.layout.lets_stamp_go(ring.band) }
 
 // Returns none if the rings break a rule.
 pub fn Plan.of(take pot: Pot, take rings: List<Ring>) -> Plan? {

@@ -88,3 +88,9 @@ test "a band may touch a plain stretch, but is refused if it reaches into one" {
   expect Plan.of(squares("plain 0 15\nplain 25 30"), rings) is not none
   expect Plan.of(squares(each("plain 0 15.001", "plain 24.999 30", "plain 19 21")), rings) is none
 }
+
+test "a stamp is refused outside its `only` stretches" {
+  rings: List<Ring> = [ring_at(squares(), 20, 18, :space)]
+  expect Plan.of(squares("only a 15 25"), rings) is not none
+  expect Plan.of(squares(each("only a 15.001 30", "only a 0 24.999")), rings) is none
+}

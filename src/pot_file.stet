@@ -1,6 +1,6 @@
 // Reads the file in which the potter describes her pot and her stamps. README.md has its format.
 import vectors { vec2 }
-import ./layouts { Layout, Stretch }
+import ./layouts { Layout, Permit, Stretch }
 import ./lengths { Extent, Length }
 import ./pots { Pot, Spacing, Stamp, Symmetry }
 import ./shapes { Shape, Stock }
@@ -20,7 +20,7 @@ type Measure = height | along
 
 // A line of the layout, as it's written. It may come before the points and the stamps that it
 // needs.
-type Request = plain(Span)
+type Request = plain(Span) | only(stamp: Text, Span)
 data Span { measure: Measure, from: Size, to: Size }
 
 // What the lines so far have said.
@@ -50,7 +50,7 @@ pub fn parse(text: Str) -> Pot {
   }
 
   wall = Wall(profile)
-  layout = layout_of(reading.requests, wall)
+  layout = layout_of(reading.requests, wall, reading.stamps)
   Pot { name: reading.name, wall, stamps: reading.stamps, spacing: reading.spacing, layout }
 }
 
@@ -74,6 +74,9 @@ fn Reading.add_line(edit self, line: Int, words: [Str]) {
       @add_stamp(name, shape, size, parse_length("the depth", depth))
     ["plain", from, to] => @requests[line] = :plain(parse_span(:height, from, to))
     ["plain", "along", from, to] => @requests[line] = :plain(parse_span(:along, from, to))
+    ["only", stamp, from, to] => @requests[line] = :only(stamp, parse_span(:height, from, to))
+    ["only", stamp, "along", from, to] =>
+      @requests[line] = :only(stamp, parse_span(:along, from, to))
     else => fail BadLine { message: "expected {expected_form(keyword)}" }
   }
 }
@@ -87,7 +90,8 @@ table expected_form(keyword: Str) -> Str {
   "shape"    => "`shape NAME X,Y X,Y X,Y ...`"
   "stamp"    => "`stamp NAME SHAPE WIDTHxHEIGHT`, and then `depth MM` or nothing"
   "plain"    => "`plain FROM TO` or `plain along FROM TO`"
-  else       => "name, symmetry, gap, margin, point, shape, stamp or plain"
+  "only"     => "`only STAMP FROM TO` or `only STAMP along FROM TO`"
+  else       => "name, symmetry, gap, margin, point, shape, stamp, plain or only"
 }
 
 fn Reading.add_point(edit self, height: Str, diameter: Str, is_corner: Bool) {
@@ -139,15 +143,24 @@ fn Reading.add_stamp(edit self, name: Str, shape_name: Str, size: Str, depth: Le
   })
 }
 
-fn layout_of(requests: Map<Int, Request>, wall: Wall) -> Layout {
+fn layout_of(requests: Map<Int, Request>, wall: Wall, stamps: [Stamp]) -> Layout {
   var layout = Layout {}
   for line, request in requests {
     match request {
       :plain(span) => layout.plain.push(span.stretch(wall, line))
+      :only(name, span) => layout.only.push(Permit {
+        stamp: find_stamp(stamps, name, line),
+        stretch: span.stretch(wall, line),
+      })
     }
   }
 
   layout
+}
+
+fn find_stamp(stamps: [Stamp], name: Str, line: Int) -> Size {
+  stamps.find_where(stamp => stamp.name == name)
+    else fail Mistake { line, message: "there's no stamp {name}" }
 }
 
 fn Measure.distance(self, wall: Wall, place: Size) -> Size {

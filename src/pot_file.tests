@@ -13,6 +13,7 @@ const every_kind_of_line = """
   stamp willow leaf 9x20 depth 1.25
   plain 20 9999
   plain along 2.5 10
+  only willow 4 20
   """
 
 test "reads every kind of line" {
@@ -24,6 +25,8 @@ test "reads every kind of line" {
     Stamp { name: "tooth", shape: Stock.triangle.shape(), width: 8000, height: 6500, depth: 1000 },
     Stamp { name: "willow", shape: Stock.leaf.shape(), width: 9000, height: 20_000, depth: 1250 },
   ]
+  expect pot.layout.only
+    == [Permit { stamp: 1, stretch: Stretch { line: 15, from: 5000, to: 25_000 } }]
   expect pot.layout.plain == [
     Stretch { line: 13, from: 25_000, to: 70_000 },
     Stretch { line: 14, from: 2500, to: 10_000 },
@@ -44,7 +47,10 @@ test "says where and what each mistake is" {
   (text, expected) = each(
     ("", "the pot needs at least two `point` lines"),
     ("point 0 9\npoint 9 9", "the pot needs at least one `stamp` line"),
-    ("\nhandle 3", "line 2: expected name, symmetry, gap, margin, point, shape, stamp or plain"),
+    (
+      "\nhandle 3",
+      "line 2: expected name, symmetry, gap, margin, point, shape, stamp, plain or only",
+    ),
     ("gap 1 2", "line 1: expected `gap MM`"),
     ("gap 1\ngap 2", "line 2: `gap` is given twice"),
     ("margin -1", "line 1: the margin has to be from 0 to 2000 millimeters, not -1"),
@@ -63,6 +69,9 @@ test "says where and what each mistake is" {
     ("plain -1 5", "line 1: a place has to be 0 or more millimeters, not -1"),
     ("plain 5 5.0", "line 1: FROM has to be below TO, but 5 isn't below 5.0"),
     ("plain along 9 5", "line 1: FROM has to be below TO, but 9 isn't below 5"),
+    ("only a 5", "line 1: expected `only STAMP FROM TO` or `only STAMP along FROM TO`"),
+    ("only a 9 5", "line 1: FROM has to be below TO, but 9 isn't below 5"),
+    ("point 0 9\nonly b 0 9\npoint 9 9\nstamp a dot 5x5", "line 2: there's no stamp b"),
   )
   expect complaint(text) == expected
 }
