@@ -2,6 +2,7 @@
 //
 // A draft is a stack of rings. Each band keeps the best few drafts that end on it, and offers them
 // to the bands that could come next. The rules decide what can come next, and the score is taste.
+import ./courses { Course, Pin }
 import ./lengths { in_millimeters }
 import ./obstacles { Obstacle }
 import ./plans { Plan, Ring }
@@ -15,54 +16,52 @@ const beam_width = 12
 // Otherwise one would be slipped in as a bridge between two counts that share no rhythm.
 const sparse_ring_cost = 1e9
 
-// The top ring of a draft. `band` is a position in the list of all bands, which are too large to
+// The top ring of a draft. `band` is a position in the course's bands, which are too large to
 // copy into every offer. `below` is the position of the draft that it extends.
 data Draft { band: Size, division: Division, below: Size?, score: F64 }
 
 // The best draft so far for each way to divide one band.
 type Offers = Map<Division, Draft>
 
-// The bands that could come next, by their positions in the list of all bands. `capacity` is the
-// largest of theirs.
-data Successors { bands: List<Size>, capacity: Size }
-
 pub fn best_plan(pot: Pot) -> Plan {
   claim identical(result.pot, pot)
 
   bands = zones.all_bands(pot).filter(band => pot.layout.allows(band))
-  Plan.of(pot, best_rings(pot, bands)) else panic("the search follows the rules")
+  rings = best_rings(pot, Course(bands, [], pot.spacing.gap))
+    else panic("a sparsest draft always gets through")
+  Plan.of(pot, rings) else panic("the search follows the rules")
 }
 
-fn best_rings(pot: Pot, bands: [Band]) -> List<Ring> {
-  top = bands.map(band => band.high).max() else return []
-  var offers = List.filled(bands.size, Offers())
-  for index in successors(bands, 0, pot.spacing.gap, []).bands {
-    band = bands[index]
-    for division in rhythm.openings(pot.spacing.symmetry, band.capacity) {
-      score = worth(pot, band, division, 0) - slack_cost(band.low - bands[0].low)
-      offer(edit offers[index], Draft { band: index, division, below: none, score })
-    }
-  }
+// Returns none if no draft gets past all the pins.
+fn best_rings(pot: Pot, course: Course) -> List<Ring>? {
+  bands = course.bands
+  if bands.is_empty() { return [] }
 
-  var drafts = List<Draft>(), uses = List<List<Int>>(), finished = List<Draft>()
+  var offers = opening_offers(pot, course)
+  var drafts = List<Draft>(), uses = List<List<Int>>(), best: Draft? = none
   var obstacles_of = List<List<Obstacle>>()
   lowest_cuts = obstacles.lowest_cuts(bands)
   for index, band in bands {
-    first = bands.partition_point(above => above.low < band.high + pot.spacing.gap)
+    first = course.first_above(band)
+    leg = course.leg_at(first)
     obstacle = obstacles.find(bands, lowest_cuts, index, first)
-    for draft in survivors(replace(edit offers[index], Offers()), pot.spacing.symmetry) {
+    offered = replace(edit offers[index], Offers())
+    for draft in survivors(offered, course.pin_at(index), pot.spacing.symmetry) {
       ahead = obstacles_with(obstacles_of, draft, obstacle, first)
-      next = successors(bands, first, pot.spacing.gap, ahead)
-      if next.bands.is_empty() {
-        finished.push(Draft { ..draft, score: draft.score - slack_cost(top - band.high) })
-        continue
+      next = course.successors(first, ahead)
+      ending = draft.score - slack_cost(leg.top - band.high) - next.waste * sparse_ring_cost
+      if leg.pin is none and ending > (best?.score else -F64.infinity()) {
+        best = Draft { ..draft, score: ending }
       }
+
+      if next.bands.is_empty() { continue }
 
       used = uses_with(uses, draft, band.stamp, pot.stamps.size)
       sequels = rhythm.sequels(draft.division, pot.spacing.symmetry, next.capacity)
       for later in next.bands {
         above = bands[later]
-        base = draft.score - slack_cost(above.low - bands[first].low)
+        slack = above.low - bands[first].low
+        base = if later == leg.end { ending } else { draft.score - slack_cost(slack) }
         for division in sequels {
           if division.count > above.capacity { continue }
           score = base
@@ -78,23 +77,28 @@ fn best_rings(pot: Pot, bands: [Band]) -> List<Ring> {
     }
   }
 
-  best = finished.max_by(draft => draft.score) else panic("a sparsest draft always gets through")
-  rings_of(best, drafts, bands)
+  rings_of(try best, drafts, bands)
 }
 
-// Finds the bands from `first` on that no obstacle rules out, but not so high that another ring
-// would fit below them. So a stretch is only left plain if no stamp can go there.
-fn successors(bands: [Band], first: Size, gap: Int, ahead: [Obstacle]) -> Successors {
-  var next = Successors { bands: [], capacity: 0 }, ceiling = Int.max_value()
-  for index in first..bands.size {
-    if bands[index].low >= ceiling { break }
-    if ahead.any(obstacle => obstacle.rules_out(bands, index)) { continue }
-    ceiling = min(ceiling, bands[index].high + gap)
-    next.capacity = max(next.capacity, bands[index].capacity)
-    next.bands.push(index)
+// Returns each band's drafts of just one ring.
+fn opening_offers(pot: Pot, course: Course) -> List<Offers> {
+  var offers = List.filled(course.bands.size, Offers())
+  next = course.successors(0, [])
+  for index in next.bands {
+    band = course.bands[index]
+    cost = if index == course.legs[0].end {
+      next.waste * sparse_ring_cost
+    } else {
+      slack_cost(band.low - course.bands[0].low)
+    }
+
+    for division in rhythm.openings(pot.spacing.symmetry, band.capacity) {
+      score = worth(pot, band, division, 0) - cost
+      offer(edit offers[index], Draft { band: index, division, below: none, score })
+    }
   }
 
-  next
+  offers
 }
 
 fn offer(edit offers: Offers, draft: Draft) {
@@ -103,10 +107,11 @@ fn offer(edit offers: Offers, draft: Draft) {
 }
 
 // A ring with just the symmetry's count can be followed on any band, so keeping those as well
-// means that the search can't reach a dead end.
-fn survivors(offers: Offers, symmetry: pots.Symmetry) -> List<Draft> {
-  var kept = List<Draft>()
-  for rank, draft in offers.values().sorted_by(draft => -draft.score) {
+// means that only a pin can bring the search to a dead end.
+fn survivors(offers: Offers, pin: Pin?, symmetry: pots.Symmetry) -> List<Draft> {
+  var drafts = offers.values(), kept = List<Draft>()
+  if pin is some(pinned) { drafts.retain(draft => pinned.takes(draft.division.count)) }
+  for rank, draft in drafts.sorted_by(draft => -draft.score) {
     if rank < beam_width or draft.division.count == symmetry { kept.push(draft) }
   }
 

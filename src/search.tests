@@ -84,6 +84,29 @@ test "rings on the two sides of a shoulder are kept apart, or one is left out" {
   expect counts("{pot}margin 37").size == 2
 }
 
+// Plans a mug with rings of seeds pinned to it, by their centers and counts. Only tiles are added.
+fn around_pins(seeds: [(Int, rhythm.Count?)]) -> List<(Int, Int)>? {
+  pot = samples.pot("{mug}stamp tile square 10x10\nstamp seed dot 4x4")
+  pinned = seeds.map(((center, count)) => {
+    Pin { band: zones.band_at(pot, 1, center * 1000) else panic("a seed fits there"), count }
+  })
+
+  tiles = zones.all_bands(pot).filter(band => band.stamp == 0)
+  rings = try best_rings(pot, Course(tiles, pinned, pot.spacing.gap))
+  rings.map(ring => (ring.band.center / 1000, Int(ring.division.count)))
+}
+
+test "rings are spread out on both sides of a pin, in its rhythm" {
+  expect around_pins([(50, 24)])
+    == [(11, 12), (25, 12), (39, 12), (50, 24), (60, 12), (74, 12), (88, 12)]
+}
+
+test "a pin without a count gets a snug one" {
+  expect (around_pins([(50, none)]) else []).any(((center, count)) => center == 50 and count >= 36)
+}
+
+test "no draft gets past pins that can't nest" { expect around_pins([(50, 18), (56, 24)]) is none }
+
 fn block(pot: Pot, band: Band, allowance: F64) -> imprints.Block {
   imprints.block(pot.wall, pot.stamps[band.stamp], band.center, allowance)
 }

@@ -16,6 +16,15 @@ pub data Band {
   cut: Cut,
 }
 
+// Whether both bands can have a ring. They have to leave the gap, and each other's clay.
+pub fn Band.is_clear_of(self, other: Band, gap: Length) -> Bool {
+  not @is_within(gap, other) and @cut.is_apart_from(other.cut)
+}
+
+pub fn Band.is_within(self, gap: Length, other: Band) -> Bool {
+  @low < other.high + gap and other.low < @high + gap
+}
+
 // Pi is rounded down, so that no ring counts on clay that isn't there.
 pub fn circumference(radius: Radius) -> Size { radius * 628_318 / 100_000 }
 
