@@ -8,10 +8,27 @@ pub data Stretch { line: Int, from: Size, to: Size }
 // An `only` line. `stamp` is a position in the pot's stamps.
 pub data Permit { stamp: Size, stretch: Stretch }
 
-pub data Layout { plain: List<Stretch> = [], only: List<Permit> = [] }
+// A `ring` line. `count` is none if the program may choose it.
+pub data OwnRing { line: Int, stamp: Size, center: Size, count: Int? }
+
+pub data Layout {
+  plain: List<Stretch> = [],
+  only: List<Permit> = [],
+  rings: List<OwnRing> = [],  // from the foot up
+}
+
+pub fn OwnRing.is_made_by(self, band: Band, count: Int) -> Bool {
+  band.stamp == @stamp and band.center == @center and (@count is none or @count == count)
+}
 
 // A band may touch the stretch's edge.
 pub fn Stretch.is_reached_by(self, band: Band) -> Bool { band.low < @to and @from < band.high }
+
+// Whether a plan may have this ring, either as one of the potter's or as one that's added.
+pub fn Layout.admits(self, band: Band, count: Int) -> Bool {
+  if not @rings.any(own => own.is_made_by(band, count)) { return @allows(band) }
+  not @plain.any(stretch => stretch.is_reached_by(band))
+}
 
 // Whether the program may add a ring on this band.
 pub fn Layout.allows(self, band: Band) -> Bool {
@@ -19,7 +36,7 @@ pub fn Layout.allows(self, band: Band) -> Bool {
 
   if @plain.any(stretch => stretch.is_reached_by(band)) { return false }
   if @only.any(permit => permit.stamp == band.stamp) { return @permits_all_of(band) }
-  true
+  not @rings.any(own => own.stamp == band.stamp)
 }
 
 // Walks up the band from one stretch to the next, so that those that touch or overlap are joined.
@@ -52,7 +69,7 @@ pub spec fn Layout.lets_stamp_go(self, band: Band) -> Bool {
   if any permit in @only { permit.stamp == band.stamp } {
     every place in band.low..band.high { @permits(band.stamp, place) }
   } else {
-    true
+    every own in @rings { own.stamp != band.stamp }
   }
 }
 

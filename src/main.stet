@@ -28,17 +28,20 @@ type Failure = bad_pot(Text) | read_failed(Text) | write_failed(Text)
 
 fn run(options: Options) {
   text = io.read_text(options.pot.path()) catch e { fail Failure.read_failed("{e}") }
-  var pot = pot_file.parse(text) catch e {
+  plan = plan_for(text, options.symmetry) catch e {
     fail Failure.bad_pot("{options.pot.text()}: {e.describe()}")
   }
 
-  if options.symmetry is some(symmetry) { pot.spacing.symmetry = symmetry }
-
-  plan = search.best_plan(pot)
   save_drawings(plan, options) catch io.Error(e) { fail Failure.write_failed("{e}") }
   io.with_stdout(add => add(report.text(plan))) catch e {
     fail Failure.write_failed("the output is incomplete: {e.text()}")
   }
+}
+
+fn plan_for(text: Str, symmetry: Symmetry?) -> Plan {
+  var pot = pot_file.parse(text)
+  if symmetry is some(chosen) { pot.spacing.symmetry = chosen }
+  search.best_plan(pot)
 }
 
 fn save_drawings(plan: Plan, options: Options) {

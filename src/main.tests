@@ -115,6 +115,28 @@ test "a stamp's zones are listed whatever the layout says" with scenarios {
   expect_printed("{tiled_mug}plain 0 40\nplain 50 120\n", expected)
 }
 
+test "a ring that can't be kept is a mistake in the file, and nothing is saved" with scenarios {
+  (lines, options, expected) = each(
+    ("ring tile 50 count 24", "", "at most 18"),
+    ("ring tile 7", "", "nearest is along 10.0"),
+    ("ring tile 50 count 18", "--symmetry 4", "line 4: the count 18 isn't a multiple"),
+    ("stamp seed dot 4x4\nring tile 20 count 18\nring seed 80 count 24", "", "line 5, line 6: "),
+  )
+  with_tool(() => {
+    write_file("a.pot", "{tiled_mug}{lines}")
+    result = run_command("a.pot out {options}")
+    expect result.exit_code == 1 and result.stdout == "" and result.stderr.contains(expected)
+    expect read_file("out/pot.svg") is none and read_file("out/wheel.svg") is none
+  })
+}
+
+test "a count only has to suit the symmetry that's in use" with scenarios {
+  with_tool(() => {
+    write_file("a.pot", "{tiled_mug}ring tile 50 count 20")
+    expect run_command("a.pot out -s 5").stdout.starts_with("Pot: 1 ring, 20 impressions,")
+  })
+}
+
 test "both saved drawings are of the plan that's printed" with scenarios {
   pot = pot_file.parse("symmetry 5\n{cup}") catch _ { panic("the cup is well formed") }
   plan = search.best_plan(pot)

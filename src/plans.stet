@@ -3,7 +3,7 @@
 import ./clearance
 import ./cuts
 import ./faces { Face }
-import ./layouts { Layout }
+import ./layouts { Layout, OwnRing }
 import ./pots { Pot, Stamp }
 import ./rhythm { Division }
 import ./walls { Station }
@@ -37,7 +37,14 @@ pub type Plan { pub readonly pot: Pot, pub readonly rings: List<Ring> }
 
   // No band reaches into a plain stretch, and no stamp is added where the potter forbids it.
   claim every ring in @rings { @pot.layout.keeps_plain(ring.band) }
-  claim every ring in @rings { @pot.layout.lets_stamp_go(ring.band) }
+  claim every ring in @rings {
+    @pot.layout.lets_stamp_go(ring.band) or any own in @pot.layout.rings { is_as_asked(ring, own) }
+  }
+
+  // Every ring that she asks for is there.
+  claim every own in @pot.layout.rings {
+    any ring in @rings { is_as_asked(ring, own) }
+  }
 
 // Returns none if the rings break a rule.
 pub fn Plan.of(take pot: Pot, take rings: List<Ring>) -> Plan? {
@@ -45,17 +52,18 @@ pub fn Plan.of(take pot: Pot, take rings: List<Ring>) -> Plan? {
 
   // Nothing is refused without a reason.
   claim if result is none {
-    any i in 0..rings.size {
+    lacks_an_own_ring(pot, rings) or any i in 0..rings.size {
       not is_sound(pot, rings[i])
-        or not pot.layout.allows(rings[i].band)
+        or not pot.layout.admits(rings[i].band, rings[i].division.count)
         or (i > 0 and not may_follow(pot, rings[i - 1], rings[i]))
         or runs_into(rings[..i], rings[i])
     }
   }
 
+  if lacks_an_own_ring(pot, rings) { return none }
   for i, ring in rings {
     if not is_sound(pot, ring) { return none }
-    if not pot.layout.allows(ring.band) { return none }
+    if not pot.layout.admits(ring.band, ring.division.count) { return none }
     if i > 0 and not may_follow(pot, rings[i - 1], ring) { return none }
     if runs_into(rings[..i], ring) { return none }
   }
@@ -93,6 +101,12 @@ pub fn Plan.least_gap(self, ring: Ring) -> Int {
 
   radius = @pot.wall.narrowest(ring.band.low, ring.band.high)
   zones.circumference(radius) / ring.division.count - zones.arc_under(@stamp_of(ring).width, radius)
+}
+
+spec fn is_as_asked(ring: Ring, own: OwnRing) -> Bool {
+  ring.band.stamp == own.stamp
+    and ring.band.center == own.center
+    and if own.count is some(count) { ring.division.count == count } else { true }
 }
 
 spec fn is_inside_margins(pot: Pot, band: Band) -> Bool {
@@ -170,6 +184,10 @@ fn is_sound(pot: Pot, ring: Ring) -> Bool {
     and zones.band_at(pot, ring.band.stamp, ring.band.center) == ring.band
     and ring.division.count % pot.spacing.symmetry == 0
     and ring.division.count <= ring.band.capacity
+}
+
+fn lacks_an_own_ring(pot: Pot, rings: [Ring]) -> Bool {
+  pot.layout.rings.any(own => not rings.any(ring => own.is_made_by(ring.band, ring.division.count)))
 }
 
 fn may_follow(pot: Pot, below: Ring, above: Ring) -> Bool {

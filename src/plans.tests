@@ -94,3 +94,22 @@ test "a stamp is refused outside its `only` stretches" {
   expect Plan.of(squares("only a 15 25"), rings) is not none
   expect Plan.of(squares(each("only a 15.001 30", "only a 0 24.999")), rings) is none
 }
+
+test "a plan is refused unless it has each of the potter's rings, just as she asked" {
+  ring = ring_at(squares(), 20, 18, :space)
+  expect Plan.of(squares(each("ring a 20 count 18", "ring a 20\nonly a 50 60")), [ring]) is not none
+  other = each(
+    "ring a 21",
+    "ring a 20 count 12",
+    "ring b 20\nstamp b square 10x10",
+    "ring a 20\nring a 50",
+    "ring a 20\nplain 20 21",
+  )
+  expect Plan.of(squares("only a 0 100\n{other}"), [ring]) is none
+}
+
+test "the stamp of one of her rings is refused elsewhere, unless an `only` line allows it" {
+  rings: List<Ring> = [ring_at(squares(), 20, 18, :space), ring_at(squares(), 40, 18, :impression)]
+  expect Plan.of(squares("ring a 20"), rings) is none
+  expect Plan.of(squares("ring a 20\nonly a 35 45"), rings) is not none
+}

@@ -1,16 +1,17 @@
 // Reads the file in which the potter describes her pot and her stamps. README.md has its format.
 import vectors { vec2 }
-import ./layouts { Layout, Permit, Stretch }
-import ./lengths { Extent, Length }
+import ./layouts { Layout, OwnRing, Permit, Stretch }
+import ./lengths { Extent, Length, millimeter }
 import ./pots { Pot, Spacing, Stamp, Symmetry }
 import ./shapes { Shape, Stock }
 import ./walls { Measurement, Profile, Wall }
 
-// `line` is none if the mistake is something that the whole file lacks.
-pub data Mistake { line: Int?, message: Text }
+// `lines` is empty if the mistake is something that the whole file lacks.
+pub data Mistake { lines: List<Int>, message: Text }
 
 pub fn Mistake.describe(self) -> Text {
-  if @line is some(number) { "line {number}: {@message}" } else { @message }
+  if @lines.is_empty() { return @message }
+  @lines.sorted().map(number => "line {number}").join(", ") + ": {@message}"
 }
 
 type BadLine { message: Text }
@@ -20,7 +21,8 @@ type Measure = height | along
 
 // A line of the layout, as it's written. It may come before the points and the stamps that it
 // needs.
-type Request = plain(Span) | only(stamp: Text, Span)
+type Request = plain(Span) | only(stamp: Text, Span) | ring(stamp: Text, Spot, count: Int?)
+data Spot { measure: Measure, place: Size }
 data Span { measure: Measure, from: Size, to: Size }
 
 // What the lines so far have said.
@@ -39,14 +41,14 @@ pub fn parse(text: Str) -> Pot {
   for index, line in text.trim_prefix("\u{feff}").lines() {
     (content, _) = line.cut('#')
     reading.add_line(index + 1, content.words().list()) catch e {
-      fail Mistake { line: index + 1, message: e.message }
+      fail Mistake { lines: [index + 1], message: e.message }
     }
   }
 
   profile = Profile.of(reading.measurements)
-    else fail Mistake { line: none, message: "the pot needs at least two `point` lines" }
+    else fail Mistake { lines: [], message: "the pot needs at least two `point` lines" }
   if reading.stamps.is_empty() {
-    fail Mistake { line: none, message: "the pot needs at least one `stamp` line" }
+    fail Mistake { lines: [], message: "the pot needs at least one `stamp` line" }
   }
 
   wall = Wall(profile)
@@ -77,6 +79,12 @@ fn Reading.add_line(edit self, line: Int, words: [Str]) {
     ["only", stamp, from, to] => @requests[line] = :only(stamp, parse_span(:height, from, to))
     ["only", stamp, "along", from, to] =>
       @requests[line] = :only(stamp, parse_span(:along, from, to))
+    ["ring", stamp, place] => @requests[line] = parse_ring(stamp, :height, place, none)
+    ["ring", stamp, "along", place] => @requests[line] = parse_ring(stamp, :along, place, none)
+    ["ring", stamp, place, "count", count] =>
+      @requests[line] = parse_ring(stamp, :height, place, count)
+    ["ring", stamp, "along", place, "count", count] =>
+      @requests[line] = parse_ring(stamp, :along, place, count)
     else => fail BadLine { message: "expected {expected_form(keyword)}" }
   }
 }
@@ -90,8 +98,9 @@ table expected_form(keyword: Str) -> Str {
   "shape"    => "`shape NAME X,Y X,Y X,Y ...`"
   "stamp"    => "`stamp NAME SHAPE WIDTHxHEIGHT`, and then `depth MM` or nothing"
   "plain"    => "`plain FROM TO` or `plain along FROM TO`"
+  "ring"     => "`ring STAMP PLACE` or `ring STAMP along PLACE`, and then `count N` or nothing"
   "only"     => "`only STAMP FROM TO` or `only STAMP along FROM TO`"
-  else       => "name, symmetry, gap, margin, point, shape, stamp, plain or only"
+  else       => "name, symmetry, gap, margin, point, shape, stamp, plain, ring or only"
 }
 
 fn Reading.add_point(edit self, height: Str, diameter: Str, is_corner: Bool) {
@@ -152,15 +161,22 @@ fn layout_of(requests: Map<Int, Request>, wall: Wall, stamps: [Stamp]) -> Layout
         stamp: find_stamp(stamps, name, line),
         stretch: span.stretch(wall, line),
       })
+      :ring(name, spot, count) => layout.rings.push(OwnRing {
+        line,
+        stamp: find_stamp(stamps, name, line),
+        center: spot.center(wall, line),
+        count,
+      })
     }
   }
 
+  layout.rings.sort_by(own => own.center)
   layout
 }
 
 fn find_stamp(stamps: [Stamp], name: Str, line: Int) -> Size {
   stamps.find_where(stamp => stamp.name == name)
-    else fail Mistake { line, message: "there's no stamp {name}" }
+    else fail Mistake { lines: [line], message: "there's no stamp {name}" }
 }
 
 fn Measure.distance(self, wall: Wall, place: Size) -> Size {
@@ -172,6 +188,30 @@ fn Measure.distance(self, wall: Wall, place: Size) -> Size {
 
 fn Span.stretch(self, wall: Wall, line: Int) -> Stretch {
   Stretch { line, from: @measure.distance(wall, @from), to: @measure.distance(wall, @to) }
+}
+
+// Returns the nearest whole millimeter along the wall, or the lower on a tie.
+fn Spot.center(self, wall: Wall, line: Int) -> Size {
+  lip = match @measure {
+    :height => Int(wall.lip().height)
+    :along => wall.length
+  }
+
+  if @place > lip {
+    message = "the ring is past the lip, which is at {@measure.name} {lengths.rounded(lip)}"
+    fail Mistake { lines: [line], message }
+  }
+
+  (@measure.distance(wall, @place) + millimeter / 2 - 1) / millimeter * millimeter
+}
+
+fn parse_ring(stamp: Str, measure: Measure, place: Str, count: Str?) -> Request {
+  :ring(stamp, Spot { measure, place: parse_place(place) }, count.map(text => parse_count(text)))
+}
+
+fn parse_count(text: Str) -> Int {
+  if text.to_int() is some(count) and count > 0 { return count }
+  fail BadLine { message: "the count has to be a whole number above 0, not {text}" }
 }
 
 fn parse_span(measure: Measure, from: Str, to: Str) -> Span {
@@ -209,6 +249,6 @@ fn parse_extent(what: Str, text: Str) -> Extent {
 }
 
 fn out_of_range(what: Str, least: Int, text: Str) -> BadLine {
-  most = lengths.longest / lengths.millimeter
+  most = lengths.longest / millimeter
   BadLine { message: "{what} has to be from {least} to {most} millimeters, not {text}" }
 }

@@ -14,6 +14,8 @@ const every_kind_of_line = """
   plain 20 9999
   plain along 2.5 10
   only willow 4 20
+  ring tooth along 20
+  ring tooth 12 count 15
   """
 
 test "reads every kind of line" {
@@ -24,6 +26,10 @@ test "reads every kind of line" {
   expect pot.stamps == [
     Stamp { name: "tooth", shape: Stock.triangle.shape(), width: 8000, height: 6500, depth: 1000 },
     Stamp { name: "willow", shape: Stock.leaf.shape(), width: 9000, height: 20_000, depth: 1250 },
+  ]
+  expect pot.layout.rings == [
+    OwnRing { line: 17, stamp: 0, center: 15_000, count: 15 },
+    OwnRing { line: 16, stamp: 0, center: 20_000, count: none },
   ]
   expect pot.layout.only
     == [Permit { stamp: 1, stretch: Stretch { line: 15, from: 5000, to: 25_000 } }]
@@ -49,7 +55,7 @@ test "says where and what each mistake is" {
     ("point 0 9\npoint 9 9", "the pot needs at least one `stamp` line"),
     (
       "\nhandle 3",
-      "line 2: expected name, symmetry, gap, margin, point, shape, stamp, plain or only",
+      "line 2: expected name, symmetry, gap, margin, point, shape, stamp, plain, ring or only",
     ),
     ("gap 1 2", "line 1: expected `gap MM`"),
     ("gap 1\ngap 2", "line 2: `gap` is given twice"),
@@ -72,12 +78,42 @@ test "says where and what each mistake is" {
     ("only a 5", "line 1: expected `only STAMP FROM TO` or `only STAMP along FROM TO`"),
     ("only a 9 5", "line 1: FROM has to be below TO, but 9 isn't below 5"),
     ("point 0 9\nonly b 0 9\npoint 9 9\nstamp a dot 5x5", "line 2: there's no stamp b"),
+    ("point 0 9\nring b 5\npoint 9 9\nstamp a dot 5x5", "line 2: there's no stamp b"),
+    ("ring a 5 count 0", "line 1: the count has to be a whole number above 0, not 0"),
+    ("ring a along 5 count 2.5", "line 1: the count has to be a whole number above 0, not 2.5"),
+    (
+      "ring a 5 12",
+      "line 1: expected `ring STAMP PLACE` or `ring STAMP along PLACE`, and then `count N` or nothing",
+    ),
   )
   expect complaint(text) == expected
 }
 
 expect complaint("stamp a fish 5x5")
   .starts_with("line 1: fish isn't an earlier `shape`, or one of dot,")
+
+// Its wall is 50 mm long, and rises 4 mm in every 5.
+const cone = "point 10 80\npoint 50 140\nstamp a dot 4x4"
+
+test "a ring is centered on the nearest millimeter along the wall, or the lower on a tie" {
+  (place, center) = each(
+    ("30", 25),
+    ("30.4", 25),
+    ("30.401", 26),
+    ("along 30.5", 30),
+    ("along 30.501", 31),
+    ("50", 50),
+    ("along 50", 50),
+    ("3", 0),
+  )
+  expect parse("ring a {place}\n{cone}").layout.rings[0].center == center * 1000
+}
+
+test "a ring that's even slightly past the lip is refused" {
+  past = "line 1: the ring is past the lip, which is at"
+  expect complaint("ring a 50.001\n{cone}") == "{past} height 50.0"
+  expect complaint("ring a along 50.001\n{cone}") == "{past} along 50.0"
+}
 
 type Coordinate = Int where -100_000 <= it <= 100_000
 type Step = Int where -30 <= it <= 30

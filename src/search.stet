@@ -5,7 +5,9 @@
 import ./courses { Course, Pin }
 import ./lengths { in_millimeters }
 import ./obstacles { Obstacle }
+import ./pins
 import ./plans { Plan, Ring }
+import ./pot_file { Mistake }
 import ./pots { Pot }
 import ./rhythm { Division }
 import ./zones { Band }
@@ -23,12 +25,18 @@ data Draft { band: Size, division: Division, below: Size?, score: F64 }
 // The best draft so far for each way to divide one band.
 type Offers = Map<Division, Draft>
 
+// Fails if the potter's own rings can't be kept.
 pub fn best_plan(pot: Pot) -> Plan {
-  claim identical(result.pot, pot)
+  claim if succeeds { identical(result.pot, pot) }
 
-  bands = zones.all_bands(pot).filter(band => pot.layout.allows(band))
-  rings = best_rings(pot, Course(bands, [], pot.spacing.gap))
-    else panic("a sparsest draft always gets through")
+  bands = zones.all_bands(pot)
+  own = pins.of(pot, bands)
+  allowed = bands.filter(band => pot.layout.allows(band))
+  rings = best_rings(pot, Course(allowed, own, pot.spacing.gap)) else {
+    lines = pot.layout.rings.map(ring => ring.line)
+    fail Mistake { lines, message: "no plan was found in which these rings nest" }
+  }
+
   Plan.of(pot, rings) else panic("the search follows the rules")
 }
 
