@@ -115,6 +115,52 @@ test "a stamp's zones are listed whatever the layout says" with scenarios {
   expect_printed("{tiled_mug}plain 0 40\nplain 50 120\n", expected)
 }
 
+test "the potter's rings have an impression on the spokes, where they can" with scenarios {
+  pot = """
+    {tiled_mug}
+    stamp seed dot 4x4
+    ring seed 70 count 24
+    ring tile 30.5 count 12
+    ring seed 60 count 24
+    """
+  expected = """
+    Pot: 3 rings, 60 impressions, symmetry 6, every count a multiple of 12
+
+    ring  stamp  count  on the spokes  height  along wall  least gap
+       3  seed      24  impression       70.0        70.0        6.5
+       2  seed      24  space            60.0        60.0        6.5
+       1  tile      12  impression       30.0        30.0       10.9
+
+    Where each stamp fits, in mm along the wall from the foot:
+      tile: 5.0 to 95.0
+      seed: 5.0 to 95.0
+
+    """
+  expect_printed(pot, expected)
+}
+
+test "her rings are placed by height or along the wall, and the lower one leads" with scenarios {
+  pot = """
+    point 0 80
+    point 40 140
+    ring seed 20 count 24
+    ring seed along 40 count 24
+    stamp seed dot 4x4
+    """
+  expected = """
+    Pot: 2 rings, 48 impressions, symmetry 6, every count a multiple of 24
+
+    ring  stamp  count  on the spokes  height  along wall  least gap
+       2  seed      24  space            32.0        40.0       12.4
+       1  seed      24  impression       20.0        25.0       10.1
+
+    Where each stamp fits, in mm along the wall from the foot:
+      seed: 5.0 to 44.0
+
+    """
+  expect_printed(pot, expected)
+}
+
 test "a ring that can't be kept is a mistake in the file, and nothing is saved" with scenarios {
   (lines, options, expected) = each(
     ("ring tile 50 count 24", "", "at most 18"),

@@ -68,6 +68,42 @@ pub fn sequels(previous: Division, symmetry: Symmetry, capacity: Size) -> List<D
   found
 }
 
+// Gives each of a stack's counts a phase so that they all nest, or returns none if that can't be
+// done. Each ring that `leads`, from the first on, gets an impression on the spokes if it can.
+pub fn stagger(counts: [Count], leads: fn(Int) -> Bool) -> List<Division>? {
+  // Counts with as many factors of two make a run, whose phases alternate. Where two runs meet, the
+  // denser ring has to have a space, and the sparser is free. So each run is settled by itself.
+  var divisions = List<Division>()
+  for run in counts.chunks_by(count => count.trailing_zeros()) {
+    (first, last) = (divisions.size, divisions.size + run.size - 1)
+    space = if first > 0 and counts[first - 1] < counts[first] {
+      first
+    } else if last + 1 < counts.size and counts[last + 1] < counts[last] {
+      last
+    } else {
+      first_leader(first, last, leads) + 1
+    }
+
+    for i in first..=last {
+      phase: Phase = if (i - space) % 2 == 0 { :space } else { :impression }
+      division = Division { count: counts[i], phase }
+      if i > 0 and not nests(divisions[i - 1], division) { return none }
+      divisions.push(division)
+    }
+  }
+
+  divisions
+}
+
+// If no ring of a run leads, its first one does.
+fn first_leader(first: Int, last: Int, leads: fn(Int) -> Bool) -> Int {
+  for i in first..=last {
+    if leads(i) { return i }
+  }
+
+  first
+}
+
 // Returns a count's divisors, and its multiples up to `capacity`.
 fn related_counts(count: Count, capacity: Size) -> List<Int> {
   var counts = List<Int>()

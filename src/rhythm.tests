@@ -37,3 +37,31 @@ test "a ring of 12 can be followed by its half, its equal or its multiples" {
   expect next.map(each => "{each.count} {each.phase}").sorted()
     == ["12 impression", "24 space", "36 impression", "6 impression", "6 space"]
 }
+
+// Returns every way to give these counts phases so that they nest.
+fn all_staggers(counts: [Count]) -> List<List<Division>> {
+  var stacks: List<List<Division>> = [[]]
+  for count in counts {
+    stacks = stacks.flat_map(stack => Phase.all.map(phase => stack + [Division { count, phase }]))
+  }
+
+  stacks.filter(stack => every i in 1..stack.size { nests(stack[i - 1], stack[i]) })
+}
+
+fn expect_best_stagger(counts: [Count], leaders: [Int]) {
+  stacks = all_staggers(counts)
+  best = stacks.map(stack => leaders.map(i => stack[i].phase is :space)).min()
+  found = stagger(counts, i => leaders.has(i))
+  expect found.map(stack => leaders.map(i => stack[i].phase is :space)) == best
+  if found is some(stack) { expect stacks.has(stack) }
+}
+
+test "any five counts are staggered if they can be, with the lowest leaders on the spokes" {
+  choices: List<Count> = [6, 12, 18, 24, 36]
+  for number in 0..5.pow(5) {
+    counts = List.filled_by(5, i => choices[number / 5.pow(i) % 5])
+    expect_best_stagger(counts, [0, 1, 2, 3, 4])
+    expect_best_stagger(counts, [1, 4])
+    expect_best_stagger(counts, [2, 3])
+  }
+}

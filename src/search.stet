@@ -32,12 +32,21 @@ pub fn best_plan(pot: Pot) -> Plan {
   bands = zones.all_bands(pot)
   own = pins.of(pot, bands)
   allowed = bands.filter(band => pot.layout.allows(band))
-  rings = best_rings(pot, Course(allowed, own, pot.spacing.gap)) else {
+  var rings = best_rings(pot, Course(allowed, own, pot.spacing.gap)) else {
     lines = pot.layout.rings.map(ring => ring.line)
     fail Mistake { lines, message: "no plan was found in which these rings nest" }
   }
 
+  if not own.is_empty() { put_on_spokes(edit rings, own) }
   Plan.of(pot, rings) else panic("the search follows the rules")
+}
+
+// Staggers the rings afresh, so that the potter's have an impression on the spokes where they can.
+fn put_on_spokes(edit rings: List<Ring>, own: [Pin]) {
+  counts = rings.map(ring => ring.division.count)
+  divisions = rhythm.stagger(counts, i => own.any(pin => pin.band == rings[i].band))
+    else panic("the rings can nest")
+  for i, division in divisions { rings[i].division = division }
 }
 
 // Returns none if no draft gets past all the pins.
