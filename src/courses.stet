@@ -9,8 +9,12 @@ import ./zones { Band }
 // rings in it, and counts as this many of them.
 const unused_room = 10_000.0
 
-// A band that has to have a ring. `count` is none if the search may choose it.
-pub data Pin { band: Band, count: Count? }
+// A band that has to have a ring.
+pub data Pin {
+  band: Band,
+  count: Count?,            // none if the search may choose it
+  fallback: Count? = none,  // a count that's known to nest with the other pins' fallbacks
+}
 
 pub fn Pin.takes(self, count: Count) -> Bool { @count is none or @count == count }
 

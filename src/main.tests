@@ -161,6 +161,31 @@ test "her rings are placed by height or along the wall, and the lower one leads"
   expect_printed(pot, expected)
 }
 
+test "a ring of 6 joins the potter's 18 to her 24" with scenarios {
+  pot = """
+    {tiled_mug}
+    stamp seed dot 4x4
+    ring tile 20 count 18
+    ring seed 80 count 24
+    only seed 48 50
+    only seed 50 52
+    """
+  expected = """
+    Pot: 3 rings, 48 impressions, symmetry 6, every count a multiple of 6
+
+    ring  stamp  count  on the spokes  height  along wall  least gap
+       3  seed      24  space            80.0        80.0        6.5
+       2  seed       6  space            50.0        50.0       37.9
+       1  tile      18  impression       20.0        20.0        3.9
+
+    Where each stamp fits, in mm along the wall from the foot:
+      tile: 5.0 to 95.0
+      seed: 5.0 to 95.0
+
+    """
+  expect_printed(pot, expected)
+}
+
 test "a ring that can't be kept is a mistake in the file, and nothing is saved" with scenarios {
   (lines, options, expected) = each(
     ("ring tile 50 count 24", "", "at most 18"),

@@ -2,6 +2,7 @@
 //
 // A draft is a stack of rings. Each band keeps the best few drafts that end on it, and offers them
 // to the bands that could come next. The rules decide what can come next, and the score is taste.
+import ./bridges
 import ./courses { Course, Pin }
 import ./lengths { in_millimeters }
 import ./obstacles { Obstacle }
@@ -31,14 +32,31 @@ pub fn best_plan(pot: Pot) -> Plan {
 
   bands = zones.all_bands(pot)
   own = pins.of(pot, bands)
-  allowed = bands.filter(band => pot.layout.allows(band))
-  var rings = best_rings(pot, Course(allowed, own, pot.spacing.gap)) else {
-    lines = pot.layout.rings.map(ring => ring.line)
-    fail Mistake { lines, message: "no plan was found in which these rings nest" }
-  }
-
+  course = Course(bands.filter(band => pot.layout.allows(band)), own, pot.spacing.gap)
+  var rings = best_rings(pot, course) else bridged_rings(pot, course, own)
   if not own.is_empty() { put_on_spokes(edit rings, own) }
   Plan.of(pot, rings) else panic("the search follows the rules")
+}
+
+// The beam may drop every draft that could get past the potter's rings. Then the bridges that they
+// need are pinned as well, and it runs again.
+fn bridged_rings(pot: Pot, course: Course, own: [Pin]) -> List<Ring> {
+  chain = bridges.find(course.bands, own, pot.spacing) else {
+    (first, last) = bridges.run_to_blame(course.bands, own, pot.spacing)
+    fail Mistake {
+      lines: pot.layout.rings[first..last + 1].map(ring => ring.line),
+      message: "these rings' counts can't nest, whatever rings are put between them",
+    }
+  }
+
+  pinned = chain.map(ring => Pin {
+    band: ring.band,
+    count: own.first_where(pin => pin.band == ring.band)?.count,
+    fallback: ring.division.count,
+  })
+
+  best_rings(pot, Course(course.bands, pinned, course.gap))
+    else panic("a draft can go from pin to pin by their fallbacks")
 }
 
 // Staggers the rings afresh, so that the potter's have an impression on the spokes where they can.
@@ -129,7 +147,8 @@ fn survivors(offers: Offers, pin: Pin?, symmetry: pots.Symmetry) -> List<Draft> 
   var drafts = offers.values(), kept = List<Draft>()
   if pin is some(pinned) { drafts.retain(draft => pinned.takes(draft.division.count)) }
   for rank, draft in drafts.sorted_by(draft => -draft.score) {
-    if rank < beam_width or draft.division.count == symmetry { kept.push(draft) }
+    count = draft.division.count
+    if rank < beam_width or count == symmetry or pin?.fallback == count { kept.push(draft) }
   }
 
   kept
