@@ -11,6 +11,7 @@ import ./plans { Plan, Ring }
 import ./pot_file { Mistake }
 import ./pots { Pot }
 import ./rhythm { Division }
+import ./spare_room
 import ./zones { Band }
 
 const beam_width = 12
@@ -34,7 +35,11 @@ pub fn best_plan(pot: Pot) -> Plan {
   own = pins.of(pot, bands)
   course = Course(bands.filter(band => pot.layout.allows(band)), own, pot.spacing.gap)
   var rings = best_rings(pot, course) else bridged_rings(pot, course, own)
-  if not own.is_empty() { put_on_spokes(edit rings, own) }
+  if not own.is_empty() {
+    spare_room.fill(edit rings, course.bands, pot.spacing)
+    put_on_spokes(edit rings, own)
+  }
+
   Plan.of(pot, rings) else panic("the search follows the rules")
 }
 
@@ -192,7 +197,7 @@ fn rings_of(top: Draft, drafts: [Draft], bands: [Band]) -> List<Ring> {
 // A ring is worth the millimeters of wall that it decorates, if it's snug. A stamp is worth most
 // the first time, so that each gets its turn.
 fn worth(pot: Pot, band: Band, division: Division, earlier_uses: Int) -> F64 {
-  if 2 * division.count < band.capacity { return -sparse_ring_cost }
+  if band.is_sparse_with(division.count) { return -sparse_ring_cost }
 
   snugness = F64(division.count) / F64(band.capacity)
   freshness = if earlier_uses == 0 { 2.0 } else { 1.0 / (1.0 + 0.1 * F64(earlier_uses)) }

@@ -25,6 +25,9 @@ pub fn Band.is_within(self, gap: Length, other: Band) -> Bool {
   @low < other.high + gap and other.low < @high + gap
 }
 
+// Whether a ring of this many would be less than half full.
+pub fn Band.is_sparse_with(self, count: Int) -> Bool { 2 * count < @capacity }
+
 // Pi is rounded down, so that no ring counts on clay that isn't there.
 pub fn circumference(radius: Radius) -> Size { radius * 628_318 / 100_000 }
 
