@@ -6,6 +6,7 @@ import ./bridges
 import ./courses { Course, Pin }
 import ./lengths { in_millimeters }
 import ./obstacles { Obstacle }
+import ./outlooks { Outlook }
 import ./pins
 import ./plans { Plan, Ring }
 import ./pot_file { Mistake }
@@ -34,7 +35,10 @@ pub fn best_plan(pot: Pot) -> Plan {
   bands = zones.all_bands(pot)
   own = pins.of(pot, bands)
   course = Course(bands.filter(band => pot.layout.allows(band)), own, pot.spacing.gap)
-  var rings = best_rings(pot, course) else bridged_rings(pot, course, own)
+
+  // A pot whose layout rules nothing out is planned as if it had none.
+  looks_ahead = not own.is_empty() or course.bands.size < bands.size
+  var rings = best_rings(pot, course, looks_ahead) else bridged_rings(pot, course, own)
   if not own.is_empty() {
     spare_room.fill(edit rings, course.bands, pot.spacing)
     put_on_spokes(edit rings, own)
@@ -60,7 +64,7 @@ fn bridged_rings(pot: Pot, course: Course, own: [Pin]) -> List<Ring> {
     fallback: ring.division.count,
   })
 
-  best_rings(pot, Course(course.bands, pinned, course.gap))
+  best_rings(pot, Course(course.bands, pinned, course.gap), looks_ahead: true)
     else panic("a draft can go from pin to pin by their fallbacks")
 }
 
@@ -73,10 +77,11 @@ fn put_on_spokes(edit rings: List<Ring>, own: [Pin]) {
 }
 
 // Returns none if no draft gets past all the pins.
-fn best_rings(pot: Pot, course: Course) -> List<Ring>? {
+fn best_rings(pot: Pot, course: Course, looks_ahead: Bool) -> List<Ring>? {
   bands = course.bands
   if bands.is_empty() { return [] }
 
+  outlook: Outlook? = if looks_ahead { Outlook(course, pot.spacing.symmetry) } else { none }
   var offers = opening_offers(pot, course)
   var drafts = List<Draft>(), uses = List<List<Int>>(), best: Draft? = none
   var obstacles_of = List<List<Obstacle>>()
@@ -86,7 +91,7 @@ fn best_rings(pot: Pot, course: Course) -> List<Ring>? {
     leg = course.leg_at(first)
     obstacle = obstacles.find(bands, lowest_cuts, index, first)
     offered = replace(edit offers[index], Offers())
-    for draft in survivors(offered, course.pin_at(index), pot.spacing.symmetry) {
+    for draft in survivors(offered, course.pin_at(index), outlook, pot.spacing.symmetry) {
       ahead = obstacles_with(obstacles_of, draft, obstacle, first)
       next = course.successors(first, ahead)
       ending = draft.score - slack_cost(leg.top - band.high) - next.waste * sparse_ring_cost
@@ -148,15 +153,21 @@ fn offer(edit offers: Offers, draft: Draft) {
 
 // A ring with just the symmetry's count can be followed on any band, so keeping those as well
 // means that only a pin can bring the search to a dead end.
-fn survivors(offers: Offers, pin: Pin?, symmetry: pots.Symmetry) -> List<Draft> {
+fn survivors(offers: Offers, pin: Pin?, outlook: Outlook?, symmetry: pots.Symmetry) -> List<Draft> {
   var drafts = offers.values(), kept = List<Draft>()
   if pin is some(pinned) { drafts.retain(draft => pinned.takes(draft.division.count)) }
-  for rank, draft in drafts.sorted_by(draft => -draft.score) {
+  for rank, draft in drafts.sorted_by(draft => -promise(draft, outlook)) {
     count = draft.division.count
     if rank < beam_width or count == symmetry or pin?.fallback == count { kept.push(draft) }
   }
 
   kept
+}
+
+// Returns a draft's score, less the cost of the sparse rings that it can't avoid further up.
+fn promise(draft: Draft, outlook: Outlook?) -> F64 {
+  known = outlook else return draft.score
+  draft.score - known.above(draft.band, draft.division) * sparse_ring_cost
 }
 
 // Returns how many of a draft's rings each stamp makes, given the same for earlier drafts. `stamp`

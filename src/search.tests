@@ -92,7 +92,7 @@ fn around_pins(seeds: [(Int, rhythm.Count?)]) -> List<(Int, Int)>? {
   })
 
   tiles = zones.all_bands(pot).filter(band => band.stamp == 0)
-  rings = try best_rings(pot, Course(tiles, pinned, pot.spacing.gap))
+  rings = try best_rings(pot, Course(tiles, pinned, pot.spacing.gap), looks_ahead: true)
   rings.map(ring => (ring.band.center / 1000, Int(ring.division.count)))
 }
 
