@@ -103,16 +103,17 @@ fn best_rings(pot: Pot, course: Course, looks_ahead: Bool) -> List<Ring>? {
 
       used = uses_with(uses, draft, band.stamp, pot.stamps.size)
       sequels = rhythm.sequels(draft.division, pot.spacing.symmetry, next.capacity)
+        .map(division => (division, jump_cost(draft.division, division)))
       for later in next.bands {
         above = bands[later]
         slack = above.low - bands[first].low
         base = if later == leg.end { ending } else { draft.score - slack_cost(slack) }
-        for division in sequels {
+        earlier_uses = used[above.stamp]
+        edit rivals = offers[later]
+        for (division, jump) in sequels {
           if division.count > above.capacity { continue }
-          score = base
-            + worth(pot, above, division, used[above.stamp])
-            - jump_cost(draft.division, division)
-          offer(edit offers[later], Draft { band: later, division, below: drafts.size, score })
+          score = base + worth(pot, above, division, earlier_uses) - jump
+          offer(edit rivals, Draft { band: later, division, below: drafts.size, score })
         }
       }
 
@@ -139,7 +140,7 @@ fn opening_offers(pot: Pot, course: Course) -> List<Offers> {
 
     for division in rhythm.openings(pot.spacing.symmetry, band.capacity) {
       score = worth(pot, band, division, 0) - cost
-      offer(edit offers[index], Draft { band: index, division, below: none, score })
+      offers[index][division] = Draft { band: index, division, below: none, score }
     }
   }
 
@@ -156,7 +157,12 @@ fn offer(edit offers: Offers, draft: Draft) {
 fn survivors(offers: Offers, pin: Pin?, outlook: Outlook?, symmetry: pots.Symmetry) -> List<Draft> {
   var drafts = offers.values(), kept = List<Draft>()
   if pin is some(pinned) { drafts.retain(draft => pinned.takes(draft.division.count)) }
-  for rank, draft in drafts.sorted_by(draft => -promise(draft, outlook)) {
+  match outlook {
+    some(known) => drafts.sort_by(draft => -promise(draft, known))
+    none => drafts.sort_by(draft => -draft.score)
+  }
+
+  for rank, draft in drafts {
     count = draft.division.count
     if rank < beam_width or count == symmetry or pin?.fallback == count { kept.push(draft) }
   }
@@ -165,9 +171,8 @@ fn survivors(offers: Offers, pin: Pin?, outlook: Outlook?, symmetry: pots.Symmet
 }
 
 // Returns a draft's score, less the cost of the sparse rings that it can't avoid further up.
-fn promise(draft: Draft, outlook: Outlook?) -> F64 {
-  known = outlook else return draft.score
-  draft.score - known.above(draft.band, draft.division) * sparse_ring_cost
+fn promise(draft: Draft, outlook: Outlook) -> F64 {
+  draft.score - outlook.above(draft.band, draft.division) * sparse_ring_cost
 }
 
 // Returns how many of a draft's rings each stamp makes, given the same for earlier drafts. `stamp`
