@@ -1,6 +1,9 @@
 // Tries generated layouts against a slow model, which goes through every stack of bands and every
 // count and phase. It takes the bands as given, and shares nothing else with the search.
 import random
+import ./bridges
+import ./courses
+import ./pins
 import ./plans { Plan }
 import ./pots { Pot }
 import ./samples
@@ -140,6 +143,15 @@ fn expect_own_rings_on_spokes(plan: Plan) {
   }
 }
 
+// The beam seldom needs bridges to be found for it, so this asks for them directly.
+fn expect_bridges_found(pot: Pot, bands: [Band]) {
+  own = pins.of(pot, bands)
+  if own.is_empty() { return }
+  course = courses.Course(bands.filter(band => may_add(pot, band)), own, pot.spacing.gap)
+  rings = bridges.find(course.bands, own, pot.spacing) else panic("some plan keeps the layout")
+  expect Plan.of(pot, rings) is not none
+}
+
 // Returns whether the design was accepted.
 fn check_design(text: Str) -> Bool {
   pot = samples.pot(text)
@@ -149,6 +161,7 @@ fn check_design(text: Str) -> Bool {
     return false
   }
 
+  expect_bridges_found(pot, bands)
   expect_layout_kept(plan)
   expect_no_ring_can_be_added(plan, bands)
   expect_own_rings_on_spokes(plan)

@@ -107,6 +107,18 @@ test "a pin without a count gets a snug one" {
 
 test "no draft gets past pins that can't nest" { expect around_pins([(50, 18), (56, 24)]) is none }
 
+// Only a 4 can be the fourth ring, and the beam prefers dozens of snugger counts.
+test "a pin's fallback gets through, however little the beam thinks of it" {
+  pot = samples.pot("symmetry 1\npoint 0 400\npoint 60 400\nstamp seed dot 3x4")
+  bands = zones.all_bands(pot).filter(band => band.center % 10_000 == 0)
+  asked: List<rhythm.Count?> = [2, 4, 4, none, 244]
+  var pinned = List.filled_by(5, i => Pin { band: bands[i], count: asked[i] })
+  pinned[3].band.capacity = 200
+  expect best_rings(pot, Course([], pinned, pot.spacing.gap), looks_ahead: false) is none
+  pinned[3].fallback = 4
+  expect best_rings(pot, Course([], pinned, pot.spacing.gap), looks_ahead: false) is not none
+}
+
 fn block(pot: Pot, band: Band, allowance: F64) -> imprints.Block {
   imprints.block(pot.wall, pot.stamps[band.stamp], band.center, allowance)
 }

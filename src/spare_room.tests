@@ -1,5 +1,6 @@
 import ./pins
 import ./samples { mug }
+import ./search
 
 // Starts from just the potter's rings. Up to 20 tiles fit, or 41 seeds.
 fn filled(lines: Str) -> List<Int> {
@@ -29,4 +30,12 @@ test "room is left where no ring could nest" {
 test "a ring that's added may open the room below it" {
   upper = "ring seed 81 count 24\nring seed 87 count 24\nring seed 93 count 12\n"
   expect filled("{upper}only seed 17 21") == [12, 24, 24, 24, 12]
+}
+
+// The search can't start with the seeds, since tiles would fit below them.
+test "a plan has the rings that can only nest beyond some unused room" {
+  stamps = "stamp tile square 10x10\nstamp seed dot 4x4\nonly seed 58 62\n"
+  lower = "ring seed 7 count 12\nring seed 13 count 24\nring seed 19 count 24"
+  plan = search.best_plan(samples.pot("{mug}{stamps}{lower}"))
+  expect plan.rings.map(ring => ring.division.count) == [12, 24, 24, 24, 12, 12]
 }

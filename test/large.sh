@@ -18,3 +18,23 @@ rings=$(grep -cE '^ *[0-9]+  ' plan.txt)
 test "$rings" -gt 100
 test "$(grep -c '<g id="ring' out/pot.svg)" = "$rings"
 test "$(grep -cE '>(seed|tooth|flower|willow)</text>' out/wheel.svg)" = "$rings"
+
+# The same pot with a layout, some of it more than 2000 mm along the wall.
+cat >> large.pot <<END
+plain 300 400
+only seed 0 1500
+ring flower 900 count 210
+ring flower along 2400 count 66
+END
+"$PROGRAM" large.pot out > plan.txt
+test "$(grep -cE '^ *[0-9]+  ' plan.txt)" -gt 100
+test "$(grep -cE '^ *[0-9]+  flower ' plan.txt)" = 2
+grep -qE ' flower +66 .* 2400\.0 ' plan.txt
+
+# One more ring leaves no room for a bridge, and only those two are blamed.
+echo 'ring flower along 2420 count 60' >> large.pot
+code=0
+"$PROGRAM" large.pot refused 2> error.txt || code=$?
+test "$code" = 1
+grep -q '^bands: large.pot: line 12, line 13: ' error.txt
+test ! -e refused
