@@ -147,7 +147,8 @@ fn opening_offers(pot: Pot, course: Course) -> List<Offers> {
   offers
 }
 
-fn offer(edit offers: Offers, draft: Draft) {
+// Unless this is inlined, the largest pots take a third longer.
+inline fn offer(edit offers: Offers, draft: Draft) {
   if offers.get(draft.division) is some(rival) and rival.score >= draft.score { return }
   offers[draft.division] = draft
 }
