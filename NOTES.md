@@ -41,6 +41,8 @@
 - A place can't be negative, but may be more than 2000, since a wall can be longer than that. A
   stretch that's wholly past the lip, or below a raised foot, covers nothing and isn't a mistake. A
   ring below a raised foot is one whose stamp doesn't fit there.
+- On a wall that's nearly level, a height marks a place only roughly, since the wall is kept to the
+  micrometer. `along` is exact.
 - Only one mistake is reported at a time. For counts that can't nest, it names the lowest run of the
   potter's rings that can't, leaving out any ring at either end that makes no difference.
 - A ring is full when it has as many as fit, both on the surface and at full depth.

@@ -25,7 +25,7 @@ With a symmetry of 6, six spokes run up the pot. On each spoke, every ring has t
 impression or the middle of a space, and that's what lines the pattern up.
 
 ## The pot's file
-Lengths are in millimeters, up to 2000, and `#` starts a comment. examples/ has three more.
+Lengths are in millimeters, up to 2000, and `#` starts a comment. examples/ has four more.
 
     name Tea bowl
     point 0 50
@@ -48,6 +48,34 @@ Lengths are in millimeters, up to 2000, and `#` starts a comment. examples/ has 
 The stock shapes are dot, ring, square, diamond, triangle, chevron, arch, leaf, drop, star and
 rosette.
 
+### Laying out the design
+Give any number of these lines, anywhere in the file. examples/jug.pot uses all three.
+
+    plain 48 62
+    ring flower 85 count 18
+    only tooth along 0 30
+
+| Line | What it says |
+|-|-|
+| `plain FROM TO` | Keep this stretch bare. A band may touch its edge. |
+| `ring STAMP PLACE` | A ring of your own, centered on the nearest whole millimeter along the wall, or the lower on a tie. Add `count N`, or let the program choose. That stamp is then used just in your rings, unless it has an `only` line too. |
+| `only STAMP FROM TO` | The program may add this stamp only where its whole band is in such a stretch. A stamp's stretches join where they touch or overlap. `plain` outranks this, and it doesn't limit your own rings. |
+
+Places are heights from the table. Put `along` before the numbers to measure along the wall from the
+foot. TO may be past the lip, by any amount. "Where each stamp fits" lists all of a stamp's zones,
+whatever these lines say.
+
+The program fills the rest wherever a ring can nest, even if it has to be sparse, as when a 6 joins
+your 18 to your 24. Then each of your rings, from the foot up, gets an impression on the spokes if
+all the rings can still nest.
+
+It never moves, drops or recounts a ring of yours. It refuses the file, and names the lines, if:
+- a ring is past the lip, or its stamp doesn't fit there, in which case it gives the nearest center;
+- a count isn't a multiple of the symmetry, or is too many, in which case it gives the most that fit;
+- a ring reaches into a plain stretch, or two are within the gap or would cut the same clay;
+- your counts can't nest, whatever rings it puts between them.
+
+### Exit codes
 It exits with 1 for a mistake in the file, 2 for a bad command line or a file that it can't read,
 and 3 if it can't write.
 
@@ -72,7 +100,11 @@ plan that passes:
 - at a band's narrow edge, the arcs that the impressions cover leave the gap after each;
 - the angles that a ring's impressions take at their full depth add up to no more than a turn;
 - in the pot's cross section, a straight line passes between the outlines of any two rings at their
-  full depth.
+  full depth;
+- each ring that you ask for is there, with your stamp, center and count;
+- no band reaches into a plain stretch;
+- every other ring's stamp either has no `ring` or `only` line, or has `only` stretches that cover
+  its whole band.
 
 **Where those proofs stop:**
 - The wall is taken as given: a circle at each tenth of a millimeter along the profile, in whole
@@ -86,6 +118,8 @@ plan that passes:
 - They're about the wall inside a band. That a stamp at its full depth doesn't cut or come out
   through another part of the wall, such as the far side of a groove or a shoulder, is only tested.
   Nothing checks that there's room for its handle, or knows where the pot's inside and base are.
+- They take your layout as distances along the wall. Reading your lines, turning heights into those
+  distances and rounding a ring's center are only tested.
 - A check that refused every ring would meet them, and so would a search that found none.
 
 **Only tested,** mostly on generated pots:
@@ -97,5 +131,9 @@ plan that passes:
   height, at every mark that faces you, and that the wheel has a tick for every impression.
 - The printed table and zones, reading the file, and the curve through the measurements.
 - That a failed, killed or simultaneous run never leaves the drawings of two different plans.
-- That the search always finds a plan, and leaves no room for another ring. It looks for a handsome
-  plan, and may miss the best one.
+- That without a layout, the search always finds a plan, and leaves no room for another ring. It
+  looks for a handsome plan, and may miss the best one.
+- Against a model that tries every stack of rings: that your counts are only refused if no plan could
+  keep them, that no ring could be added and still nest, and that yours are on the spokes where they
+  can be.
+- On examples: each mistake's message, and that a layout gets no sparse ring that it doesn't force.
