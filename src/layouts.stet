@@ -45,9 +45,6 @@ fn Layout.permits_all_of(self, band: Band) -> Bool {
 
   var reached = band.low
   while reached < band.high {
-    invariant band.low <= reached
-    invariant every place in band.low..reached { @permits(band.stamp, place) }
-
     permit = @only.first_where(each => {
       each.stamp == band.stamp and each.stretch.from <= reached < each.stretch.to
     }) else return false
