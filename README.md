@@ -137,3 +137,4 @@ plan that passes:
   keep them, that no ring could be added and still nest, and that yours are on the spokes where they
   can be.
 - On examples: each mistake's message, and that a layout gets no sparse ring that it doesn't force.
+  Where your rings leave room in which nothing can nest, the search may miss a way to avoid one.

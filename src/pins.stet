@@ -71,4 +71,8 @@ fn clash_between(lower: Band, upper: Band, gap: lengths.Length) -> Text? {
   "the rings' bands, {extent(lower)} and {extent(upper)}, are within the gap"
 }
 
-fn extent(band: Band) -> Text { "along {rounded(band.low)} to {rounded(band.high)}" }
+// The edges are rounded outward, so that a band that reaches too far never seems just to touch.
+fn extent(band: Band) -> Text {
+  tenth = lengths.millimeter / 10
+  "along {rounded(band.low - band.low % tenth)} to {rounded(band.high.round_up(tenth))}"
+}

@@ -52,3 +52,8 @@ test "rings that meet in the clay are refused, even with another between them" {
   expect complaint("{rings}{disc}stamp deep square 4x4 depth 3\nstamp shallow square 4x4")
     == "line 1, line 3: at full depth, the rings would cut the same clay"
 }
+
+test "on a leaning wall, the message shows how the band runs past its stamp" {
+  cone = "point 0 80\npoint 40 140\nstamp seed dot 4x4\n"
+  expect complaint("{cone}ring seed along 20\nplain along 22 30").contains(" to 22.1, reaches")
+}
