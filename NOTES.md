@@ -1,9 +1,9 @@
 # Notes
 
 ## Open questions about the spec
-- **Is `nearest is along ...` measured from the ring's center, or from the place as it's written?**
-  Here it's from the center, after rounding. So if a stamp fits at 40 and 60, a ring at 50.4 is told
-  40, as a tie. The alternative would tell it 60.
+- **May slanting neighbors tuck in, with the tip of one above the tail of the next?** Here they may,
+  as in a wreath, so long as their turned rectangles keep the gap. So 18 of `leaf 9x16 turn 30` go
+  around an 80 mm mug. The alternative gives each its own upright box, and would refuse more than 12.
 
 ## Rules that must always hold
 1. No ring ends with half a space. It holds a whole number of evenly spaced impressions, and that
@@ -21,6 +21,9 @@
 10. No band reaches into a plain stretch, and the program never adds a stamp where my lines forbid
     it.
 11. My layout is never refused if some plan could keep it and the rules above.
+12. Every impression is drawn at the turn that I gave its stamp, and the table, picture and wheel
+    agree on it.
+13. A file without `turn` gets the same plan and drawings as before there was one, as quickly.
 
 ## Other rules that a user would notice
 - Rings nest by their stagger, each in a band of its own. Each motif of the sparser ring sits
@@ -43,12 +46,20 @@
   ring below a raised foot is one whose stamp doesn't fit there.
 - On a wall that's nearly level, a height marks a place only roughly, since the wall is kept to the
   micrometer. `along` is exact.
+- `nearest is along ...` is measured from the ring's center, after rounding.
 - Only one mistake is reported at a time. For counts that can't nest, it names the lowest run of the
   potter's rings that can't, leaving out any ring at either end that makes no difference.
 - A ring is full when it has as many as fit, both on the surface and at full depth.
 - The search prefers snug rings, small jumps in count and using every stamp, but it may leave a
   stamp out. The report says so.
-- A stamp takes up its whole rectangle, whatever its shape, and always stands upright.
+- A stamp takes up its whole rectangle, whatever its shape, and the rectangle turns with it. So even
+  a dot needs a taller band at `turn 45`.
+- A stamp slants unless its turn is a multiple of 90. Its band, and its distance from other rings and
+  other parts of the wall, are then those of the upright box around it. Flatness is judged over that
+  box too, except where it's further from the middle than the stamp's corners are. So a thin stamp
+  that would fit aslant in a waist may be refused.
+- A turn is shown as it's given, so -180 and 180 look alike but keep their signs. `+30` is read as
+  30, and `30.0` is a mistake, as it is for a count.
 - A ring is centered on a whole millimeter along the wall. On a leaning or curved wall, its band
   runs past the stamp on the side where the pot widens, as far as the corners land.
 - A stamp is pressed straight in, and all of it has to land on the wall, so no corner hangs past a
