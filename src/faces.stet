@@ -5,16 +5,19 @@
 part proofs/faces
 
 import vectors { vec2 }
-import ./lengths { Extent, Length, longest }
+import ./footprints { Slant }
+import ./lengths { Breadth, Length, longest }
 import ./pots { Stamp }
 import ./walls { Radius, Station, Wall }
 
 type Offset = Int where -longest <= it <= longest
 
-// The face is centered over `center`, and goes `run` outward for each `rise` upward.
+// The face is centered over `center`, and goes `run` outward for each `rise` upward. If the stamp
+// slants, the face is the upright box around it.
 pub data Face {
-  width: Extent,
-  height: Extent,
+  width: Breadth,
+  height: Breadth,
+  slant: Slant?,
   center: Station,
   first: Station,  // the station at its lower end
   run: Offset,
@@ -31,18 +34,21 @@ pub table End | sign: Int {
 // folds back so that they meet.
 pub fn held_against(wall: Wall, stamp: Stamp, center: Int) -> Face? {
   claim if result is some(face) {
-    face.width == stamp.width
-      and face.height == stamp.height
+    face.width == footprints.of(stamp).width
+      and face.height == footprints.of(stamp).height
+      and face.slant == footprints.of(stamp).slant
       and face.center == wall.exactly_at(center)
   }
 
-  half_height = stamp.height.ceil_div(2)
+  footprint = footprints.of(stamp)
+  half_height = footprint.height.ceil_div(2)
   under = wall.between(center - half_height, center + half_height)
   (first, last) = (under[0], under[under.size - 1])
   if first == last { return none }
   Face {
-    width: stamp.width,
-    height: stamp.height,
+    width: footprint.width,
+    height: footprint.height,
+    slant: footprint.slant,
     center: wall.exactly_at(center),
     first,
     run: last.radius - first.radius,
@@ -165,7 +171,7 @@ fn Face.scale_rounded_down(self) -> Size { (@run * @run + @rise * @rise).isqrt()
 fn Face.scale_rounded_up(self) -> Size { (@run * @run + @rise * @rise - 1).isqrt() + 1 }
 
 // Returns how far a circle falls back from its tangent, at the sides of a stamp. It's rounded up.
-pub fn sagitta(width: Extent, radius: Radius) -> Size {
+pub fn sagitta(width: Breadth, radius: Radius) -> Size {
   require width <= 2 * radius
 
   claim is_sagitta(result, width, radius)

@@ -2,13 +2,60 @@
 // flat rectangle straight into the wall, in three dimensions, and looks at which points of the wall
 // are under it. It uses none of the planner's measures of room or flatness.
 import math { tau }
-import vectors { Vec3, vec2, vec3 }
+import vectors { Vec2, Vec3, vec2, vec3 }
 import ./pots { Stamp }
 import ./walls { Wall }
 
 // The wall is looked at this often, in micrometers, along each of several lanes up the stamp.
 const stride = 25
-const lanes = [0.0, 0.5, 0.8, 1.0]  // from the stamp's middle to its side
+
+// A place on the stamp's face, from its middle. x runs to the potter's right, and y up the wall.
+type Spot = Vec2<F64>
+
+// Turns a spot clockwise. The rounding makes quarter turns exact.
+fn turned(spot: Spot, degrees: Int) -> Spot {
+  bearing = spot.x.atan2(spot.y) + F64(degrees).to_radians()
+  vec2(bearing.sin(), bearing.cos()).scale(spot.length()).map(part => part.round_to(5))
+}
+
+// Returns the turned stamp's corners, in order.
+fn corners_of(stamp: Stamp) -> List<Spot> {
+  half = vec2(F64(stamp.width), F64(stamp.height)).scale(0.5)
+  [vec2(1.0, 1.0), vec2(1.0, -1.0), vec2(-1.0, -1.0), vec2(-1.0, 1.0)].map(
+    signs => turned(half.times(signs), stamp.turn)
+  )
+}
+
+// Returns how far the turned stamp reaches from its middle, across the wall and up it.
+pub fn reach(stamp: Stamp) -> Vec2<F64> {
+  corners = corners_of(stamp)
+  corners[0].abs().max(corners[1].abs())
+}
+
+// A line up the wall, from one edge of the turned stamp to another.
+data Lane { across: F64, bottom: F64, top: F64 }
+
+// If the stamp is its own mirror image, these only cover half of it.
+fn lanes_of(stamp: Stamp) -> List<Lane> {
+  corners = corners_of(stamp)
+  var places = [0.0, 0.5, 0.8, 1.0].map(share => share * reach(stamp).x)
+  if stamp.turn % 90 != 0 {
+    places.append([-0.65, -0.3].map(share => share * reach(stamp).x))
+    for corner in corners { places.push_unique(corner.x) }
+  }
+
+  places.map(across => {
+    var lane = Lane { across, bottom: F64.infinity(), top: -F64.infinity() }
+    for i, from in corners {
+      to = corners[(i + 1) % 4]
+      if from.x == to.x or across < min(from.x, to.x) or across > max(from.x, to.x) { continue }
+      crossing = from.y + (to.y - from.y) * (across - from.x) / (to.x - from.x)
+      lane = Lane { across, bottom: min(lane.bottom, crossing), top: max(lane.top, crossing) }
+    }
+
+    lane
+  })
+}
 
 // A point of the wall that's under the stamp.
 pub data Touch {
@@ -18,7 +65,7 @@ pub data Touch {
   elevation: F64,  // toward the stamp, from the point that the stamp is centered on
 }
 
-// Half of a mark, since the other half is its mirror image.
+// A mark, or half of it if the other half is its mirror image.
 pub data Imprint { touches: List<Touch> }
 
 // Returns the radius and the height, at any distance from the foot.
@@ -32,8 +79,9 @@ fn profile_at(wall: Wall, distance: Int) -> walls.Point {
 // The stamp is held parallel to the line between the stations at its two ends. x runs out through
 // its middle, y across it, and z up the pot.
 fn upward(wall: Wall, stamp: Stamp, center: Int) -> Vec3<F64>? {
-  low = try wall.stations.get((2 * center - stamp.height).floor_div(200))
-  high = try wall.stations.get((2 * center + stamp.height).ceil_div(200))
+  height = try (2.0 * reach(stamp).y).ceil().to_int()
+  low = try wall.stations.get((2 * center - height).floor_div(200))
+  high = try wall.stations.get((2 * center + height).ceil_div(200))
   vec3(F64(high.radius - low.radius), 0.0, F64(high.height - low.height)).normalize()
 }
 
@@ -43,25 +91,24 @@ pub fn press(wall: Wall, stamp: Stamp, center: Int, allowance: F64 = -2.0) -> Im
   up = try upward(wall, stamp, center)
   outward = vec3(0.0, 1.0, 0.0).cross(up)
   middle = profile_at(wall, center)
-  half_height = F64(stamp.height) / 2.0 + allowance
   var touches = List<Touch>()
-  for lane in lanes {
-    y = lane * F64(stamp.width) / 2.0
-    for direction in [-1, 1] {
+  for lane in lanes_of(stamp) {
+    (y, bottom, top) = (lane.across, lane.bottom - allowance, lane.top + allowance)
+    for (direction, end) in [(-1, -bottom), (1, top)] {
       var distance = center
       loop {
         here = profile_at(wall, distance)
-        if y > here.x { return none }
+        if y.abs() > here.x { return none }
         angle = (y / here.x).asin()
         offset = vec3(here.x * angle.cos() - middle.x, y, here.y - middle.y)
-        if offset.dot(up).abs() <= half_height {
+        if bottom <= offset.dot(up) <= top {
           touches.push(Touch { distance, radius: here.x, angle, elevation: offset.dot(outward) })
         }
 
-        if F64(direction) * offset.dot(up) >= half_height { break }
+        if F64(direction) * offset.dot(up) >= end { break }
 
         // In a hollow, the stamp first touches at its very end, so that gets a closer look.
-        step = if F64(direction) * offset.dot(up) > half_height - F64(stride) { 1 } else { stride }
+        step = if F64(direction) * offset.dot(up) > end - F64(stride) { 1 } else { stride }
         next = (distance + direction * step).clamp(0, wall.length)
         if next == distance { return none }
         distance = next
@@ -89,14 +136,15 @@ pub fn cuts(wall: Wall, stamp: Stamp, center: Int, sunk: F64, allowance: F64) ->
   up = upward(wall, stamp, center) else panic("the stamp lies on the wall")
   outward = vec3(0.0, 1.0, 0.0).cross(up)
   middle = profile_at(wall, center)
+  lanes = lanes_of(stamp)
   var distances = List<Int>()
   for index, station in wall.stations {
     here = station.point()
     is_cut = lanes.any(lane => {
-      y = lane * F64(stamp.width) / 2.0
-      if y > here.x { return false }
+      y = lane.across
+      if y.abs() > here.x { return false }
       offset = vec3((here.x * here.x - y * y).sqrt() - middle.x, y, here.y - middle.y)
-      offset.dot(up).abs() <= F64(stamp.height) / 2.0 + allowance
+      lane.bottom - allowance <= offset.dot(up) <= lane.top + allowance
         and -sunk - allowance <= offset.dot(outward) <= F64(stamp.depth) + allowance
     })
 

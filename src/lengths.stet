@@ -10,6 +10,9 @@ pub type Length = Int where 0 <= it <= longest
 // A length across something solid, such as a pot's diameter or a stamp's side.
 pub type Extent = Int where millimeter <= it <= longest
 
+// A length across a stamp that may be turned, and so reach further than either of its sides.
+pub type Breadth = Int where millimeter <= it <= 2 * longest
+
 // Reads millimeters, as in "12.5", to the nearest micrometer.
 pub fn parse(text: Str) -> Length? {
   number = try text.to_float()

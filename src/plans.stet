@@ -3,6 +3,7 @@
 import ./clearance
 import ./cuts
 import ./faces { Face }
+import ./footprints { Footprint }
 import ./layouts { Layout, OwnRing }
 import ./pots { Pot, Stamp }
 import ./rhythm { Division }
@@ -91,7 +92,7 @@ pub fn Plan.beat(self) -> Int? {
 
 // Returns the clay between two impressions, measured around the pot at the band's narrow edge.
 pub fn Plan.least_gap(self, ring: Ring) -> Int {
-  spec width = @pot.stamps[ring.band.stamp].width
+  spec width = footprints.of(@pot.stamps[ring.band.stamp]).width
   spec narrowest = @pot.wall.narrowest(ring.band.low, ring.band.high)
   claim if @rings.has(ring) {
     result >= @pot.spacing.gap
@@ -100,7 +101,8 @@ pub fn Plan.least_gap(self, ring: Ring) -> Int {
   }
 
   radius = @pot.wall.narrowest(ring.band.low, ring.band.high)
-  zones.circumference(radius) / ring.division.count - zones.arc_under(@stamp_of(ring).width, radius)
+  arc = zones.arc_under(footprints.of(@stamp_of(ring)).width, radius)
+  zones.circumference(radius) / ring.division.count - arc
 }
 
 spec fn is_as_asked(ring: Ring, own: OwnRing) -> Bool {
@@ -116,11 +118,12 @@ spec fn is_inside_margins(pot: Pot, band: Band) -> Bool {
 // Returns the face of the band's stamp, if that's at its true size and on the band's center line.
 spec fn face_on(pot: Pot, band: Band) -> Face? {
   stamp = try pot.stamps.get(band.stamp)
-  reach = stamp.height.ceil_div(2)
+  reach = footprints.of(stamp).height.ceil_div(2)
   if not (band.low + reach <= band.center <= band.high - reach) { return none }
   if band.high > pot.wall.length { return none }
   face = try faces.held_against(pot.wall, stamp, band.center)
-  is_true_size = face.width == stamp.width and face.height == stamp.height
+  footprint = Footprint { width: face.width, height: face.height, slant: face.slant }
+  is_true_size = footprint == footprints.of(stamp) and footprints.is_true_size(footprint, stamp)
   if is_true_size and face.center == pot.wall.exactly_at(band.center) { face } else { none }
 }
 
@@ -154,7 +157,7 @@ spec fn neighbors_are_apart(pot: Pot, ring: Ring) -> Bool {
     and zones.leaves_clay(
       pot.spacing.gap,
       ring.division.count,
-      stamp.width,
+      footprints.of(stamp).width,
       pot.wall.narrowest(band.low, band.high),
     )
 }
@@ -164,9 +167,10 @@ spec fn neighbors_are_apart(pot: Pot, ring: Ring) -> Bool {
 spec fn has_room(pot: Pot, ring: Ring) -> Bool {
   band = ring.band
   stamp = pot.stamps.get(band.stamp) else return false
-  band.low + stamp.height <= band.high <= pot.wall.length
+  footprint = footprints.of(stamp)
+  band.low + footprint.height <= band.high <= pot.wall.length
     and every station in pot.wall.between(band.low, band.high) {
-      ring.division.count * (stamp.width + pot.spacing.gap) * 100_000
+      ring.division.count * (footprint.width + pot.spacing.gap) * 100_000
         <= 2 * 314_159 * station.radius
     }
 }

@@ -7,12 +7,17 @@ import ./walls { Wall }
 pub const default_depth = 1 * millimeter
 pub const most_symmetry = 360
 
+// Degrees clockwise, as the potter faces the wall from outside.
+pub type Turn = Int where -180 <= it <= 180
+
+// The width and the height are those of the stamp held upright.
 pub data Stamp {
   name: Text,
   shape: Shape,
   width: Extent,
   height: Extent,
   depth: Length = default_depth,  // how far from flat the wall can be, and still take all of it
+  turn: Turn = 0,
 }
 
 // How many times the whole pattern repeats around the pot.

@@ -1,9 +1,16 @@
 // Pots that the tests of several modules share.
 import ./pot_file
-import ./pots { Pot }
+import ./pots { Pot, Turn }
 
 pub fn pot(text: Str) -> Pot {
   pot_file.parse(text) catch e { panic("{e.describe()}") }
+}
+
+// Gives the pot's stamps these turns, one after the other.
+pub fn turned(take upright: Pot, turns: [Turn]) -> Pot {
+  for i in 0..upright.stamps.size { upright.stamps[i].turn = turns[i % turns.size] }
+
+  upright
 }
 
 // A cylinder, 80 mm across and 100 mm tall.

@@ -4,6 +4,7 @@
 // to the bands that could come next. The rules decide what can come next, and the score is taste.
 import ./bridges
 import ./courses { Course, Pin }
+import ./footprints
 import ./lengths { in_millimeters }
 import ./obstacles { Obstacle }
 import ./outlooks { Outlook }
@@ -82,7 +83,8 @@ fn best_rings(pot: Pot, course: Course, looks_ahead: Bool) -> List<Ring>? {
   if bands.is_empty() { return [] }
 
   outlook: Outlook? = if looks_ahead { Outlook(course, pot.spacing.symmetry) } else { none }
-  var offers = opening_offers(pot, course)
+  heights = pot.stamps.map(stamp => in_millimeters(footprints.of(stamp).height))
+  var offers = opening_offers(pot, course, heights)
   var drafts = List<Draft>(), uses = List<List<Int>>(), best: Draft? = none
   var obstacles_of = List<List<Obstacle>>()
   lowest_cuts = obstacles.lowest_cuts(bands)
@@ -112,7 +114,7 @@ fn best_rings(pot: Pot, course: Course, looks_ahead: Bool) -> List<Ring>? {
         edit rivals = offers[later]
         for (division, jump) in sequels {
           if division.count > above.capacity { continue }
-          score = base + worth(pot, above, division, earlier_uses) - jump
+          score = base + worth(heights, above, division, earlier_uses) - jump
           offer(edit rivals, Draft { band: later, division, below: drafts.size, score })
         }
       }
@@ -127,7 +129,7 @@ fn best_rings(pot: Pot, course: Course, looks_ahead: Bool) -> List<Ring>? {
 }
 
 // Returns each band's drafts of just one ring.
-fn opening_offers(pot: Pot, course: Course) -> List<Offers> {
+fn opening_offers(pot: Pot, course: Course, heights: [F64]) -> List<Offers> {
   var offers = List.filled(course.bands.size, Offers())
   next = course.successors(0, [])
   for index in next.bands {
@@ -139,7 +141,7 @@ fn opening_offers(pot: Pot, course: Course) -> List<Offers> {
     }
 
     for division in rhythm.openings(pot.spacing.symmetry, band.capacity) {
-      score = worth(pot, band, division, 0) - cost
+      score = worth(heights, band, division, 0) - cost
       offers[index][division] = Draft { band: index, division, below: none, score }
     }
   }
@@ -212,13 +214,13 @@ fn rings_of(top: Draft, drafts: [Draft], bands: [Band]) -> List<Ring> {
 }
 
 // A ring is worth the millimeters of wall that it decorates, if it's snug. A stamp is worth most
-// the first time, so that each gets its turn.
-fn worth(pot: Pot, band: Band, division: Division, earlier_uses: Int) -> F64 {
+// the first time, so that each gets its turn. `heights` are the stamps', as they're held.
+fn worth(heights: [F64], band: Band, division: Division, earlier_uses: Int) -> F64 {
   if band.is_sparse_with(division.count) { return -sparse_ring_cost }
 
   snugness = F64(division.count) / F64(band.capacity)
   freshness = if earlier_uses == 0 { 2.0 } else { 1.0 / (1.0 + 0.1 * F64(earlier_uses)) }
-  in_millimeters(pot.stamps[band.stamp].height) * snugness * snugness * freshness
+  heights[band.stamp] * snugness * snugness * freshness
 }
 
 // The eye sees nesting best when the counts are equal, and hardly at all beyond three to one.

@@ -67,6 +67,14 @@ test "on an upright wall, every ring is at least half full" (sketch: Sketch) {
   for ring in best_plan(pot).rings { expect 2 * ring.division.count >= ring.band.capacity }
 }
 
+test "a half turn changes no ring, and a quarter turn is like swapping the sides" (sketch: Sketch) {
+  var pot = sketch.pot()
+  rings = best_plan(pot).rings
+  expect best_plan(samples.turned(pot, [180, -180])).rings == rings
+  for edit stamp in pot.stamps { swap(edit stamp.width, edit stamp.height) }
+  expect best_plan(samples.turned(pot, [90, -90])).rings == rings
+}
+
 test "a pot that's too curved for every stamp is left plain" {
   expect counts("{mug}stamp a square 30x10\nstamp b dot 20x20") == []
 }

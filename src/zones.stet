@@ -2,7 +2,8 @@
 import ./clearance
 import ./cuts { Cut }
 import ./faces
-import ./lengths { Extent, Length, millimeter }
+import ./footprints
+import ./lengths { Breadth, Length, millimeter }
 import ./pots { Pot }
 import ./walls { Radius }
 
@@ -31,7 +32,7 @@ pub fn Band.is_sparse_with(self, count: Int) -> Bool { 2 * count < @capacity }
 // Pi is rounded down, so that no ring counts on clay that isn't there.
 pub fn circumference(radius: Radius) -> Size { radius * 628_318 / 100_000 }
 
-pub fn capacity(width: Extent, gap: Length, radius: Radius) -> Size {
+pub fn capacity(width: Breadth, gap: Length, radius: Radius) -> Size {
   // That many stamps at their full width, with a gap after each, don't reach all the way around.
   claim result * (width + gap) * 100_000 <= 2 * 314_159 * radius
 
@@ -44,7 +45,7 @@ pub fn capacity(width: Extent, gap: Length, radius: Radius) -> Size {
 }
 
 // A flat stamp covers a little more than its own width of a round wall.
-pub fn arc_under(width: Extent, radius: Radius) -> Size {
+pub fn arc_under(width: Breadth, radius: Radius) -> Size {
   require width <= 2 * radius
 
   claim result >= width
@@ -56,12 +57,12 @@ pub fn arc_under(width: Extent, radius: Radius) -> Size {
 
 // The arc over a chord, rounded up to the micrometer. Half the chord is the sine of half its angle,
 // times the radius. No proof looks inside the arcsine.
-pub spec fn arc_over(chord: Extent, radius: Radius) -> Int? {
+pub spec fn arc_over(chord: Breadth, radius: Radius) -> Int? {
   (F64(2 * radius) * (F64(chord) / F64(2 * radius)).asin()).ceil().to_int()
 }
 
 // Whether each of `count` equal shares of a circle holds the arc under a stamp, and `clay` besides.
-pub spec fn leaves_clay(clay: Int, count: Int, width: Extent, radius: Radius) -> Bool {
+pub spec fn leaves_clay(clay: Int, count: Int, width: Breadth, radius: Radius) -> Bool {
   if count < 1 or width > 2 * radius { return false }
   arc_over(width, radius) is some(arc) and count * (arc + clay) * 100_000 <= 2 * 314_159 * radius
 }
@@ -69,7 +70,7 @@ pub spec fn leaves_clay(clay: Int, count: Int, width: Extent, radius: Radius) ->
 // Returns the band for a ring around `center`, or none if the stamp can't go there.
 pub fn band_at(pot: Pot, stamp_index: Size, center: Size) -> Band? {
   stamp = pot.stamps[stamp_index]
-  half_height = stamp.height.ceil_div(2)
+  half_height = footprints.of(stamp).height.ceil_div(2)
   if not is_inside_margins(pot, center - half_height, center + half_height) { return none }
 
   face = try faces.held_against(pot.wall, stamp, center)
@@ -85,7 +86,7 @@ pub fn band_at(pot: Pot, stamp_index: Size, center: Size) -> Band? {
   if not clearance.is_unobstructed(face, touch, stamp.depth, pot.wall, low, high) { return none }
 
   cut = try cuts.press(face, touch, stamp.depth)
-  room = min(capacity(stamp.width, pot.spacing.gap, radius), cut.capacity())
+  room = min(capacity(face.width, pot.spacing.gap, radius), cut.capacity())
   if room < pot.spacing.symmetry { return none }
   Band { stamp: stamp_index, low, center, high, capacity: room, cut }
 }

@@ -1,5 +1,6 @@
 import math { pi }
 import ./imprints
+import ./pots { Turn }
 import ./samples { Sketch, bicone, mug }
 
 fn zones_in(text: Str) -> List<(Int, Int)> {
@@ -78,7 +79,7 @@ test "a stamp has no zone where the symmetry's count doesn't fit, or the pot is 
 }
 
 test "capacity leaves room for the arc under each stamp, and wastes little" (
-  width: Extent,
+  width: Breadth,
   gap: Length,
   radius: Radius,
 ) {
@@ -187,6 +188,40 @@ test "nor does it come out through the other side of a shoulder" (shoulder: samp
 test "a stamp isn't used where it would have to sink right through a thin rim" {
   rim = "point 0 10\npoint 1 75 corner\npoint 13 10\npoint 14 10\n"
   expect_cuts_inside_their_bands(samples.pot("{rim}symmetry 1\nstamp a square 3x13 depth 0.2"))
+}
+
+// A band is that of the box around a turned stamp, so it may hold more than the impression.
+fn expect_turned_stamps_to_fit(pot: Pot) {
+  for band in all_bands(pot) {
+    imprint = imprints.press(pot.wall, pot.stamps[band.stamp], band.center)
+      else panic("the stamp at {band.center} hangs off the pot")
+    (lowest, highest) = imprint.extent()
+    expect F64(band.low) <= lowest and highest <= F64(band.high)
+  }
+
+  expect_stamps_to_reach_the_wall(pot)
+  expect_cuts_inside_their_bands(pot)
+}
+
+test "a turned stamp leaves all of its mark, and cuts nothing outside its band" (
+  sketch: Sketch,
+  turns: [Turn; 2],
+) {
+  expect_turned_stamps_to_fit(samples.turned(sketch.pot(), turns))
+}
+
+test "so it does beside a shoulder" (shoulder: samples.Shoulder, turns: [Turn; 2]) {
+  expect_turned_stamps_to_fit(samples.turned(shoulder.pot(), turns))
+}
+
+test "on a mug, a band is as tall as its turned stamp, which may be too wide for the curve" {
+  pot = samples.pot("{mug}stamp a square 4x20")
+  expect band_at(samples.turned(pot, [each(30, -30, 150)]), 0, 50_000)
+    is some(Band { low: 40_339, high: 59_661, .. })
+
+  // These are 17.5 and 17.9 mm across.
+  expect band_at(samples.turned(pot, [48]), 0, 50_000) is not none
+  expect band_at(samples.turned(pot, [50]), 0, 50_000) is none
 }
 
 // The slopes meet at 52 degrees, so they're 3 mm apart at 2.3 mm from the shoulder.
