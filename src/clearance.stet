@@ -3,11 +3,12 @@
 // deep, with no handle.
 import vectors { vec2 }
 import ./faces { Face }
+import ./footprints { Slant }
 import ./lengths { Length }
 import ./walls { Point, Station, Wall }
 
 // The least and the greatest of some measure.
-data Span { low: F64, high: F64 }
+pub data Span { low: F64, high: F64 }
 
 fn Span.overlaps(self, other: Span) -> Bool { @low < other.high and other.low < @high }
 
@@ -22,34 +23,52 @@ fn span_of(points: [Point], direction: Point) -> Span {
   Span { low, high }
 }
 
-// Seen from the side, the part of a circle that's within the face's width is a level line. Returns
-// its two ends, measured from the face's center.
-fn ends_of(station: Station, face: Face) -> [Point; 2] {
-  is_narrower = 2 * station.radius < face.width
-  fall = if is_narrower { station.radius } else { faces.sagitta(face.width, station.radius) }
-  nearest = station.point() - face.center.point()
-  [nearest, nearest - vec2(F64(fall), 0.0)]
+// A line up the face, with its mirror image `apart` from it. Its middle is `lift` up from the
+// face's.
+data Lane { apart: Size, lift: F64 = 0.0, length: F64 }
+
+// These run up the face's middle and its sides. The rest of the wall lies between those two.
+fn lanes_of(face: Face) -> [Lane; 2] {
+  length = F64(face.height)
+  [Lane { apart: 0, length }, Lane { apart: face.width, length }]
 }
 
-// Returns how far outward each piece of the wall stands, if it's in line with the face. A piece
-// runs from one station to the next, under the face's middle or under its sides. The rest of the
-// wall lies between those two.
-fn pieces_in_line(face: Face, stations: [Station]) -> List<Span> {
+// These stay on a slanting stamp. They run through its middle, its top corner and its bottom one.
+fn lanes_on(slant: Slant, face: Face) -> [Lane; 3] {
+  (thickness, flank) = (F64(slant.thickness), F64(slant.length))
+  length = min(flank / slant.cos(), thickness / slant.sin())
+  lift = (F64(face.height) - length) / 2.0
+  apart = (flank * slant.sin() - thickness * slant.cos()).abs().round().to_int(0, face.width)
+    else panic("a stamp's corners are on its box")
+  [Lane { apart: 0, length }, Lane { apart, lift, length }, Lane { apart, lift: -lift, length }]
+}
+
+// Returns where a station's circle passes under the lane, as it looks from the side.
+fn Lane.crossing(self, station: Station) -> Point {
+  if @apart == 0 { return station.point() }
+  is_narrower = 2 * station.radius < @apart
+  fall = if is_narrower { station.radius } else { faces.sagitta(@apart, station.radius) }
+  station.point() - vec2(F64(fall), 0.0)
+}
+
+// Returns how far outward each piece of the wall stands, if it's in line with one of the lanes. A
+// piece runs from one station to the next.
+fn pieces_in_line(face: Face, lanes: [Lane], stations: [Station]) -> List<Span> {
   (up, outward) = (face.up(), face.outward())
-
-  // Stations are rounded to the micrometer, and a wall that's that near an end only grazes it.
-  reach = F64(face.height) / 2.0 - 1.0
-  var pieces = List<Span>(), previous: [Point; 2]? = none
-  for station in stations {
-    [middle, side] = ends_of(station, face)
-    ends = [vec2(middle.dot(up), middle.dot(outward)), vec2(side.dot(up), side.dot(outward))]
-    if previous is some(starts) {
-      for lane in 0..2 {
-        if clipped(starts[lane], ends[lane], reach) is some(piece) { pieces.push(piece) }
+  var pieces = List<Span>()
+  for lane in lanes {
+    // Stations are rounded to the micrometer, and a wall that's that near an end only grazes it.
+    reach = lane.length / 2.0 - 1.0
+    var previous: Point? = none
+    for station in stations {
+      offset = lane.crossing(station) - face.center.point()
+      end = vec2(offset.dot(up) - lane.lift, offset.dot(outward))
+      if previous is some(start) and clipped(start, end, reach) is some(piece) {
+        pieces.push(piece)
       }
-    }
 
-    previous = ends
+      previous = end
+    }
   }
 
   pieces
@@ -67,9 +86,18 @@ fn clipped(a: Point, b: Point, reach: F64) -> Span? {
 
 // Returns how far in front of its center the face is, when it first touches its band. The band may
 // run on past the face's ends, and what's there doesn't stop it.
-pub fn first_touch(face: Face, band: [Station]) -> F64 {
+//
+// A slanting stamp gets a range. It touches no sooner than its box would, but in a hollow it may
+// touch later, and so cut deeper.
+pub fn first_touch(face: Face, band: [Station]) -> Span {
+  soonest = touch_along(face, lanes_of(face), band)
+  slant = face.slant else return Span { low: soonest, high: soonest }
+  Span { low: touch_along(face, lanes_on(slant, face), band), high: soonest }
+}
+
+fn touch_along(face: Face, lanes: [Lane], band: [Station]) -> F64 {
   var touch = 0.0
-  for piece in pieces_in_line(face, band) { touch = max(touch, piece.high) }
+  for piece in pieces_in_line(face, lanes, band) { touch = max(touch, piece.high) }
 
   touch
 }
@@ -78,17 +106,17 @@ pub fn first_touch(face: Face, band: [Station]) -> F64 {
 // on its center, and sinks until it's `depth` past its first touch.
 pub fn is_unobstructed(
   face: Face,
-  touch: F64,
+  touch: Span,
   depth: Length,
   wall: Wall,
   low: Size,
   high: Size,
 ) -> Bool {
-  thickness = Span { low: touch - F64(depth), high: F64(depth) }
+  thickness = Span { low: touch.low - F64(depth), high: F64(depth) }
   corners = face.swept(thickness.high, thickness.low)
   (below, above) = wall.outside(low, high)
   not [below, above].any(stations => {
-    pieces_in_line(face, level_with(corners, stations, face))
+    pieces_in_line(face, lanes_of(face), level_with(corners, stations, face))
       .any(piece => piece.overlaps(thickness))
   })
 }

@@ -2,6 +2,7 @@
 // its depth from where it first touches the wall.
 import math { pi }
 import vectors { vec2 }
+import ./clearance { Span }
 import ./faces { Face }
 import ./lengths { Length, longest }
 import ./walls { Point }
@@ -26,8 +27,9 @@ pub data Cut {
 
 // `touch` is how far in front of its center the face first touches the wall. Returns none if it
 // gets as far as the pot's axis.
-pub fn press(face: Face, touch: F64, depth: Length) -> Cut? {
-  corners = face.swept(touch, touch - F64(depth)).map(corner => face.center.point() + corner)
+pub fn press(face: Face, touch: Span, depth: Length) -> Cut? {
+  corners =
+    face.swept(touch.high, touch.low - F64(depth)).map(corner => face.center.point() + corner)
   innermost = corners.min_by(corner => corner.x) else panic("a rectangle has corners")
   if innermost.x <= 0.0 { return none }
 

@@ -171,7 +171,7 @@ fn Face.scale_rounded_down(self) -> Size { (@run * @run + @rise * @rise).isqrt()
 fn Face.scale_rounded_up(self) -> Size { (@run * @run + @rise * @rise - 1).isqrt() + 1 }
 
 // Returns how far a circle falls back from its tangent, at the sides of a stamp. It's rounded up.
-pub fn sagitta(width: Breadth, radius: Radius) -> Size {
+pub fn sagitta(width: Size, radius: Radius) -> Size {
   require width <= 2 * radius
 
   claim is_sagitta(result, width, radius)

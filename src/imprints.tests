@@ -108,7 +108,8 @@ pub fn press(wall: Wall, stamp: Stamp, center: Int, allowance: F64 = -2.0) -> Im
         if F64(direction) * offset.dot(up) >= end { break }
 
         // In a hollow, the stamp first touches at its very end, so that gets a closer look.
-        step = if F64(direction) * offset.dot(up) > end - F64(stride) { 1 } else { stride }
+        is_near_an_end = [bottom, top].any(each => each.is_near(offset.dot(up), F64(stride)))
+        step = if is_near_an_end or distance % stride != 0 { 1 } else { stride }
         next = (distance + direction * step).clamp(0, wall.length)
         if next == distance { return none }
         distance = next
@@ -162,9 +163,11 @@ pub fn corner_angle(wall: Wall, stamp: Stamp, center: Int, sunk: F64) -> F64 {
   (F64(stamp.width) / 2.0).atan2(x)
 }
 
-// The space that a stamp's face passes through, from its first touch to its full depth. The corners
-// are as they look from the side, in order.
-pub type Block { corners: List<walls.Point>, width: F64 }
+// The space that a stamp's face passes through, from its first touch to its full depth.
+pub type Block { sheets: List<Sheet> }
+
+// What one lane passes through. The corners are as they look from the side, in order.
+data Sheet { corners: List<walls.Point>, across: F64 }
 
 // It's `allowance` larger on every side.
 pub fn block(wall: Wall, stamp: Stamp, center: Int, allowance: F64) -> Block {
@@ -172,26 +175,29 @@ pub fn block(wall: Wall, stamp: Stamp, center: Int, allowance: F64) -> Block {
   (up, inward) = (vec2(slant.x, slant.z), vec2(-slant.z, slant.x))
   start = full_depth(wall, stamp, center, allowance) - F64(stamp.depth) - allowance
   stop = full_depth(wall, stamp, center, -allowance) + allowance
-  end = F64(stamp.height) / 2.0 + allowance
-  corners = [(end, start), (end, stop), (-end, stop), (-end, start)].map(((along, sunk)) => {
-    profile_at(wall, center) + up.scale(along) + inward.scale(sunk)
+  sheets = lanes_of(stamp).map(lane => {
+    (bottom, top) = (lane.bottom - allowance, lane.top + allowance)
+    corners = [(top, start), (top, stop), (bottom, stop), (bottom, start)].map(((along, sunk)) => {
+      profile_at(wall, center) + up.scale(along) + inward.scale(sunk)
+    })
+
+    Sheet { corners, across: lane.across.abs() + allowance }
   })
 
-  Block {
-    corners: if start < stop { corners } else { [] },
-    width: F64(stamp.width) + 2.0 * allowance,
-  }
+  Block { sheets: if start < stop { sheets } else { [] } }
 }
 
 // Returns the least and the greatest distance from the pot's axis, at one height.
 fn Block.radii_at(self, height: F64) -> (F64, F64)? {
   var least = F64.infinity(), most = -F64.infinity()
-  for i, from in @corners {
-    to = @corners[(i + 1) % 4]
-    if from.y == to.y or height < min(from.y, to.y) or height > max(from.y, to.y) { continue }
-    x = from.mix(to, (height - from.y) / (to.y - from.y)).x
-    least = min(least, x)
-    most = max(most, vec2(x, @width / 2.0).length())
+  for sheet in @sheets {
+    for i, from in sheet.corners {
+      to = sheet.corners[(i + 1) % 4]
+      if from.y == to.y or height < min(from.y, to.y) or height > max(from.y, to.y) { continue }
+      radius = vec2(from.mix(to, (height - from.y) / (to.y - from.y)).x, sheet.across).length()
+      least = min(least, radius)
+      most = max(most, radius)
+    }
   }
 
   if least <= most { (least, most) } else { none }
@@ -199,8 +205,10 @@ fn Block.radii_at(self, height: F64) -> (F64, F64)? {
 
 // Whether some turn around the pot would bring part of one block into the other.
 pub fn Block.meets(self, other: Block) -> Bool {
-  heights = (@corners + other.corners).map(corner => corner.y).sorted_by(height => height)
+  corners = (@sheets + other.sheets).flat_map(sheet => sheet.corners)
+  heights = corners.map(corner => corner.y).sorted_by(height => height)
   for i in 1..heights.size {
+    if heights[i - 1] == heights[i] { continue }
     for step in 0..=40 {
       height = heights[i - 1] + (heights[i] - heights[i - 1]) * F64(step) / 40.0
       mine = @radii_at(height) else continue

@@ -1,6 +1,7 @@
 import math { tau }
 import vectors { Vec3, vec3 }
 import ./imprints
+import ./pots { Turn }
 import ./samples { Shoulder, Sketch, mug }
 import ./walls
 
@@ -146,6 +147,11 @@ test "at their full depth, no two rings cut the same clay" (sketch: Sketch) {
 
 test "nor do they inside a shoulder, even with other rings between them" (shoulder: Shoulder) {
   expect_rings_apart(shoulder.pot())
+}
+
+test "nor do rings of turned stamps" (shoulder: Shoulder, turns: [Turn; 2]) {
+  expect_rings_apart(samples.turned(shoulder.pot(), turns))
+  expect_rings_apart(samples.turned(Sketch { ..shoulder.rest, gap: 0 }.pot(), turns))
 }
 
 test "a seed jar gets rings on both slopes, which don't meet" {
