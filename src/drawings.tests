@@ -1,5 +1,6 @@
 // Helpers for the tests that read a drawing back.
 import vectors { vec2 }
+import ./pots { Stamp }
 import ./svg
 
 pub fn between(text: Str, opening: Str, closing: Str) -> Text {
@@ -30,6 +31,22 @@ pub fn strokes(path: Str) -> List<List<svg.Point>> {
       vec2(x, y)
     })
   })
+}
+
+// Whether a path's data has each point of the stamp's shape at its true distance from the middle,
+// and further round the clock by the stamp's turn.
+pub fn is_outline_of(path: Str, stamp: Stamp) -> Bool {
+  drawn = strokes(path).flat_map(stroke => stroke)
+  upright = stamp.shape.outlines.flat_map(outline => outline)
+  if drawn.size != upright.size { return false }
+  for i, point in upright {
+    hand = point.times(vec2(F64(stamp.width), F64(stamp.height))).scale(0.001)
+    bearing = hand.x.atan2(hand.y) + F64(stamp.turn).to_radians()
+    expected = vec2(bearing.sin(), -bearing.cos()).scale(hand.length())
+    if (drawn[i] - expected).length() >= 0.01 { return false }
+  }
+
+  true
 }
 
 // Whether one unit of the drawing is one millimeter of the page.

@@ -65,7 +65,8 @@ fn ring_labels(plan: Plan, top: F64, bottom: F64, column: F64, unit: F64) -> (Li
 
   var labels = List<Html>(), width = 0.0
   for index, ring in plan.rings {
-    words = "{index + 1}. {plan.stamp_of(ring).name} × {ring.division.count}"
+    stamp = plan.stamp_of(ring)
+    words = "{index + 1}. {stamp.name} × {ring.division.count}{stamp.turn_note()}"
     elbow = vec2(column - 4.0 * unit, edges[index].y)
     labels.push(
       svg.line([edges[index], elbow, vec2(column - unit, levels[index])], faint, 0.06 * unit)

@@ -1,10 +1,12 @@
 // These tests read the finished picture, and work out for themselves what it should show.
 import math { tau }
 import ./drawings { attribute, between, elements, measure, numbers, strokes }
+import ./footprints
 import ./plans { Ring }
-import ./pots { Pot }
+import ./pots { Pot, Turn }
 import ./samples { Sketch }
 import ./search
+import ./shapes
 
 const tilt = 0.2
 
@@ -17,7 +19,7 @@ fn place(pot: Pot, distance: Int) -> Point { pot.wall.at(distance).point().scale
 
 // The direction of a ring's stamps, from their lower ends to their upper ones.
 fn slope(pot: Pot, ring: Ring) -> Point {
-  reach = pot.stamps[ring.band.stamp].height.ceil_div(200) * 100
+  reach = footprints.of(pot.stamps[ring.band.stamp]).height.ceil_div(200) * 100
   (
     place(pot, min(ring.band.center + reach, pot.wall.length))
       - place(pot, ring.band.center - reach)
@@ -94,6 +96,24 @@ test "each stamp is drawn in its own shape, at its true size" {
         expect (outlines[i][j] - point.times(size)).length() < 0.01
       }
     }
+  }
+}
+
+// The turn is in the outline, which `expect_rings` sees laid on the wall the right way up.
+test "each ring is drawn and labeled at its stamp's turn" (sketch: Sketch, turns: [Turn; 2]) {
+  var pot = samples.turned(sketch.pot(), turns)
+  pot.stamps[0].shape = shapes.Stock.triangle.shape()
+  expect_rings(pot)
+
+  plan = search.best_plan(pot)
+  picture = draw(plan)
+  for index, ring in plan.rings {
+    (stamp, turn) = (pot.stamps[ring.band.stamp], turns[ring.band.stamp])
+    outline = between(picture, "<path id=\"outline{ring.band.stamp}\"", ">")
+    expect drawings.is_outline_of(attribute(outline, "d"), stamp)
+
+    ending = if turn == 0 { "" } else { ", turned {turn}°" }
+    expect picture.contains(">{index + 1}. {stamp.name} × {ring.division.count}{ending}</text>")
   }
 }
 

@@ -20,6 +20,11 @@ pub data Stamp {
   turn: Turn = 0,
 }
 
+// Returns what a drawing puts at the end of the stamp's label.
+pub fn Stamp.turn_note(self) -> Text {
+  if @turn == 0 { "" } else { ", turned {@turn}°" }
+}
+
 // How many times the whole pattern repeats around the pot.
 pub type Symmetry = Int where 1 <= it <= most_symmetry
 

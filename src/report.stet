@@ -26,7 +26,7 @@ fn shown(name: Str) -> Text { printf.replace_control_chars(name) }
 // The top ring comes first, as it does on the pot.
 fn ring_table(plan: Plan) -> Text {
   var rows: List<List<Text>> = [
-    ["ring", "stamp", "count", "on the spokes", "height", "along wall", "least gap"],
+    ["ring", "stamp", "count", "on the spokes", "height", "along wall", "least gap", "turn"],
   ]
   for index, ring in reverse plan.rings {
     rows.push([
@@ -37,10 +37,15 @@ fn ring_table(plan: Plan) -> Text {
       rounded(plan.center_of(ring).height),
       rounded(ring.band.center),
       rounded(plan.least_gap(ring)),
+      "{plan.stamp_of(ring).turn}",
     ])
   }
 
-  unicode.format_table(rows, [:right, :left, :right, :left, :right, :right, :right])
+  if plan.rings.all(ring => plan.stamp_of(ring).turn == 0) {
+    for edit row in rows { _ = row.pop() }
+  }
+
+  unicode.format_table(rows, [:right, :left, :right, :left, :right, :right, :right, :right])
 }
 
 fn zone_lines(plan: Plan) -> List<Text> {

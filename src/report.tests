@@ -56,6 +56,20 @@ test "the table has a row for each ring, and the summary adds them up" (sketch: 
   expect numbers == [rows.size, counts.sum(), pot.spacing.symmetry, beat]
 }
 
+test "the table ends with each ring's turn, unless all are upright" (
+  sketch: Sketch,
+  turn: pots.Turn,
+) {
+  turns: [pots.Turn; 2] = [0, turn]
+  plan = search.best_plan(samples.turned(sketch.pot(), turns))
+  expected = plan.rings.map(ring => "{turns[ring.band.stamp]}")
+  has_column = expected.any(cell => cell != "0")
+  expect text(plan).contains("least gap  turn\n") == has_column
+  for index, row in printed_rings(plan) {
+    expect row[7..].join(" ") == if has_column { expected[index] } else { "" }
+  }
+}
+
 test "the least gap allows for the arc that a wide stamp covers" {
   pot = samples.pot("symmetry 1\npoint 0 30\npoint 40 30\nstamp big square 20x20 depth 5")
   expect printed_rings(search.best_plan(pot)).map(row => (row[2], row[6])) == [("3", "9.5")]

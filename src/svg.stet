@@ -2,7 +2,7 @@
 import markup
 import vectors { Vec2, vec2 }
 import ./lengths { in_millimeters }
-import ./pots { Stamp }
+import ./pots { Stamp, Turn }
 import ./shapes
 
 pub type Point = Vec2<F64>
@@ -50,15 +50,21 @@ pub fn line(points: [Point], color: Str, width: F64) -> Html {
     """
 }
 
-// Returns a stamp's outline at its true size, centered on the origin, as a path's data.
+// Returns a stamp's outline at its true size and turn, centered on the origin, as a path's data.
 pub fn stamp_path(stamp: Stamp) -> Text {
   size = vec2(in_millimeters(stamp.width), -in_millimeters(stamp.height))
   var path = ""
   for outline in stamp.shape.outlines {
-    path += "M" + outline.map(point => pair(point.times(size))).join("L") + "Z"
+    corners = outline.map(point => pair(clockwise(point.times(size), stamp.turn)))
+    path += "M" + corners.join("L") + "Z"
   }
 
   path
+}
+
+fn clockwise(point: Point, turn: Turn) -> Point {
+  angle = F64(turn).to_radians()
+  point.scale(angle.cos()) + vec2(-point.y, point.x).scale(angle.sin())
 }
 
 expect number(1.5) == "1.5" and number(-0.001) == "0" and number(2.0 / 3.0, 4) == "0.6667"
@@ -66,4 +72,11 @@ expect number(1.5) == "1.5" and number(-0.001) == "0" and number(2.0 / 3.0, 4) =
 test "a stamp's path has its true size, and points up" {
   stamp = Stamp { name: "a", shape: shapes.Stock.triangle.shape(), width: 9000, height: 8000 }
   expect stamp_path(stamp) == "M-4.5 4L4.5 4L0 -4Z"
+}
+
+test "a turned stamp points right, left or down" {
+  stamp = Stamp { name: "a", shape: shapes.Stock.triangle.shape(), width: 9000, height: 8000 }
+  expect stamp_path(Stamp { ..stamp, turn: 90 }) == "M-4 -4.5L-4 4.5L4 0Z"
+  expect stamp_path(Stamp { ..stamp, turn: -90 }) == "M4 4.5L4 -4.5L-4 0Z"
+  expect stamp_path(Stamp { ..stamp, turn: each(180, -180) }) == "M4.5 -4L-4.5 -4L0 4Z"
 }

@@ -6,6 +6,7 @@
 import markup
 import math { tau }
 import vectors { vec2 }
+import ./footprints
 import ./lengths { in_millimeters, rounded }
 import ./plans { Plan, Ring }
 import ./pots
@@ -48,7 +49,7 @@ pub fn draw(plan: Plan) -> Text {
   foot = in_millimeters(plan.pot.wall.foot().radius)
   rim = foot + track_width * F64(tracks.size + 1)
   title = "{plan.pot.name}: dividing wheel"
-  widest_name = plan.pot.stamps.map(stamp => svg.label_width(stamp.name, 3.0)).max() else 0.0
+  widest_name = plan.pot.stamps.map(stamp => svg.label_width(key_name(stamp), 3.0)).max() else 0.0
   content_width = max(max(2.0 * rim, svg.label_width(title, 5.0)), name_column + widest_name)
   width = max(content_width + 2.0 * border, least_page_width)
   center = vec2(width / 2.0, 24.0 + rim)
@@ -157,12 +158,14 @@ fn key(plan: Plan, tracks: [Track]) -> List<Html> {
       rounded(plan.center_of(ring).height),
       rounded(ring.band.center),
     ]
-    parts.append(row(y, cells, plan.stamp_of(ring).name, own.color))
+    parts.append(row(y, cells, key_name(plan.stamp_of(ring)), own.color))
     parts.push(icon(plan, ring, vec2(icon_column, y), own.color))
   }
 
   parts
 }
+
+fn key_name(stamp: pots.Stamp) -> Text { stamp.name + stamp.turn_note() }
 
 fn row(y: F64, cells: [Text], stamp_name: Str, color: Str) -> List<Html> {
   style = Lettering { size: 3.0, color }
@@ -177,7 +180,8 @@ fn row(y: F64, cells: [Text], stamp_name: Str, color: Str) -> List<Html> {
 // A thumbnail, which is only there to help find the stamp.
 fn icon(plan: Plan, ring: Ring, center: Point, color: Str) -> Html {
   stamp = plan.stamp_of(ring)
-  scale = 0.85 * row_height / in_millimeters(max(stamp.width, stamp.height))
+  footprint = footprints.of(stamp)
+  scale = 0.85 * row_height / in_millimeters(max(footprint.width, footprint.height))
   """
     <path d="{svg.stamp_path(stamp)}" fill="{color}" fill-rule="evenodd" transform="translate({svg.pair(center)}) scale({number(scale, 4)})"/>
 

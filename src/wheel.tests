@@ -104,6 +104,35 @@ test "each row of the key has a thumbnail of its ring's stamp" {
     == plan.rings.map(ring => svg.stamp_path(plan.pot.stamps[ring.band.stamp]))
 }
 
+test "the key names a stamp's turn, and its thumbnail is turned and stays in its row" (
+  sketch: Sketch,
+  turns: [pots.Turn; 2],
+) {
+  plan = search.best_plan(samples.turned(sketch.pot(), turns))
+  if plan.rings.is_empty() { return }
+
+  drawing = draw(plan)
+  rows = key_rows(drawing).reversed()
+  icons = elements(drawing, "path").filter(path => path.contains("scale(")).reversed()
+  for index, ring in plan.rings {
+    (stamp, turn) = (plan.pot.stamps[ring.band.stamp], turns[ring.band.stamp])
+    expect rows[index][5] == if turn == 0 { stamp.name } else { "{stamp.name}, turned {turn}°" }
+
+    outline = attribute(icons[index], "d")
+    expect drawings.is_outline_of(outline, stamp)
+    scale = numbers(between(icons[index], "scale(", ")"))[0]
+    expect strokes(outline)[0].all(point => scale * point.max_abs_component() < row_height / 2.0)
+  }
+}
+
+test "the page is wide enough for a long name and its turn" {
+  name = "w".repeat(60)
+  turned = samples.turned(samples.pot("{mug}stamp {name} leaf 9x16"), [-30])
+  as_long = samples.pot("{mug}stamp {name},_turned_-30° leaf 9x16")
+  widths = [turned, as_long].map(pot => attribute(draw(search.best_plan(pot)), "width"))
+  expect widths[0] == widths[1]
+}
+
 test "a plain pot's wheel says so, and has no tracks" {
   drawing = draw(search.best_plan(samples.pot("{mug}stamp a square 40x40")))
   expect drawing.contains("No stamp fits this pot.") and not drawing.contains("id=\"track")
