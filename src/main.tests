@@ -2,6 +2,7 @@
 import sim
 import server/scenarios { CommandResult, check_concurrent, read_file, run_command, write_file }
 import ./drawings
+import ./samples
 
 const cup = "name Cup\npoint 0 80\npoint 50 80\nstamp box square 10x10\nstamp moon dot 30x30\n"
 const tiled_mug = "point 0 80\npoint 100 80\nstamp tile square 10x10\n"
@@ -205,6 +206,130 @@ test "a count only has to suit the symmetry that's in use" with scenarios {
   with_tool(() => {
     write_file("a.pot", "{tiled_mug}ring tile 50 count 20")
     expect run_command("a.pot out -s 5").stdout.starts_with("Pot: 1 ring, 20 impressions,")
+  })
+}
+
+test "teeth may hang point down" with scenarios {
+  pot = """
+    point 0 80
+    point 100 80
+    stamp tooth triangle 10x10 turn 180
+    plain 0 40
+    plain 50 120
+    """
+  expected = """
+    Pot: 1 ring, 18 impressions, symmetry 6, every count a multiple of 18
+
+    ring  stamp  count  on the spokes  height  along wall  least gap  turn
+       1  tooth     18  impression       45.0        45.0        3.9   180
+
+    Where each stamp fits, in mm along the wall from the foot:
+      tooth: 5.0 to 95.0
+
+    """
+  expect_printed(pot, expected)
+}
+
+test "the table gives 0 for an upright ring beside a turned one" with scenarios {
+  pot = """
+    point 0 80
+    point 100 80
+    stamp up triangle 9x8
+    stamp down triangle 9x8 turn -180
+    ring up 40 count 18
+    ring down 50 count 18
+    """
+  expected = """
+    Pot: 2 rings, 36 impressions, symmetry 6, every count a multiple of 18
+
+    ring  stamp  count  on the spokes  height  along wall  least gap  turn
+       2  down      18  space            50.0        50.0        4.9  -180
+       1  up        18  impression       40.0        40.0        4.9     0
+
+    Where each stamp fits, in mm along the wall from the foot:
+      up: 5.0 to 95.0
+      down: 5.0 to 95.0
+
+    """
+  expect_printed(pot, expected)
+}
+
+test "one stamp may be listed twice, and turned each way" with scenarios {
+  pot = """
+    point 0 80
+    point 100 80
+    stamp east chevron 10x10 depth 1.5 turn 90
+    stamp west chevron 10x10 turn -90 depth 1.5
+    ring east 30 count 18
+    ring west 60 count 18
+    """
+  expected = """
+    Pot: 2 rings, 36 impressions, symmetry 6, every count a multiple of 18
+
+    ring  stamp  count  on the spokes  height  along wall  least gap  turn
+       2  west      18  space            60.0        60.0        3.9   -90
+       1  east      18  impression       30.0        30.0        3.9    90
+
+    Where each stamp fits, in mm along the wall from the foot:
+      east: 5.0 to 95.0
+      west: 5.0 to 95.0
+
+    """
+  expect_printed(pot, expected)
+}
+
+test "the table has no column for turns unless some ring is turned" with scenarios {
+  pot = """
+    point 0 80
+    point 100 80
+    stamp tile square 10x10 turn 0
+    stamp tear drop 4x6 turn 180
+    ring tile 50 count 18
+    only tear 200 300
+    """
+  expected = """
+    Pot: 1 ring, 18 impressions, symmetry 6, every count a multiple of 18
+
+    ring  stamp  count  on the spokes  height  along wall  least gap
+       1  tile      18  impression       50.0        50.0        3.9
+
+    Where each stamp fits, in mm along the wall from the foot:
+      tile: 5.0 to 95.0
+      tear: 5.0 to 95.0 (not used)
+
+    """
+  expect_printed(pot, expected)
+}
+
+test "`turn 0` is the same as no turn" with scenarios {
+  with_tool(() => {
+    write_file("turned", cup.replace("10x10", "10x10 turn 0"))
+    expect run_command("turned a") == run_command("cup b")
+    for name in ["pot.svg", "wheel.svg"] { expect read_file("a/{name}") == read_file("b/{name}") }
+  })
+}
+
+test "a bad turn is a mistake in the file, and nothing is saved" with scenarios {
+  (lines, expected) = each(
+    ("stamp tooth triangle 9x8 turn 181", "line 3"),
+    ("stamp tooth triangle 9x8 turn 180\nstamp willow leaf 9x16 turn 22.5", "line 4"),
+    ("stamp tile square 10x10 turn 90 turn 90", "line 3"),
+  )
+  with_tool(() => {
+    write_file("a.pot", "point 0 80\npoint 100 80\n{lines}\n")
+    result = run_command("a.pot out")
+    expect result.exit_code == 1 and result.stdout == "" and result.stderr.contains(expected)
+    expect read_file("out/pot.svg") is none and read_file("out/wheel.svg") is none
+  })
+}
+
+// The tile fits at 45 and 55.
+test "the nearest place for a ring is measured from its rounded center" with scenarios {
+  with_tool(() => {
+    write_file("a.pot", "{samples.bicone}stamp tile square 10x10\nring tile along 50.4\n")
+    result = run_command("a.pot out")
+    expect result.exit_code == 1 and result.stdout == ""
+    expect result.stderr.contains("nearest is along 45.0")
   })
 }
 

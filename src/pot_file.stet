@@ -2,7 +2,7 @@
 import vectors { vec2 }
 import ./layouts { Layout, OwnRing, Permit, Stretch }
 import ./lengths { Extent, Length, millimeter }
-import ./pots { Pot, Spacing, Stamp, Symmetry }
+import ./pots { Pot, Spacing, Stamp, Symmetry, Turn }
 import ./shapes { Shape, Stock }
 import ./walls { Measurement, Profile, Wall }
 
@@ -71,9 +71,7 @@ fn Reading.add_line(edit self, line: Int, words: [Str]) {
     ["point", height, diameter] => @add_point(height, diameter, false)
     ["point", height, diameter, "corner"] => @add_point(height, diameter, true)
     ["shape", name, _, _, _, ..] => @add_shape(name, words[2..])
-    ["stamp", name, shape, size] => @add_stamp(name, shape, size, pots.default_depth)
-    ["stamp", name, shape, size, "depth", depth] =>
-      @add_stamp(name, shape, size, parse_length("the depth", depth))
+    ["stamp", name, shape, size, ..] => @add_stamp(name, shape, size, words[4..])
     ["plain", from, to] => @requests[line] = :plain(parse_span(:height, from, to))
     ["plain", "along", from, to] => @requests[line] = :plain(parse_span(:along, from, to))
     ["only", stamp, from, to] => @requests[line] = :only(stamp, parse_span(:height, from, to))
@@ -96,7 +94,7 @@ table expected_form(keyword: Str) -> Str {
   "margin"   => "`margin MM`"
   "point"    => "`point HEIGHT DIAMETER`, and then `corner` or nothing"
   "shape"    => "`shape NAME X,Y X,Y X,Y ...`"
-  "stamp"    => "`stamp NAME SHAPE WIDTHxHEIGHT`, and then `depth MM` or nothing"
+  "stamp"    => "`stamp NAME SHAPE WIDTHxHEIGHT`, and then `depth MM`, `turn DEGREES`, both or neither"
   "plain"    => "`plain FROM TO` or `plain along FROM TO`"
   "ring"     => "`ring STAMP PLACE` or `ring STAMP along PLACE`, and then `count N` or nothing"
   "only"     => "`only STAMP FROM TO` or `only STAMP along FROM TO`"
@@ -131,7 +129,8 @@ fn Reading.shape_named(self, name: Str) -> Shape? {
   if Stock.from_name(name) is some(stock) { stock.shape() } else { @drawn_shapes.get(name) }
 }
 
-fn Reading.add_stamp(edit self, name: Str, shape_name: Str, size: Str, depth: Length) {
+fn Reading.add_stamp(edit self, name: Str, shape_name: Str, size: Str, rest: [Str]) {
+  (depth, turn) = parse_depth_and_turn(rest)
   if @stamps.any(stamp => stamp.name == name) {
     fail BadLine { message: "there's already a stamp {name}" }
   }
@@ -149,7 +148,24 @@ fn Reading.add_stamp(edit self, name: Str, shape_name: Str, size: Str, depth: Le
     width: parse_extent("the width", width),
     height: parse_extent("the height", height),
     depth,
+    turn,
   })
+}
+
+fn parse_depth_and_turn(words: [Str]) -> (Length, Turn) {
+  match words {
+    [] => (pots.default_depth, 0)
+    ["depth", depth] => (parse_length("the depth", depth), 0)
+    ["turn", turn] => (pots.default_depth, parse_turn(turn))
+    ["depth", depth, "turn", turn] | ["turn", turn, "depth", depth] =>
+      (parse_length("the depth", depth), parse_turn(turn))
+    else => fail BadLine { message: "expected {expected_form("stamp")}" }
+  }
+}
+
+fn parse_turn(text: Str) -> Turn {
+  if text.to_int() is some(number) and Turn.of(number) is some(turn) { return turn }
+  fail BadLine { message: "the turn has to be a whole number from -180 to 180, not {text}" }
 }
 
 fn layout_of(requests: Map<Int, Request>, wall: Wall, stamps: [Stamp]) -> Layout {

@@ -92,6 +92,38 @@ test "says where and what each mistake is" {
 expect complaint("stamp a fish 5x5")
   .starts_with("line 1: fish isn't an earlier `shape`, or one of dot,")
 
+test "a turn may come before or after the depth" (turn: Turn) {
+  for (ending, depth) in [
+    ("turn {turn}", 1000),
+    ("turn {turn} depth 2", 2000),
+    ("depth 2 turn {turn}", 2000),
+  ] {
+    expect parse("point 0 80\npoint 90 80\nstamp turn leaf 9x16 {ending}").stamps == [
+      Stamp { name: "turn", shape: Stock.leaf.shape(), width: 9000, height: 16_000, depth, turn },
+    ]
+  }
+}
+
+test "a turn is a whole number from -180 to 180" {
+  value = each("181", "-181", "360", "22.5", "30.0", "1e1", "30°", "left", "99999999999999999999")
+  expect complaint("\nstamp a dot 5x5 turn {value}")
+    == "line 2: the turn has to be a whole number from -180 to 180, not {value}"
+}
+
+test "a turn that lacks its value, or is given twice, is a mistake" {
+  ending = each(
+    "turn",
+    "turn depth 2",
+    "depth 2 turn",
+    "turn 0 turn 0",
+    "turn 9 depth 2 turn 9",
+    "depth 2 turn 9 depth 2",
+  )
+  expect complaint("stamp a dot 5x5 {ending}")
+    == "line 1: expected `stamp NAME SHAPE WIDTHxHEIGHT`, and then `depth MM`, `turn DEGREES`, "
+      + "both or neither"
+}
+
 // Its wall is 50 mm long, and rises 4 mm in every 5.
 const cone = "point 10 80\npoint 50 140\nstamp a dot 4x4"
 
