@@ -58,6 +58,9 @@
   other parts of the wall, are then those of the upright box around it. Flatness is judged over that
   box too, except where it's further from the middle than the stamp's corners are. So a thin stamp
   that would fit aslant in a waist may be refused.
+- Between slanting neighbors, the gap is kept in every direction, and not just around the pot. The
+  least gap is measured straight across their facing sides, or around the pot between their boxes if
+  that's more. It and the count err on the safe side, most where the ring curves tightly.
 - A turn is shown as it's given, so -180 and 180 look alike but keep their signs. `+30` is read as
   30, and `30.0` is a mistake, as it is for a count.
 - A ring is centered on a whole millimeter along the wall. On a leaning or curved wall, its band

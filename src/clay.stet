@@ -135,8 +135,7 @@ fn mouth(lip: Station) -> Html {
 data Placement { center: Vector, across: Vector, up: Vector }
 
 fn placements(plan: Plan, ring: Ring) -> List<Placement> {
-  face = faces.held_against(plan.pot.wall, plan.stamp_of(ring), ring.band.center)
-    else panic("no stamp lies on a fold")
+  face = plan.face_of(ring)
   up = face.up()
   outward = vec2(up.y, -up.x)
 

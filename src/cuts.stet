@@ -5,6 +5,7 @@ import vectors { vec2 }
 import ./clearance { Span }
 import ./faces { Face }
 import ./lengths { Length, longest }
+import ./tucks
 import ./walls { Point }
 
 // Angles are whole parts of a turn. A quarter is exact, so that four stamps can just touch.
@@ -18,7 +19,7 @@ type Offset = Int where -8 * longest <= it <= 8 * longest
 pub data Corner { radius: Coordinate, height: Coordinate }
 
 pub data Cut {
-  angle: Angle,  // how much of the turn one impression takes, where it's nearest the pot's axis
+  angle: Angle,  // the most that one impression takes of any circle around the pot's axis
 
   // Wherever the impressions are around the pot, they're between these in its cross section. Four
   // are under the stamp's middle, and four under its sides, which are further from the axis.
@@ -33,14 +34,13 @@ pub fn press(face: Face, touch: Span, depth: Length) -> Cut? {
   innermost = corners.min_by(corner => corner.x) else panic("a rectangle has corners")
   if innermost.x <= 0.0 { return none }
 
-  half_width = F64(face.width) / 2.0
-  turns = half_width.atan2(innermost.x) / pi
+  turns = (tucks.covered_width(face, innermost.x) / 2.0).atan2(innermost.x) / pi
   angle = (turns * F64(whole_turn)).ceil().to_int(1, whole_turn / 2)
     else panic("a stamp that's short of the axis takes up to half a turn")
   var section = [Corner { radius: 0, height: 0 }; 8]
   for i, corner in corners {
     section[i] = corner_at(corner, 0.0)
-    section[i + 4] = corner_at(corner, half_width)
+    section[i + 4] = corner_at(corner, F64(face.width) / 2.0)
   }
 
   Cut { angle, corners: section }

@@ -163,6 +163,74 @@ pub fn corner_angle(wall: Wall, stamp: Stamp, center: Int, sunk: F64) -> F64 {
   (F64(stamp.width) / 2.0).atan2(x)
 }
 
+// Returns spots all round the turned stamp's edge.
+fn edge_of(stamp: Stamp) -> List<Spot> {
+  corners = corners_of(stamp)
+  List.filled_by(160, i => corners[i / 40].mix(corners[(i / 40 + 1) % 4], F64(i % 40) / 40.0))
+}
+
+// Returns the shortest way over the wall, in any direction, between neighbors in a ring.
+pub fn shortest_clay(wall: Wall, stamp: Stamp, center: Int, count: Int) -> F64 {
+  up = upward(wall, stamp, center) else panic("the stamp lies on the wall")
+  edge = edge_of(stamp).map(spot => landing(wall, center, up, spot))
+  var least = F64.infinity()
+  for a in edge {
+    for b in edge {
+      around = tau / F64(count) + b.angle - a.angle
+      least =
+        min(least, F64(a.distance - b.distance).powi(2) + a.radius * b.radius * around.powi(2))
+    }
+  }
+
+  least.sqrt()
+}
+
+// Returns where a spot lands on the wall, to the micrometer.
+fn landing(wall: Wall, center: Int, up: Vec3<F64>, spot: Spot) -> Touch {
+  middle = profile_at(wall, center)
+  var distance = center, step = 128, was_below: Bool? = none
+  loop {
+    here = profile_at(wall, distance)
+    angle = (spot.x / max(here.x, spot.x.abs())).asin()
+    offset = vec3(here.x * angle.cos() - middle.x, spot.x, here.y - middle.y)
+    is_below = offset.dot(up) < spot.y
+    if was_below == not is_below { step /= 2 }
+    next = (distance + if is_below { step } else { -step }).clamp(0, wall.length)
+    if next == distance {
+      elevation = offset.dot(vec3(0.0, 1.0, 0.0).cross(up))
+      return Touch { distance, radius: here.x, angle, elevation }
+    }
+
+    was_below = is_below
+    distance = next
+  }
+}
+
+// Whether a stamp's edge gets more than 2 micrometers into another of its ring, on its way to its
+// full depth.
+pub fn neighbors_meet(wall: Wall, stamp: Stamp, center: Int, count: Int) -> Bool {
+  up = upward(wall, stamp, center) else panic("the stamp lies on the wall")
+  outward = vec3(0.0, 1.0, 0.0).cross(up)
+  middle = vec3(profile_at(wall, center).x, 0.0, profile_at(wall, center).y)
+  deepest = -full_depth(wall, stamp, center)
+  inside = vec2(F64(stamp.width), F64(stamp.height)).map(side => side / 2.0 - 2.0)
+  for spot in edge_of(stamp) {
+    for rise in [3.0, F64(stamp.depth) / 2.0] {
+      point = middle + vec3(0.0, spot.x, 0.0) + up.scale(spot.y) + outward.scale(deepest + rise)
+      for other in [-2, -1, 1, 2].filter(each => each % count != 0) {
+        angle = point.y.atan2(point.x) + tau * F64(other) / F64(count)
+        offset =
+          Vec3.of(vec2(angle.cos(), angle.sin()).scale(point.xy().length()), point.z) - middle
+        if not (2.0 < offset.dot(outward) - deepest < F64(stamp.depth)) { continue }
+        upright = turned(vec2(offset.y, offset.dot(up)), -stamp.turn).abs()
+        if upright.x < inside.x and upright.y < inside.y { return true }
+      }
+    }
+  }
+
+  false
+}
+
 // The space that a stamp's face passes through, from its first touch to its full depth.
 pub type Block { sheets: List<Sheet> }
 

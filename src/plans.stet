@@ -19,7 +19,7 @@ pub type Plan { pub readonly pot: Pot, pub readonly rings: List<Ring> }
   claim every ring in @rings { holds_its_stamp(@pot, ring.band) }
   claim every ring in @rings { is_flat_enough(@pot, ring.band) }
   claim every ring in @rings { has_room(@pot, ring) }
-  claim every ring in @rings { neighbors_are_apart(@pot, ring) }
+  claim every ring in @rings { neighbors_are_apart(@pot, ring, @pot.spacing.gap) }
   claim every ring in @rings { is_cut_to_full_depth(@pot, ring.band) }
   claim every ring in @rings { ring.division.count * ring.band.cut.angle <= cuts.whole_turn }
   claim every i in 1..@rings.size { rhythm.nests(@rings[i - 1].division, @rings[i].division) }
@@ -74,6 +74,11 @@ pub fn Plan.of(take pot: Pot, take rings: List<Ring>) -> Plan? {
 
 pub fn Plan.stamp_of(self, ring: Ring) -> Stamp { @pot.stamps[ring.band.stamp] }
 
+pub fn Plan.face_of(self, ring: Ring) -> Face {
+  faces.held_against(@pot.wall, @stamp_of(ring), ring.band.center)
+    else panic("no stamp lies on a fold")
+}
+
 // Returns the line that a ring's impressions are centered on.
 pub fn Plan.center_of(self, ring: Ring) -> Station { @pot.wall.at(ring.band.center) }
 
@@ -90,19 +95,17 @@ pub fn Plan.beat(self) -> Int? {
   beat
 }
 
-// Returns the clay between two impressions, measured around the pot at the band's narrow edge.
+// Returns the clay between two impressions at the band's narrow edge. It's measured around the pot,
+// or straight across their flanks if they tuck in.
 pub fn Plan.least_gap(self, ring: Ring) -> Int {
-  spec width = footprints.of(@pot.stamps[ring.band.stamp]).width
-  spec narrowest = @pot.wall.narrowest(ring.band.low, ring.band.high)
   claim if @rings.has(ring) {
     result >= @pot.spacing.gap
-      and zones.leaves_clay(result, ring.division.count, width, narrowest)
-      and not zones.leaves_clay(result + 1, ring.division.count, width, narrowest)
+      and neighbors_are_apart(@pot, ring, result)
+      and not neighbors_are_apart(@pot, ring, result + 1)
   }
 
   radius = @pot.wall.narrowest(ring.band.low, ring.band.high)
-  arc = zones.arc_under(footprints.of(@stamp_of(ring)).width, radius)
-  zones.circumference(radius) / ring.division.count - arc
+  zones.clay_between(ring.division.count, @face_of(ring), radius)
 }
 
 spec fn is_as_asked(ring: Ring, own: OwnRing) -> Bool {
@@ -149,29 +152,24 @@ spec fn is_cut_to_full_depth(pot: Pot, band: Band) -> Bool {
   cuts.press(face, touch, pot.stamps[band.stamp].depth) == band.cut
 }
 
-// At the band's narrow edge, the gap is left between the arcs that the impressions cover.
-spec fn neighbors_are_apart(pot: Pot, ring: Ring) -> Bool {
+// At the band's narrow edge, `clay` is left between the arcs that the impressions cover.
+spec fn neighbors_are_apart(pot: Pot, ring: Ring, clay: Int) -> Bool {
   band = ring.band
-  stamp = pot.stamps.get(band.stamp) else return false
-  band.low <= band.high <= pot.wall.length
-    and zones.leaves_clay(
-      pot.spacing.gap,
-      ring.division.count,
-      footprints.of(stamp).width,
-      pot.wall.narrowest(band.low, band.high),
-    )
+  face_on(pot, band) is some(face)
+    and zones.keeps_apart(clay, ring.division.count, face, pot.wall.narrowest(band.low, band.high))
 }
 
 // The band is as tall as its stamp, and wherever its circumference is measured, that's enough for
-// all the impressions at their full width, with a gap after each.
+// all the impressions at their full width, with a gap after each. The width of one that slants is
+// from flank to flank.
 spec fn has_room(pot: Pot, ring: Ring) -> Bool {
   band = ring.band
   stamp = pot.stamps.get(band.stamp) else return false
   footprint = footprints.of(stamp)
+  width = footprint.slant?.thickness else footprint.width
   band.low + footprint.height <= band.high <= pot.wall.length
     and every station in pot.wall.between(band.low, band.high) {
-      ring.division.count * (footprint.width + pot.spacing.gap) * 100_000
-        <= 2 * 314_159 * station.radius
+      ring.division.count * (width + pot.spacing.gap) * 100_000 <= 2 * 314_159 * station.radius
     }
 }
 
@@ -180,7 +178,7 @@ fn is_sound(pot: Pot, ring: Ring) -> Bool {
   claim if result { holds_its_stamp(pot, ring.band) }
   claim if result { is_flat_enough(pot, ring.band) }
   claim if result { has_room(pot, ring) }
-  claim if result { neighbors_are_apart(pot, ring) }
+  claim if result { neighbors_are_apart(pot, ring, pot.spacing.gap) }
   claim if result { is_cut_to_full_depth(pot, ring.band) }
   claim if result { ring.division.count * ring.band.cut.angle <= cuts.whole_turn }
 

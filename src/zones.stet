@@ -1,10 +1,11 @@
 // Finds where each stamp can go, and how many impressions fit around the pot there.
 import ./clearance
 import ./cuts { Cut }
-import ./faces
+import ./faces { Face }
 import ./footprints
 import ./lengths { Breadth, Length, millimeter }
 import ./pots { Pot }
+import ./tucks
 import ./walls { Radius }
 
 // A band that could hold one ring. `low`, `center` and `high` are distances along the wall.
@@ -67,6 +68,36 @@ pub spec fn leaves_clay(clay: Int, count: Int, width: Breadth, radius: Radius) -
   arc_over(width, radius) is some(arc) and count * (arc + clay) * 100_000 <= 2 * 314_159 * radius
 }
 
+// Returns how many leave the gap, whether side by side or tucked in.
+fn room_on_surface(face: Face, gap: Length, radius: Radius) -> Size {
+  require face.width <= 2 * radius
+
+  claim every count in 1..=result { keeps_apart(gap, count, face, radius) }
+  claim not keeps_apart(gap, result + 1, face, radius)
+
+  side_by_side = capacity(face.width, gap, radius)
+  tuck = tucks.of(face, radius) else return side_by_side
+  max(side_by_side, circumference(radius) / (tuck.arc + tuck.space_for(gap)))
+}
+
+// Returns the clay that's sure to be left between neighbors, in a ring of `count`.
+pub fn clay_between(count: Int, face: Face, radius: Radius) -> Int {
+  require count >= 1, face.width <= 2 * radius
+
+  share = circumference(radius) / count
+  side_by_side = share - arc_under(face.width, radius)
+  tuck = tucks.of(face, radius) else return side_by_side
+  max(side_by_side, tuck.clay_in(share - tuck.arc))
+}
+
+// Whether `count` impressions around a circle leave `clay` between their boxes or their flanks.
+pub spec fn keeps_apart(clay: Int, count: Int, face: Face, radius: Radius) -> Bool {
+  if leaves_clay(clay, count, face.width, radius) { return true }
+  if face.slant is none or count < 1 or face.width > 2 * radius { return false }
+  tucks.of(face, radius) is some(tuck)
+    and count * (tuck.arc + tuck.space_for(clay)) * 100_000 <= 2 * 314_159 * radius
+}
+
 // Returns the band for a ring around `center`, or none if the stamp can't go there.
 pub fn band_at(pot: Pot, stamp_index: Size, center: Size) -> Band? {
   stamp = pot.stamps[stamp_index]
@@ -86,7 +117,7 @@ pub fn band_at(pot: Pot, stamp_index: Size, center: Size) -> Band? {
   if not clearance.is_unobstructed(face, touch, stamp.depth, pot.wall, low, high) { return none }
 
   cut = try cuts.press(face, touch, stamp.depth)
-  room = min(capacity(face.width, pot.spacing.gap, radius), cut.capacity())
+  room = min(room_on_surface(face, pot.spacing.gap, radius), cut.capacity())
   if room < pot.spacing.symmetry { return none }
   Band { stamp: stamp_index, low, center, high, capacity: room, cut }
 }

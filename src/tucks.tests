@@ -1,0 +1,70 @@
+import ./imprints
+import ./pots { Pot, Spacing, Turn }
+import ./samples { Sketch, mug }
+import ./search
+import ./zones
+
+fn capacity_on_mug(lines: Str) -> Size? {
+  zones.band_at(samples.pot("{mug}{lines}"), 0, 50_000)?.capacity
+}
+
+// Their boxes are 15.8, 15.6 and 14.1 mm wide, and the mug is 251 mm around.
+test "slanting leaves and bars tuck in, but tiles that meet corner to corner can't" {
+  expect capacity_on_mug("stamp a leaf 9x16 turn {each(30, -30, 150)}") == 19
+  expect capacity_on_mug("stamp a square 2x20 turn 45") == 43
+  expect capacity_on_mug("stamp a square 10x10 turn 45") == 15
+}
+
+// A level line crosses 8 mm of the stamp. At a radius of 30 mm, that takes 15.2 degrees.
+test "at their full depth, slanting neighbors may touch flank to flank" {
+  expect capacity_on_mug("gap 0\nstamp a square 4x20 turn 60 depth 10") == 23
+}
+
+// The model is slow, so this only tries every fifth band.
+fn expect_full_rings_apart(pot: Pot) {
+  for band in zones.all_bands(pot).filter(band => band.center % 5000 == 0) {
+    stamp = pot.stamps[band.stamp]
+    clay = imprints.shortest_clay(pot.wall, stamp, band.center, band.capacity)
+    expect clay >= F64(pot.spacing.gap) - 2.0
+    expect not imprints.neighbors_meet(pot.wall, stamp, band.center, band.capacity)
+  }
+}
+
+test "in a full ring, turned stamps leave the gap, and don't meet at their full depth" (
+  sketch: Sketch,
+  turns: [Turn; 2],
+) {
+  pot = samples.turned(sketch.pot(), turns)
+  expect_full_rings_apart(pot)
+  expect_full_rings_apart(Pot { ..pot, spacing: Spacing { symmetry: 1, gap: 0, margin: 0 } })
+}
+
+test "so do thin bars on a neck, a cone and a plate, where the ring curves most" {
+  profile = each("point 0 24\npoint 40 24", "point 0 20\npoint 30 80", "point 0 110\npoint 1 10")
+  bar = "stamp bar square 2x20 depth {each(1, 6)} turn {each(1, 20, -45, 70, 83, 89)}"
+  expect_full_rings_apart(samples.pot("symmetry 1\nmargin 0\ngap {each(0, 2)}\n{profile}\n{bar}"))
+}
+
+test "the model sees that one more leaf would be short of the gap, and one more bar would meet" {
+  pot = samples.pot("{mug}stamp a leaf 9x16 turn 30\nstamp b square 4x20 turn 60 depth 10")
+  expect imprints.shortest_clay(pot.wall, pot.stamps[0], 50_000, 20) < 1900.0
+  expect imprints.neighbors_meet(pot.wall, pot.stamps[1], 50_000, 24)
+}
+
+test "the least gap never promises more clay than is left, in any direction" (
+  sketch: Sketch,
+  turns: [Turn; 2],
+) {
+  plan = search.best_plan(samples.turned(sketch.pot(), turns))
+  for ring in plan.rings {
+    (stamp, count) = (plan.stamp_of(ring), ring.division.count)
+    clay = imprints.shortest_clay(plan.pot.wall, stamp, ring.band.center, count)
+    expect F64(plan.pot.spacing.gap) <= F64(plan.least_gap(ring)) <= clay + 2.0
+  }
+}
+
+test "in a wreath on a mug, the least gap is the clay straight across from flank to flank" {
+  plan = search.best_plan(samples.pot("{mug}stamp a leaf 9x16 turn 30\nring a 50 count 18"))
+  clay = imprints.shortest_clay(plan.pot.wall, plan.pot.stamps[0], 50_000, 18)
+  expect F64(plan.least_gap(plan.rings[0])).is_near(clay, 100.0)
+}
