@@ -142,7 +142,10 @@ fn placements(plan: Plan, ring: Ring) -> List<Placement> {
   // The stamp sinks until its sides meet the wall, or they'd stick out past the pot's outline. It
   // goes straight in, since on a leaning wall any other way would slide it off its ring.
   bulge = (face.center.point() - face.first.point()).dot(outward)
-  sunk = bulge / 2.0 + F64(faces.sagitta(face.width, face.center.radius)) * up.y
+  to_sides = bulge / 2.0 + F64(faces.sagitta(face.width, face.center.radius)) * up.y
+
+  // The box around a slanting stamp may need more depth than the stamp has.
+  sunk = min(to_sides, F64(plan.stamp_of(ring).depth))
   center = (face.center.point() - outward.scale(sunk)).scale(in_millimeters(1))
   ring.division.angles().map(angle => Placement {
     center: turned(center, angle),

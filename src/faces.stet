@@ -123,15 +123,13 @@ pub fn Face.lies_flat_on(self, under: [Station], radius: Radius, depth: Length) 
   claim if result { @reaches_all_of(under, depth) }
 
   if @width > 2 * radius or @is_folded(under) { return false }
-  (lowest, highest) = @elevations(under)
-  (sag, scale) = (sagitta(@width, radius), @scale_rounded_down())
-
-  // A wall that leans is flatter, from side to side, than its radius suggests.
-  if highest - lowest + sag * @rise.abs() > depth * scale { return false }
+  (lowest, highest) = @elevations(under, radius)
+  scale = @scale_rounded_down()
+  if highest - lowest > depth * scale { return false }
   prove every a in under {
     every b in under { @reaches_both(a, b, depth) }
   } by {
-    both_are_reached(self, a, b, radius, sag, depth, scale)
+    both_are_reached(self, a, b, lowest, highest, depth, scale)
   }
 
   true
@@ -142,17 +140,43 @@ fn Face.is_folded(self, under: [Station]) -> Bool {
   any i in 1..under.size { @along(under[i]) < @along(under[i - 1]) }
 }
 
-// Returns the least and the greatest, of the stations and the face's center.
-fn Face.elevations(self, stations: [Station]) -> (Int, Int) {
-  claim every station in stations { result.0 <= @elevation(station) <= result.1 }
+// Returns the least and the greatest, of the face's center and the circles where they're under it.
+fn Face.elevations(self, stations: [Station], radius: Radius) -> (Int, Int) {
+  require @width <= 2 * radius
+  proved require every station in stations { radius <= station.radius }
 
+  claim every station in stations { @stays_between(station, result.0, result.1) }
+
+  sag = sagitta(@width, radius)
   var lowest = 0, highest = 0
   for station in stations {
-    lowest = min(lowest, @elevation(station))
-    highest = max(highest, @elevation(station))
+    fall = if @slant is some(slant) {
+      @fall_within_corners(slant, station, radius, sag)
+    } else {
+      sag
+    }
+
+    // A wall that leans is flatter, from side to side, than its radius suggests.
+    lowest = min(lowest, @elevation(station) - fall * max(@rise, 0))
+    highest = max(highest, @elevation(station) - fall * min(@rise, 0))
   }
 
   (lowest, highest)
+}
+
+// No part of a slanting stamp is further from its middle than its corners are. So near the ends of
+// its box it's narrower, and a circle falls back by less than the box's `sag`.
+fn Face.fall_within_corners(
+  self,
+  slant: Slant,
+  station: Station,
+  radius: Radius,
+  sag: Size,
+) -> Size {
+  (to, drift) = (@along(station), @run * sag)
+  nearest = max(max(to - max(drift, 0), min(drift, 0) - to), 0) / @scale_rounded_up()
+  chord = max(slant.diagonal_squared() - 4 * nearest * nearest, 0).isqrt() + 1
+  if chord < @width { sagitta(chord, radius) } else { sag }
 }
 
 // Returns how far a station stands out toward the stamp from its center, times the face's scale.
@@ -194,6 +218,23 @@ pub spec fn Face.spans(self, station: Station, x: Int) -> Bool {
   0 <= x <= station.radius and 4 * (station.radius * station.radius - x * x) <= @width * @width
 }
 
+// Whether it's also no further from the face's middle than a slanting stamp's corners are.
+pub spec fn Face.may_cover(self, station: Station, x: Int) -> Bool {
+  slant = @slant else return @spans(station, x)
+  up = (x - @center.radius) * @run + (station.height - @center.height) * @rise
+  spare = slant.diagonal_squared() - 4 * (station.radius * station.radius - x * x)
+  @spans(station, x) and 4 * up * up <= spare * (@run * @run + @rise * @rise)
+}
+
+// Whether all such points of a circle have an elevation from `lowest` to `highest`.
+spec fn Face.stays_between(self, station: Station, lowest: Int, highest: Int) -> Bool {
+  every x: Int {
+    if @may_cover(station, x) {
+      lowest <= (x - @center.radius) * @rise - (station.height - @center.height) * @run <= highest
+    }
+  }
+}
+
 // Whether a distance, which is given times the face's scale, is at least half of its height.
 pub spec fn Face.is_past_an_end(self, scaled: Int) -> Bool {
   scaled >= 0 and 4 * scaled * scaled >= @height * @height * (@run * @run + @rise * @rise)
@@ -215,8 +256,8 @@ pub spec fn Face.is_clear_of(self, station: Station, direction: Int) -> Bool {
   }
 }
 
-// Within the face's width, no point of these circles is more than `depth` further from it than
-// another is.
+// Of the points of these circles that the stamp may cover, none is more than `depth` further from
+// it than another is.
 pub spec fn Face.reaches_all_of(self, stations: [Station], depth: Int) -> Bool {
   every a in stations {
     @width <= 2 * a.radius and every b in stations { @reaches_both(a, b, depth) }
@@ -225,7 +266,7 @@ pub spec fn Face.reaches_all_of(self, stations: [Station], depth: Int) -> Bool {
 
 pub spec fn Face.reaches_both(self, a: Station, b: Station, depth: Int) -> Bool {
   every ax: Int, bx: Int {
-    if @spans(a, ax) and @spans(b, bx) {
+    if @may_cover(a, ax) and @may_cover(b, bx) {
       @is_within((ax - bx) * @rise - (a.height - b.height) * @run, depth)
     }
   }

@@ -41,6 +41,8 @@ pub fn Slant.sin(self) -> F64 { F64(@lean).to_radians().sin() }
 
 pub fn Slant.cos(self) -> F64 { F64(@lean).to_radians().cos() }
 
+pub fn Slant.diagonal_squared(self) -> Int { @thickness * @thickness + @length * @length }
+
 fn rounded_up(side: F64) -> Breadth {
   side.ceil().to_int(millimeter, 2 * longest)
     else panic("a box's side is between its rectangle's shorter side and its diagonal")

@@ -117,6 +117,10 @@ test "each ring is drawn and labeled at its stamp's turn" (sketch: Sketch, turns
   }
 }
 
+test "on a globe, a slanting stamp is drawn no deeper than it can go" {
+  expect_rings(samples.pot("{samples.globe()}stamp a square 13x13 turn 45"))
+}
+
 fn is_disc_of(element: Str, place: Point) -> Bool {
   measure(element, "cx") == 0.0
     and measure(element, "cy").is_near(-place.y * tilt.cos(), 0.006)

@@ -19,6 +19,17 @@ pub const mug = "point 0 80\npoint 100 80\n"
 // Two cones, each 50 mm along its slope, that meet at a sharp shoulder.
 pub const bicone = "point 0 80\npoint 40 140 corner\npoint 80 80\n"
 
+// Most of a ball that's 100 mm across.
+pub fn globe() -> Text {
+  var points = ""
+  for degrees in -60..=60 by 5 {
+    angle = F64(degrees).to_radians()
+    points += "point {50.0 + 50.0 * angle.sin()} {100.0 * angle.cos()}\n"
+  }
+
+  points
+}
+
 // Its sharp shoulder is 79 mm along the wall.
 pub const seed_jar = "point 0 80\npoint 45 210 corner\npoint 70 50\nstamp bar square 13x4 depth 3\n"
 

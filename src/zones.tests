@@ -61,14 +61,15 @@ test "a ring can slide from one end of a zone to the other, and each band is in 
 
 // On a globe, the stamp's corners are furthest from the wall.
 test "a globe takes a stamp only if the stamp's corners reach it" {
-  var globe = ""
-  for degrees in -60..=60 by 5 {
-    angle = F64(degrees).to_radians()
-    globe += "point {50.0 + 50.0 * angle.sin()} {100.0 * angle.cos()}\n"
-  }
-
+  globe = samples.globe()
   expect zones_in("{globe}stamp a square 13x13").size == 1  // 0.85 mm at the corners
   expect zones_in("{globe}stamp a square 15x15") == []      // 1.14 mm
+}
+
+test "turning a stamp doesn't change that, though its box's corners may not reach" {
+  (globe, turn) = (samples.globe(), each(10, -30, 45, 110))
+  expect zones_in("{globe}stamp a square 13x13 turn {turn}").size == 1
+  expect zones_in("{globe}stamp a square 15x15 turn {turn}") == []
 }
 
 test "a stamp has no zone where the symmetry's count doesn't fit, or the pot is too short" {

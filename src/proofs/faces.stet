@@ -55,25 +55,23 @@ proof fn both_are_reached(
   face: Face,
   a: Station,
   b: Station,
-  radius: Int,
-  sag: Int,
+  lowest: Int,
+  highest: Int,
   depth: Int,
   scale: Int,
 ) {
-  require radius <= a.radius, radius <= b.radius, is_sagitta(sag, face.width, radius)
+  require face.stays_between(a, lowest, highest), face.stays_between(b, lowest, highest)
   require scale * scale <= face.run * face.run + face.rise * face.rise
-  require (face.elevation(a) - face.elevation(b)).abs() + sag * face.rise.abs() <= depth * scale
+  require highest - lowest <= depth * scale
 
   claim face.reaches_both(a, b, depth)
 
   prove every ax: Int, bx: Int {
-    if face.spans(a, ax) and face.spans(b, bx) {
+    if face.may_cover(a, ax) and face.may_cover(b, bx) {
       face.is_within((ax - bx) * face.rise - (a.height - b.height) * face.run, depth)
     }
   } by {
-    if face.spans(a, ax) and face.spans(b, bx) {
-      falls_back_at_most(face, a, ax, radius, sag)
-      falls_back_at_most(face, b, bx, radius, sag)
+    if face.may_cover(a, ax) and face.may_cover(b, bx) {
       within_depth(face, (ax - bx) * face.rise - (a.height - b.height) * face.run, depth, scale)
     }
   }
