@@ -15,7 +15,8 @@ It prints the plan, and saves two drawings in the folder that you name, replacin
   but the pot's foot may then cover the tracks.
 
 The plan's **least gap** is the clay that's left between two neighbors in a ring, measured around
-the pot at the band's narrow edge, on the surface.
+the pot at the band's narrow edge, on the surface. Where slanting neighbors tuck in, it's measured
+straight across from one to the next.
 
 You can press each stamp all the way in, by its depth from where it first touches. Down there,
 impressions may touch, but they don't cut the same clay, or come out through another part of the
@@ -25,7 +26,7 @@ With a symmetry of 6, six spokes run up the pot. On each spoke, every ring has t
 impression or the middle of a space, and that's what lines the pattern up.
 
 ## The pot's file
-Lengths are in millimeters, up to 2000, and `#` starts a comment. examples/ has four more.
+Lengths are in millimeters, up to 2000, and `#` starts a comment. examples/ has five more.
 
     name Tea bowl
     point 0 50
@@ -38,7 +39,7 @@ Lengths are in millimeters, up to 2000, and `#` starts a comment. examples/ has 
 | Line | What it says |
 |-|-|
 | `point HEIGHT DIAMETER` | A measurement of the outside. Give two or more, from the foot up. The wall curves smoothly through each, unless you add `corner`. |
-| `stamp NAME SHAPE WIDTHxHEIGHT` | A stamp, at least 1 mm each way. Add `depth MM` if it reaches more or less than 1 mm into the clay. A deeper stamp can go on a tighter curve, but needs more room in the clay. |
+| `stamp NAME SHAPE WIDTHxHEIGHT` | A stamp, at least 1 mm each way. Add `depth MM` if it reaches more or less than 1 mm into the clay. A deeper stamp can go on a tighter curve, but needs more room in the clay. Add `turn DEGREES` to hold it turned. |
 | `shape NAME X,Y X,Y X,Y ...` | A shape of your own, by its corners, in any units, with y running up. The outline may cross itself, but the corners can't all lie on one straight line. Put it before its stamp. |
 | `symmetry NUMBER` | Every count is a multiple of this, from 1 to 360. The default is 6. |
 | `gap MM` | The least clay between impressions, on the surface. The default is 2. |
@@ -47,6 +48,23 @@ Lengths are in millimeters, up to 2000, and `#` starts a comment. examples/ has 
 
 The stock shapes are dot, ring, square, diamond, triangle, chevron, arch, leaf, drop, star and
 rosette.
+
+### Turning a stamp
+Put `turn DEGREES` after a stamp's size, before or after any `depth`. examples/wreath.pot has a
+wreath of slanting leaves, and teeth that hang from the lip.
+
+    stamp willow leaf 9x16 turn 30
+    stamp fang triangle 9x8 turn 180
+
+DEGREES is a whole number from -180 to 180, and the size is still that of the stamp held upright.
+It's turned about its middle in all its rings, clockwise as you face the wall from outside, or
+counterclockwise for a negative number. To use one stamp two ways, list it under two names.
+
+The picture and the wheel's key show it turned, and say by how much. A tick is still the middle of
+an impression. If any ring is turned, the table ends with a column of turns.
+
+The stamp's whole rectangle turns with it, so it may need a taller band, or fit in other places.
+Slanting neighbors tuck in, with the tip of one above the tail of the next, and still keep your gap.
 
 ### Laying out the design
 Give any number of these lines, anywhere in the file. examples/jug.pot uses all three.

@@ -38,3 +38,18 @@ code=0
 test "$code" = 1
 grep -q '^bands: large.pot: line 12, line 13: ' error.txt
 test ! -e refused
+
+# The same pot with every stamp turned. The table, the picture and the wheel have to agree.
+grep '^point' large.pot > turned.pot
+cat >> turned.pot <<END
+stamp seed dot 4x4 turn 45
+stamp tooth triangle 9x8 turn 180
+stamp flower rosette 16x16 turn 22
+stamp willow leaf 9x18 turn -30
+END
+"$PROGRAM" turned.pot out > plan.txt
+for turn in 45 180 22 -30; do
+  rings=$(grep -cE "^ *[0-9]+  .* $turn\$" plan.txt)
+  test "$(grep -c ", turned $turn°</text>" out/pot.svg)" = "$rings"
+  test "$(grep -c ", turned $turn°</text>" out/wheel.svg)" = "$rings"
+done
