@@ -22,7 +22,7 @@ pub data Face {
   first: Station,  // the station at its lower end
   run: Offset,
   rise: Offset,
-} where run != 0 or rise != 0
+} where (run != 0 or rise != 0) and (slant?.thickness else width) <= width
 
 // The two ends of a face.
 pub table End | sign: Int {
@@ -147,36 +147,47 @@ fn Face.elevations(self, stations: [Station], radius: Radius) -> (Int, Int) {
 
   claim every station in stations { @stays_between(station, result.0, result.1) }
 
-  sag = sagitta(@width, radius)
+  sag: Length = sagitta(@width, radius)
   var lowest = 0, highest = 0
-  for station in stations {
-    fall = if @slant is some(slant) {
-      @fall_within_corners(slant, station, radius, sag)
-    } else {
-      sag
-    }
+  for i, station in stations {
+    invariant every each in stations[..i] { @stays_between(each, lowest, highest) }
 
     // A wall that leans is flatter, from side to side, than its radius suggests.
+    fall = @fall_of(station, radius, sag)
     lowest = min(lowest, @elevation(station) - fall * max(@rise, 0))
     highest = max(highest, @elevation(station) - fall * min(@rise, 0))
+    proof circle_stays_between(self, station, fall, lowest, highest)
   }
 
   (lowest, highest)
 }
 
-// No part of a slanting stamp is further from its middle than its corners are. So near the ends of
-// its box it's narrower, and a circle falls back by less than the box's `sag`.
-fn Face.fall_within_corners(
-  self,
-  slant: Slant,
-  station: Station,
-  radius: Radius,
-  sag: Size,
-) -> Size {
-  (to, drift) = (@along(station), @run * sag)
-  nearest = max(max(to - max(drift, 0), min(drift, 0) - to), 0) / @scale_rounded_up()
+// Returns how far a circle may fall back under the stamp, given its `sag` under the whole face. No
+// part of a slanting stamp is further from its middle than its corners are, so near the ends of its
+// box it's narrower.
+inline fn Face.fall_of(self, station: Station, radius: Radius, sag: Length) -> Length {
+  proved require radius <= station.radius, is_sagitta(sag, @width, radius)
+
+  claim @falls_by_at_most(station, result)
+
+  proof falls_within_width(self, station, radius, sag)
+  slant = @slant else return sag
+  (middle, drift, scale) = (@along(station), @run * sag, @scale_rounded_up())
+  nearest = max(max(middle - max(drift, 0), min(drift, 0) - middle), 0) / scale
   chord = max(slant.diagonal_squared() - 4 * nearest * nearest, 0).isqrt() + 1
-  if chord < @width { sagitta(chord, radius) } else { sag }
+  if chord >= @width { return sag }
+
+  fall = sagitta(chord, radius)
+  prove every x: Int {
+    if @may_cover(station, x) { station.radius - x <= fall }
+  } by {
+    if @may_cover(station, x) {
+      is_within_chord(self, slant, station, x, sag, scale, nearest, chord)
+      falls_back_at_most(chord, station, x, radius, fall)
+    }
+  }
+
+  fall
 }
 
 // Returns how far a station stands out toward the stamp from its center, times the face's scale.
@@ -226,7 +237,14 @@ pub spec fn Face.may_cover(self, station: Station, x: Int) -> Bool {
   @spans(station, x) and 4 * up * up <= spare * (@run * @run + @rise * @rise)
 }
 
-// Whether all such points of a circle have an elevation from `lowest` to `highest`.
+spec fn Face.falls_by_at_most(self, station: Station, fall: Int) -> Bool {
+  every x: Int {
+    if @may_cover(station, x) { station.radius - x <= fall }
+  }
+}
+
+// Whether all the points of a circle that the stamp may cover have an elevation from `lowest` to
+// `highest`.
 spec fn Face.stays_between(self, station: Station, lowest: Int, highest: Int) -> Bool {
   every x: Int {
     if @may_cover(station, x) {

@@ -63,6 +63,14 @@ pub fn Plan.of(take pot: Pot, take rings: List<Ring>) -> Plan? {
 
   if lacks_an_own_ring(pot, rings) { return none }
   for i, ring in rings {
+    invariant every lower in rings[..i] { is_sound(pot, lower) }
+    invariant every lower in rings[..i] { pot.layout.admits(lower.band, lower.division.count) }
+    invariant every j in 1..i { may_follow(pot, rings[j - 1], rings[j]) }
+    invariant every j in 0..i { not runs_into(rings[..j], rings[j]) }
+    invariant every j in 0..i {
+      every k in 0..j { rings[k].band.high + pot.spacing.gap <= rings[j].band.low }
+    }
+
     if not is_sound(pot, ring) { return none }
     if not pot.layout.admits(ring.band, ring.division.count) { return none }
     if i > 0 and not may_follow(pot, rings[i - 1], ring) { return none }
@@ -154,6 +162,7 @@ spec fn is_cut_to_full_depth(pot: Pot, band: Band) -> Bool {
 
 // At the band's narrow edge, `clay` is left between the arcs that the impressions cover.
 spec fn neighbors_are_apart(pot: Pot, ring: Ring, clay: Int) -> Bool {
+  opaque
   band = ring.band
   face_on(pot, band) is some(face)
     and zones.keeps_apart(clay, ring.division.count, face, pot.wall.narrowest(band.low, band.high))

@@ -1,6 +1,7 @@
 // Neighbors that slant can tuck in, with the tip of one above the tail of the next. Each only needs
 // as much of the turn as it covers of any one circle around the pot's axis, from flank to flank.
 import ./faces { Face }
+import ./lengths { Length }
 import ./walls { Radius }
 
 const million = 1_000_000
@@ -30,6 +31,8 @@ pub fn covered_width(face: Face, innermost: F64) -> F64 {
 pub fn of(face: Face, radius: Radius) -> Tuck? {
   require face.width <= 2 * radius
 
+  claim if result is some(tuck) { face.slant is some(slant) and tuck.arc >= slant.thickness }
+
   slant = try face.slant
   side = F64(face.width) / 2.0
   to = (side / F64(radius)).asin()
@@ -44,10 +47,18 @@ pub fn of(face: Face, radius: Radius) -> Tuck? {
 }
 
 // Returns the space around the pot that leaves this much clay between two flanks.
-pub fn Tuck.space_for(self, clay: Int) -> Int { (clay * million).ceil_div(@squareness) }
+pub fn Tuck.space_for(self, clay: Length) -> Int {
+  claim every space: Int { @leaves_clay(clay, space) == (space >= result) }
+
+  (clay * million).ceil_div(@squareness)
+}
 
 pub fn Tuck.clay_in(self, space: Int) -> Int {
-  claim @space_for(result) <= space < @space_for(result + 1)
+  claim every clay: Int { @leaves_clay(clay, space) == (clay <= result) }
 
   (space * @squareness).floor_div(million)
+}
+
+pub spec fn Tuck.leaves_clay(self, clay: Int, space: Int) -> Bool {
+  clay * million <= space * @squareness
 }

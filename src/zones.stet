@@ -74,6 +74,7 @@ fn room_on_surface(face: Face, gap: Length, radius: Radius) -> Size {
 
   claim every count in 1..=result { keeps_apart(gap, count, face, radius) }
   claim not keeps_apart(gap, result + 1, face, radius)
+  claim result * ((face.slant?.thickness else face.width) + gap) * 100_000 <= 2 * 314_159 * radius
 
   side_by_side = capacity(face.width, gap, radius)
   tuck = tucks.of(face, radius) else return side_by_side
@@ -84,6 +85,13 @@ fn room_on_surface(face: Face, gap: Length, radius: Radius) -> Size {
 pub fn clay_between(count: Int, face: Face, radius: Radius) -> Int {
   require count >= 1, face.width <= 2 * radius
 
+  claim keeps_apart(result, count, face, radius)
+  claim every clay: Length {
+    if keeps_apart(clay, count, face, radius) { clay <= result }
+  }
+
+  claim not keeps_apart(result + 1, count, face, radius)
+
   share = circumference(radius) / count
   side_by_side = share - arc_under(face.width, radius)
   tuck = tucks.of(face, radius) else return side_by_side
@@ -92,10 +100,11 @@ pub fn clay_between(count: Int, face: Face, radius: Radius) -> Int {
 
 // Whether `count` impressions around a circle leave `clay` between their boxes or their flanks.
 pub spec fn keeps_apart(clay: Int, count: Int, face: Face, radius: Radius) -> Bool {
+  opaque
   if leaves_clay(clay, count, face.width, radius) { return true }
   if face.slant is none or count < 1 or face.width > 2 * radius { return false }
-  tucks.of(face, radius) is some(tuck)
-    and count * (tuck.arc + tuck.space_for(clay)) * 100_000 <= 2 * 314_159 * radius
+  share = 2 * 314_159 * radius / 100_000 / count
+  tucks.of(face, radius) is some(tuck) and tuck.leaves_clay(clay, share - tuck.arc)
 }
 
 // Returns the band for a ring around `center`, or none if the stamp can't go there.

@@ -2,10 +2,66 @@
 part of faces
 
 // A wider circle is flatter, so the sagitta of the narrowest one covers them all.
-proof fn falls_back_at_most(face: Face, station: Station, x: Int, radius: Int, sag: Int) {
-  require face.spans(station, x), radius <= station.radius, is_sagitta(sag, face.width, radius)
+proof fn falls_back_at_most(width: Int, station: Station, x: Int, radius: Int, sag: Int) {
+  require 0 <= x <= station.radius, 4 * (station.radius * station.radius - x * x) <= width * width
+  require radius <= station.radius, is_sagitta(sag, width, radius)
 
   claim station.radius - x <= sag
+}
+
+proof fn falls_within_width(face: Face, station: Station, radius: Int, sag: Int) {
+  require radius <= station.radius, is_sagitta(sag, face.width, radius)
+
+  claim face.falls_by_at_most(station, sag)
+
+  prove every x: Int {
+    if face.spans(station, x) { station.radius - x <= sag }
+  } by {
+    if face.spans(station, x) { falls_back_at_most(face.width, station, x, radius, sag) }
+  }
+}
+
+// A point that's at least `nearest` up or down the face can only be so far across it.
+proof fn is_within_chord(
+  face: Face,
+  slant: Slant,
+  station: Station,
+  x: Int,
+  sag: Int,
+  scale: Int,
+  nearest: Int,
+  chord: Int,
+) {
+  spec middle = face.along(station)
+  spec drift = face.run * sag
+  spec square = face.run * face.run + face.rise * face.rise
+
+  require face.slant == slant, face.may_cover(station, x), station.radius - x <= sag
+  require scale >= 0, scale * scale >= square, nearest >= 0
+  require nearest * scale <= max(max(middle - max(drift, 0), min(drift, 0) - middle), 0)
+  require chord * chord >= slant.diagonal_squared() - 4 * nearest * nearest
+
+  claim 4 * (station.radius * station.radius - x * x) <= chord * chord
+
+  up = (x - face.center.radius) * face.run + (station.height - face.center.height) * face.rise
+  spare = slant.diagonal_squared() - 4 * (station.radius * station.radius - x * x)
+  prove min(drift, 0) <= middle - up <= max(drift, 0)
+  unscaled(nearest, scale, square, up.abs(), spare)
+}
+
+proof fn unscaled(nearest: Int, scale: Int, square: Int, scaled: Int, spare: Int) {
+  require nearest >= 0, scale >= 0, scale * scale >= square > 0
+  require nearest * scale <= scaled, 4 * scaled * scaled <= spare * square
+
+  claim 4 * nearest * nearest <= spare
+}
+
+proof fn circle_stays_between(face: Face, station: Station, fall: Int, lowest: Int, highest: Int) {
+  require face.falls_by_at_most(station, fall)
+  require lowest <= face.elevation(station) - fall * max(face.rise, 0)
+  require highest >= face.elevation(station) - fall * min(face.rise, 0)
+
+  claim face.stays_between(station, lowest, highest)
 }
 
 proof fn circle_is_clear(face: Face, station: Station, sign: Int, sag: Int, scale: Int) {
@@ -25,7 +81,7 @@ proof fn circle_is_clear(face: Face, station: Station, sign: Int, sag: Int, scal
     }
   } by {
     if face.spans(station, x) {
-      falls_back_at_most(face, station, x, station.radius, sag)
+      falls_back_at_most(face.width, station, x, station.radius, sag)
       past_an_end(
         face,
         sign * (
