@@ -149,9 +149,7 @@ fn Face.elevations(self, stations: [Station], radius: Radius) -> (Int, Int) {
 
   sag: Length = sagitta(@width, radius)
   var lowest = 0, highest = 0
-  for i, station in stations {
-    invariant every each in stations[..i] { @stays_between(each, lowest, highest) }
-
+  for station in stations {
     // A wall that leans is flatter, from side to side, than its radius suggests.
     fall = @fall_of(station, radius, sag)
     lowest = min(lowest, @elevation(station) - fall * max(@rise, 0))

@@ -66,7 +66,6 @@ pub fn Plan.of(take pot: Pot, take rings: List<Ring>) -> Plan? {
     invariant every lower in rings[..i] { is_sound(pot, lower) }
     invariant every lower in rings[..i] { pot.layout.admits(lower.band, lower.division.count) }
     invariant every j in 1..i { may_follow(pot, rings[j - 1], rings[j]) }
-    invariant every j in 0..i { not runs_into(rings[..j], rings[j]) }
     invariant every j in 0..i {
       every k in 0..j { rings[k].band.high + pot.spacing.gap <= rings[j].band.low }
     }
@@ -113,7 +112,14 @@ pub fn Plan.least_gap(self, ring: Ring) -> Int {
   }
 
   radius = @pot.wall.narrowest(ring.band.low, ring.band.high)
-  zones.clay_between(ring.division.count, @face_of(ring), radius)
+  face = @face_of(ring)
+
+  // Without this step, the claim takes a long search.
+  prove if @rings.has(ring) { face_on(@pot, ring.band) == face } by {
+    prove neighbors_are_apart(@pot, ring, @pot.spacing.gap)
+  }
+
+  zones.clay_between(ring.division.count, face, radius)
 }
 
 spec fn is_as_asked(ring: Ring, own: OwnRing) -> Bool {

@@ -13,12 +13,6 @@ proof fn falls_within_width(face: Face, station: Station, radius: Int, sag: Int)
   require radius <= station.radius, is_sagitta(sag, face.width, radius)
 
   claim face.falls_by_at_most(station, sag)
-
-  prove every x: Int {
-    if face.spans(station, x) { station.radius - x <= sag }
-  } by {
-    if face.spans(station, x) { falls_back_at_most(face.width, station, x, radius, sag) }
-  }
 }
 
 // A point that's at least `nearest` up or down the face can only be so far across it.
