@@ -51,11 +51,10 @@ fn Lane.crossing(self, station: Station) -> Point {
   station.point() - vec2(F64(fall), 0.0)
 }
 
-// Returns how far outward each piece of the wall stands, if it's in line with one of the lanes. A
+// Passes on how far outward each piece of the wall stands, if it's in line with one of the lanes. A
 // piece runs from one station to the next.
-fn pieces_in_line(face: Face, lanes: [Lane], stations: [Station]) -> List<Span> {
+inline fn for_each_piece(face: Face, lanes: [Lane], stations: [Station], visit: fn(Span)) {
   (up, outward) = (face.up(), face.outward())
-  var pieces = List<Span>()
   for lane in lanes {
     // Stations are rounded to the micrometer, and a wall that's that near an end only grazes it.
     reach = lane.length / 2.0 - 1.0
@@ -63,19 +62,19 @@ fn pieces_in_line(face: Face, lanes: [Lane], stations: [Station]) -> List<Span> 
     for station in stations {
       offset = lane.crossing(station) - face.center.point()
       end = vec2(offset.dot(up) - lane.lift, offset.dot(outward))
-      if previous is some(start) and clipped(start, end, reach) is some(piece) {
-        pieces.push(piece)
-      }
+      if previous is some(start) and clipped(start, end, reach) is some(piece) { visit(piece) }
 
       previous = end
     }
   }
-
-  pieces
 }
 
 // Returns the span of y, over the part of a straight line whose x is within `reach` of 0.
-fn clipped(a: Point, b: Point, reach: F64) -> Span? {
+inline fn clipped(a: Point, b: Point, reach: F64) -> Span? {
+  if a.x.abs() <= reach and b.x.abs() <= reach {
+    return if a.y < b.y { Span { low: a.y, high: b.y } } else { Span { low: b.y, high: a.y } }
+  }
+
   (left, right) = if a.x <= b.x { (a, b) } else { (b, a) }
   if right.x < -reach or reach < left.x { return none }
   run = right.x - left.x
@@ -97,7 +96,9 @@ pub fn first_touch(face: Face, band: [Station]) -> Span {
 
 fn touch_along(face: Face, lanes: [Lane], band: [Station]) -> F64 {
   var touch = 0.0
-  for piece in pieces_in_line(face, lanes, band) { touch = max(touch, piece.high) }
+  for_each_piece(face, lanes, band, piece => {
+    if piece.high > touch { touch = piece.high }
+  })
 
   touch
 }
@@ -115,10 +116,14 @@ pub fn is_unobstructed(
   thickness = Span { low: touch.low - F64(depth), high: F64(depth) }
   corners = face.swept(thickness.high, thickness.low)
   (below, above) = wall.outside(low, high)
-  not [below, above].any(stations => {
-    pieces_in_line(face, lanes_of(face), level_with(corners, stations, face))
-      .any(piece => piece.overlaps(thickness))
-  })
+  var is_clear = true
+  for stations in [below, above] {
+    for_each_piece(face, lanes_of(face), level_with(corners, stations, face), piece => {
+      if piece.overlaps(thickness) { is_clear = false }
+    })
+  }
+
+  is_clear
 }
 
 // Returns the stations that are between the lowest corner and the highest, and the next each way.
