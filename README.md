@@ -106,7 +106,10 @@ and 3 if it can't write.
 - Of two rings that nest, each impression of the sparser one is opposite the middle of a space, and
   none is centered directly above another.
 - The least gap, before it's rounded for printing, is what's left of each share of the narrow edge
-  after the arc under the stamp. It's never less than your `gap`.
+  after the arc under the stamp, scaled down for the slant if neighbors tuck in. It's never less
+  than your `gap`.
+- A half turn leaves the room that a stamp takes as it was, and a quarter turn just swaps its width
+  and height.
 
 **Checked on every run,** before anything is drawn. If the search ever failed the check, the program
 would stop. It's proved that the check keeps the pot and the rings that it's given, and that in a
@@ -114,7 +117,8 @@ plan that passes:
 - every count is a multiple of the symmetry, and each ring nests with the next;
 - every band is inside the margins, and at least the gap from every other, along the wall;
 - both edges of a band pass outside its stamp at true size, corners and all;
-- all over a band, within the stamp's width, the wall departs from flat by no more than its depth;
+- all over a band, within the stamp's width, the wall departs from flat by no more than its depth,
+  leaving out any wall that's further from a slanting stamp's middle than its corners are;
 - at a band's narrow edge, the arcs that the impressions cover leave the gap after each;
 - the angles that a ring's impressions take at their full depth add up to no more than a turn;
 - in the pot's cross section, a straight line passes between the outlines of any two rings at their
@@ -131,7 +135,9 @@ plan that passes:
 - They hold for the slant at which the planner holds the stamp. That this follows the wall is only
   tested, and so is refusing a wall that folds back on itself.
 - An arc's length comes from the library's arcsine, which they take on trust.
-- Each ring's angle and outline at full depth come from its own stamp and band. Working them out,
+- For a stamp that slants, they take three things as given: the upright box around it, the arc that
+  it covers of any one circle, and how much its slant narrows a gap. Working those out is only tested.
+ at full depth come from its own stamp and band. Working them out,
   from where the stamp first touches, is only tested, to a few micrometers.
 - They're about the wall inside a band. That a stamp at its full depth doesn't cut or come out
   through another part of the wall, such as the far side of a groove or a shoulder, is only tested.
@@ -145,8 +151,12 @@ plan that passes:
   its band, that it's deep enough, that a plainly flat wall is accepted, and that the printed gap
   is really there. At full depth, that no two impressions meet, and that a band has room for as many
   as really fit.
-- By reading the drawings back: that the picture has each ring's own stamp, at its true size and
-  height, at every mark that faces you, and that the wheel has a tick for every impression.
+- Against the same model, at any turn: that a stamp's mark stays in its band, that it's deep enough,
+  that the printed gap is there in every direction, and that no two impressions meet. That a slanting
+  stamp isn't refused, or counted short, without need is only tested on a mug and a globe.
+- By reading the drawings back: that the picture has each ring's own stamp, at its true size, turn
+  and height, at every mark that faces you, that the wheel has a tick for every impression, and that
+  the labels, the key and the table give each ring's turn.
 - The printed table and zones, reading the file, and the curve through the measurements.
 - That a failed, killed or simultaneous run never leaves the drawings of two different plans.
 - That without a layout, the search always finds a plan, and leaves no room for another ring. It
