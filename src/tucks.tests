@@ -45,6 +45,11 @@ test "so do thin bars on a neck, a cone and a plate, where the ring curves most"
   expect_full_rings_apart(samples.pot("symmetry 1\nmargin 0\ngap {each(0, 2)}\n{profile}\n{bar}"))
 }
 
+test "so does a bar that lies nearly along the ring of a plate" {
+  plate = "symmetry 1\ngap {each(1, 4)}\npoint 0 400\npoint 1 300"
+  expect_full_rings_apart(samples.pot("{plate}\nstamp bar square 1x60 turn {each(70, 75, 80)}"))
+}
+
 test "the model sees that one more leaf would be short of the gap, and one more bar would meet" {
   pot = samples.pot("{mug}stamp a leaf 9x16 turn 30\nstamp b square 4x20 turn 60 depth 10")
   expect imprints.shortest_clay(pot.wall, pot.stamps[0], 50_000, 20) < 1900.0
