@@ -105,11 +105,11 @@ and 3 if it can't write.
   impression or of a space on each.
 - Of two rings that nest, each impression of the sparser one is opposite the middle of a space, and
   none is centered directly above another.
-- The least gap, before it's rounded for printing, is what's left of each share of the narrow edge
-  after the arc under the stamp, scaled down for the slant if neighbors tuck in. It's never less
-  than your `gap`.
-- A half turn leaves the room that a stamp takes as it was, and a quarter turn just swaps its width
-  and height.
+- The least gap is never less than your `gap`, before it's rounded for printing. It's the distance
+  from one mark to the next around the band's narrow edge, less the arc under the stamp. Where
+  neighbors tuck in, that's scaled down for their slant.
+- A stamp turned 180° is planned at its upright size, and one turned 90° with its width and height
+  swapped.
 
 **Checked on every run,** before anything is drawn. If the search ever failed the check, the program
 would stop. It's proved that the check keeps the pot and the rings that it's given, and that in a
@@ -125,20 +125,22 @@ plan that passes:
   full depth;
 - each ring that you ask for is there, with your stamp, center and count;
 - no band reaches into a plain stretch;
-- every other ring's stamp either has no `ring` or `only` line, or has `only` stretches that cover
-  its whole band.
+- a ring that the program adds is wholly inside its stamp's `only` stretches, or else that stamp has
+  no `ring` or `only` line.
 
 **Where those proofs stop:**
 - The wall is taken as given: a circle at each tenth of a millimeter along the profile, in whole
   micrometers. Finding a band's circles, and placing its edges between two of them, is only tested.
   They include the one just outside each edge, so the narrow edge may be taken a little too small.
-- They hold for the slant at which the planner holds the stamp. That this follows the wall is only
-  tested, and so is refusing a wall that folds back on itself.
+- That the planner tilts each stamp to follow a leaning wall is only tested, and so is refusing a
+  wall that folds back on itself.
 - An arc's length comes from the library's arcsine, which they take on trust.
-- For a stamp that slants, they take three things as given: the upright box around it, the arc that
-  it covers of any one circle, and how much its slant narrows a gap. Working those out is only tested.
- at full depth come from its own stamp and band. Working them out,
-  from where the stamp first touches, is only tested, to a few micrometers.
+- They measure the gap in a ring around the pot. Near the middle of a lid or a plate, the straight
+  way between two impressions is shorter, and can be less than your `gap`.
+- A stamp slants unless its turn is a multiple of 90. The room that it then takes is only tested:
+  the upright box around it, how far its neighbors can tuck in, and how much that narrows the gap.
+- The clay that a stamp cuts at full depth is taken as given, as an angle around the pot and an
+  outline in its cross section. Working those out is only tested, to a few micrometers.
 - They're about the wall inside a band. That a stamp at its full depth doesn't cut or come out
   through another part of the wall, such as the far side of a groove or a shoulder, is only tested.
   Nothing checks that there's room for its handle, or knows where the pot's inside and base are.
@@ -152,15 +154,17 @@ plan that passes:
   is really there. At full depth, that no two impressions meet, and that a band has room for as many
   as really fit.
 - Against the same model, at any turn: that a stamp's mark stays in its band, that it's deep enough,
-  that the printed gap is there in every direction, and that no two impressions meet. That a slanting
-  stamp isn't refused, or counted short, without need is only tested on a mug and a globe.
+  that no two impressions meet, and that the printed gap is there in every direction, except near
+  the middle of a lid or a plate. A slanting stamp may be refused where it would fit, or get fewer
+  impressions than would fit.
 - By reading the drawings back: that the picture has each ring's own stamp, at its true size, turn
   and height, at every mark that faces you, that the wheel has a tick for every impression, and that
   the labels, the key and the table give each ring's turn.
 - The printed table and zones, reading the file, and the curve through the measurements.
 - That a failed, killed or simultaneous run never leaves the drawings of two different plans.
 - That without a layout, the search always finds a plan, and leaves no room for another ring. It
-  looks for a handsome plan, and may miss the best one.
+  looks for a handsome plan, and may miss the best one. It's meant to use a ring that's less than
+  half full only as a last resort, but on a bottle it sometimes uses one without need.
 - Against a model that tries every stack of rings: that your counts are only refused if no plan could
   keep them, that no ring could be added and still nest, and that yours are on the spokes where they
   can be.
