@@ -64,3 +64,80 @@ could be kept is never refused.
 - Markup and control characters in names, a stamp named `along`, odd turns and counts, repeated
   points, a file from a pipe, links in the folder, and a full disk for the output.
 - Large inputs, at a symmetry of 1 or 2. The slowest, 30 stamps on a 600 mm pot, took 20 s.
+
+## 2027-01-08, again, at 51393ec
+
+The code is the same as above, so those bugs and gaps are still open.
+
+### Bugs, worst first
+
+**1. A plate's picture has no impressions in it.**
+
+    point 0 140
+    point 12 260
+    stamp seed dot 4x4
+
+- Right answer: a picture that shows the pattern. SPEC.md asks for "an SVG of the decorated pot", and
+  rule 6 in NOTES.md says that the picture shows the same rings as the plan.
+- What it did: it planned 7 rings and 546 impressions, and drew **none of them**, with no warning.
+  pot.svg is a bare dark oval, with seven labels that point at nothing. The table and the wheel have
+  the rings.
+- A bowl with a wide rim loses its upper rings too. With `point 0 70`, `point 50 150 corner`,
+  `point 56 220` and `stamp t triangle 9x8`, rings 7 and 8 have no impressions in pot.svg.
+- README.md only says that the marks "that face you" are tested. Nothing tells the potter that a
+  whole ring may be out of sight, and she can't choose another view.
+
+**2. Ten tall, narrow stamps take minutes to plan.**
+
+    symmetry 2
+    point 0 250
+    point 300 600
+    point 550 300
+    point 700 350
+    stamp s0 square 2x40 depth 4
+    stamp s1 square 3x41 depth 4
+    # and so on, a millimeter more each way, up to
+    stamp s9 square 11x49 depth 4
+
+- Right answer: a plan in seconds. It has only 17 rings. Add an eleventh stamp, `stamp seed dot 4x4`,
+  and the program plans 22 rings in 7 s.
+- What it did: the release build took **112 s**, and 207 s with `-s 1`, before it printed anything.
+  With `-s 6` it took 13 s.
+- It doesn't need a low symmetry. With the default settings, the pot in test/large.sh and six such
+  stamps, from 2x80 to 7x85, it took 314 s. Nor does it need tall stamps: on that pot, ten dots of 2
+  to 10 mm with `gap 60` and `symmetry 1` were still running when I stopped them at 200 s.
+
+**3. A listed zone can be too short for the ring that it was found for.** This is minor.
+
+    point 0 96
+    point 10 138
+    stamp s dot 8x11
+    only s along 5.5 17.6
+
+- Right answer: one ring of 30. Without the last line, the program plans that ring, and lists the
+  stamp's zone as "5.5 to 17.6". So the line allows all that the report says the stamp needs.
+- What it did: "your layout leaves this pot plain", and then "s: 5.5 to 17.6 (not used)". With 17.7
+  in the `only` line, the ring is back.
+- Of 4,727 random pots with one stamp, copying all of its zones into `only` lines left 24 plain, and
+  670 more with fewer rings.
+
+### A known gap, for the owner to decide
+- **On a plain mug, the potter's own ring may be made sparse without need.** README.md admits it, but
+  NOTES.md says that an upright wall only has a sparse ring if her lines force it. Take `point 0 124`,
+  `point 70 124`, stamps `a square 10x6`, `b square 3x5` and `c square 7x14`, `ring b 47 count 48` and
+  `ring b 34`. The second ring gets 24 where 72 fit. With `count 48` on it, no ring is sparse, though
+  the wall below it stays bare. I found 10 such cases in 40,000 random layouts.
+
+### What else I tried, and found sound
+- Rule 13, against a build from before `turn` (d16d842): 3,000 random files got the same output and
+  drawings, byte for byte, and as quickly.
+- 1,500 random files, each changed in ways that shouldn't matter: the turns' signs, a quarter turn
+  with the sides swapped, the layout's lines reordered, a raised foot, and `-s` for `symmetry`. The
+  plan never changed. Dropping a count, a plain stretch, the gap or the margin never got one refused.
+- 20,000 layouts on upright walls, against a model of my own. All 515 refusals to nest were right.
+- 4,931 plans, given back as `ring` lines. The program found room for another ring in none.
+- 2,500 crowded layouts with deep stamps on round bellies, none of which crashed or took a second.
+- The drawings of a lid, two bowls and a very deep stamp, by eye. Line endings, odd Unicode and
+  numbers, a file given twice over, bad command lines, and three runs at once into one folder.
+- 2,400 points, a shape with 20,000 corners, 8,000 `only` lines and 55 `ring` lines. The slowest of
+  those took 21 s.
