@@ -188,3 +188,19 @@ test "a pot that's measured from below its foot gets the same page as one that i
 
   expect pages[0] == pages[1]
 }
+
+const plate = "point 0 140\npoint 12 260\nstamp seed dot 4x4"
+const rimmed_bowl = "point 0 70\npoint 50 150 corner\npoint 56 220\nstamp t triangle 9x8"
+
+test "a plate's picture has all of its impressions" {
+  picture = draw(search.best_plan(samples.pot(plate)))
+  expect picture.contains("546 impressions") and picture.count("<use href=\"#stamp0\"") == 546
+}
+
+test "the rings under a bowl's rim are drawn from below" {
+  plan = search.best_plan(samples.pot(rimmed_bowl))
+  (picture, ring) = (draw(plan), each(6, 7, 8))
+  expect picture.contains("<g id=\"below{ring}\">")
+  expect between(picture, "<g id=\"below{ring}\">", "</g>").count("<use")
+    == plan.rings[ring - 1].division.count
+}
