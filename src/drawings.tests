@@ -54,3 +54,8 @@ pub fn is_full_size(drawing: Str) -> Bool {
   size = "{attribute(drawing, "width")} {attribute(drawing, "height")}"
   size.count("mm") == 2 and attribute(drawing, "viewBox") == "0 0 " + size.replace("mm", "")
 }
+
+// Returns each view of the pot in a picture, from the place that it's moved to.
+pub fn views(picture: Str) -> List<Text> {
+  picture.split_text("<g transform=\"translate(").list()[1..].map(view => "{view}")
+}
