@@ -23,7 +23,7 @@
 11. My layout is never refused if some plan could keep it and the rules above.
 12. Every impression is drawn at the turn that I gave its stamp, and the table, picture and wheel
     agree on it.
-13. A file without `turn` gets the same plan and drawings as before there was one, as quickly.
+13. I can see every ring in the picture, or its label tells me that I can't.
 
 ## Other rules that a user would notice
 - Rings nest by their stagger, each in a band of its own. Each motif of the sparser ring sits
@@ -89,6 +89,13 @@
   bulges past the measurements, so measure the widest and narrowest places.
 - A pot that no stamp fits isn't an error. It's drawn plain, and its wheel has no tracks. The
   layout is only blamed for a plain pot if some stamp fits.
+- A view hides a ring unless the middle of some impression is in sight, with at least a tenth of its
+  true area. So a dish whose rings are nearly edge on is shown from below too.
+- The view from below is from straight below, unless a slanting one shows more of the hidden rings,
+  or as many and more plainly. It's at the same scale, and only labels rings that the usual view
+  hides. A ring that's out of sight is labeled beside the usual view.
+- A label's line ends beside its ring. From below, or where a rim is in front of that place, it ends
+  in a dot on one of the ring's impressions.
 - The same file always gives the same plan.
 - A run that fails or is killed while it saves may leave wheel.svg empty, but never beside the
   picture of another plan. Runs that save in the same folder take turns.

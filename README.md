@@ -8,7 +8,9 @@ fills them with rings that close evenly, and staggers each ring so that it nests
     out/bands examples/jar.pot tmp/jar --symmetry 8
 
 It prints the plan, and saves two drawings in the folder that you name, replacing earlier ones:
-- **pot.svg** is the decorated pot.
+- **pot.svg** is the decorated pot. If the usual view hides a whole ring, as on a plate or under a
+  rim, the pot is shown from below as well. Each label points at its ring in a view that shows it,
+  or else ends with `, out of sight`.
 - **wheel.svg** is the dividing wheel. Print it at full size and stand the pot on it. Its key gives
   each ring's track and its height, both from the table and along the wall from the foot. Each tick
   on that track is the middle of an impression. If you shrink it to fit, the angles stay right,
@@ -158,8 +160,9 @@ plan that passes:
   the middle of a lid or a plate. A slanting stamp may be refused where it would fit, or get fewer
   impressions than would fit.
 - By reading the drawings back: that the picture has each ring's own stamp, at its true size, turn
-  and height, at every mark that faces you, that the wheel has a tick for every impression, and that
-  the labels, the key and the table give each ring's turn.
+  and height, at every mark that faces you in either view, that each ring is left in sight where its
+  label points, or is labeled as out of sight, that the wheel has a tick for every impression, and
+  that the labels, the key and the table give each ring's turn.
 - The printed table and zones, reading the file, and the curve through the measurements.
 - That a failed, killed or simultaneous run never leaves the drawings of two different plans.
 - That without a layout, the search always finds a plan, and leaves no room for another ring. It

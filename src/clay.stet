@@ -1,52 +1,91 @@
-// Draws the decorated pot, seen from the front and a little above. The origin is on its axis, at
-// height 0.
+// Draws the decorated pot, and says which of its impressions are left in sight.
 //
-// The pot is painted as a pile of thin discs, from the foot up, and each ring goes on as soon as
-// its band is there. So whatever is higher hides what's behind it.
+// The pot is painted as a pile of thin discs, from the end that's furthest from the eye, and each
+// ring goes on as soon as its band is there. So whatever is nearer hides what's behind it.
 import markup
-import vectors { Vec3, vec2, vec3 }
+import vectors { vec2, vec3 }
 import ./faces
 import ./lengths { in_millimeters }
 import ./plans { Plan, Ring }
 import ./svg { number }
+import ./views { Vector, View }
 import ./walls { Station, Wall }
 
-// In millimeters. x runs to the right, y up the pot's axis, and z toward the first spoke.
-type Vector = Vec3<F64>
-
-const tilt = 0.2  // radians above the horizon
-const eye = vec3(0.0, tilt.sin(), tilt.cos())
 const light = vec3(-0.5, 0.55, 0.67)
+const bare_clay = "#e6a97c"
 const most_discs = 1200
 
-fn project(v: Vector) -> svg.Point { vec2(v.x, v.z * tilt.sin() - v.y * tilt.cos()) }
-
-// Returns the center of a station's circle on the page, and its half width and half height.
-pub fn ellipse_of(station: Station) -> (svg.Point, svg.Point) {
-  radius = in_millimeters(station.radius)
-  (project(vec3(0.0, in_millimeters(station.height), 0.0)), vec2(radius, radius * tilt.sin()))
-}
+// An impression that's so nearly edge on as to have less of its area than this is only a line.
+const least_share = 0.1
 
 // Returns a radius and a height as a vector, turned from the first spoke.
 fn turned(point: walls.Point, angle: F64) -> Vector {
   vec3(point.x * angle.sin(), point.y, point.x * angle.cos())
 }
 
-pub fn draw(plan: Plan) -> List<Html> {
+// The page needs the plan's `definitions` too.
+pub fn draw(plan: Plan, view: View) -> List<Html> {
+  if view.is_from_below() { lip_to_foot(plan, view) } else { foot_to_lip(plan, view) }
+}
+
+fn foot_to_lip(plan: Plan, view: View) -> List<Html> {
   wall = plan.pot.wall
-  var parts: List<Html> = [definitions(plan), shadow(wall.foot())], painted = 0
+  var parts: List<Html> = [shadow(wall.foot(), view)], painted = 0
   for index, ring in plan.rings {
-    parts.append(discs(wall, painted, ring.band.high))
-    parts.push(impressions(plan, ring, index + 1))
+    parts.append(discs(wall, painted, ring.band.high, view))
+    parts.push(impressions(plan, ring, "ring{index + 1}", view))
     painted = ring.band.high
   }
 
-  parts.append(discs(wall, painted, wall.length))
-  parts.push(mouth(wall.lip()))
+  parts.append(discs(wall, painted, wall.length, view))
+  parts.push(mouth(wall.lip(), view))
   parts
 }
 
-fn definitions(plan: Plan) -> Html {
+fn lip_to_foot(plan: Plan, view: View) -> List<Html> {
+  wall = plan.pot.wall
+  var parts = List<Html>(), painted = wall.length
+  for index, ring in reverse plan.rings {
+    parts.append(discs(wall, ring.band.low, painted, view).reversed())
+    parts.push(impressions(plan, ring, "below{index + 1}", view))
+    painted = ring.band.low
+  }
+
+  parts.append(discs(wall, 0, painted, view).reversed())
+  (center, radii) = view.ellipse_of(wall.foot())
+  parts.push(ellipse(center, radii, bare_clay))
+  parts
+}
+
+// Whether a place on the page is painted over, once a ring is there.
+pub fn is_painted_over(place: svg.Point, plan: Plan, ring: Ring, view: View) -> Bool {
+  wall = plan.pot.wall
+  (low, high) = if view.is_from_below() {
+    (0, ring.band.low)
+  } else {
+    (ring.band.high, wall.length)
+  }
+
+  view.is_covered(place, wall.between(low, high))
+}
+
+// An impression whose middle can be seen. `share` is how much of its true area it has on the page.
+pub data Sighting { place: svg.Point, share: F64 }
+
+// Returns those on the pot's right half, from the front, where they're plainest. The left half is
+// its mirror image.
+pub fn sightings(plan: Plan, ring: Ring, view: View) -> List<Sighting> {
+  on_the_right = ring.division.marks().count(mark => mark <= ring.division.count)
+  half = placements(plan, ring)[..on_the_right]
+    .map(each => Sighting { place: view.project(each.center), share: each.share_in(view) })
+
+  // Whatever hides one impression hides those that are further round.
+  half.first_items(half.partition_point(each => {
+    each.share >= least_share and not is_painted_over(each.place, plan, ring, view)
+  }))
+}
+
+pub fn definitions(plan: Plan) -> Html {
   var parts = List<Html>()
   for degrees in -90..=90 { parts.push(shading(degrees)) }
   for index, stamp in plan.pot.stamps { parts.push(pressed(index, svg.stamp_path(stamp))) }
@@ -95,21 +134,24 @@ fn pressed(stamp: Int, path: Str) -> Html {
     """
 }
 
-fn discs(wall: Wall, low: Int, high: Int) -> List<Html> {
+fn discs(wall: Wall, low: Int, high: Int, view: View) -> List<Html> {
   thickness = max(wall.length / most_discs, walls.station_spacing)
   var parts = List<Html>()
-  for distance in low..high by thickness { parts.push(disc(wall, distance)) }
-  parts.push(disc(wall, high))
+  for distance in low..high by thickness { parts.push(disc(wall, distance, view)) }
+  parts.push(disc(wall, high, view))
   parts
 }
 
-fn disc(wall: Wall, distance: Int) -> Html {
+fn disc(wall: Wall, distance: Int, view: View) -> Html {
   reach = 3 * walls.station_spacing
   near = wall.between(max(distance - reach, 0), min(distance + reach, wall.length))
   slope = near[near.size - 1].point() - near[0].point()
   degrees = slope.x.atan2(slope.y).to_degrees().round().to_int_clamped(-90, 90)
-  (center, radii) = ellipse_of(wall.at(distance))
-  ellipse(center, radii, "url(#lean{degrees})")
+  (center, radii) = view.ellipse_of(wall.at(distance))
+
+  // The light moves with the eye, or the underside would be too dark to show its pattern.
+  lean = if view.is_from_below() { -degrees } else { degrees }
+  ellipse(center, radii, "url(#lean{lean})")
 }
 
 fn ellipse(center: svg.Point, radii: svg.Point, fill: Str) -> Html {
@@ -119,15 +161,15 @@ fn ellipse(center: svg.Point, radii: svg.Point, fill: Str) -> Html {
     """
 }
 
-fn shadow(foot: Station) -> Html {
-  (center, radii) = ellipse_of(foot)
+fn shadow(foot: Station, view: View) -> Html {
+  (center, radii) = view.ellipse_of(foot)
   ellipse(center + radii.times(vec2(0.14, 0.1)), radii.times(vec2(1.3, 1.45)), "url(#shadow)")
 }
 
-fn mouth(lip: Station) -> Html {
-  (center, radii) = ellipse_of(lip)
+fn mouth(lip: Station, view: View) -> Html {
+  (center, radii) = view.ellipse_of(lip)
   opening = radii.scale(max(1.0 - 3.5 / radii.x, 0.7))
-  "{ellipse(center, radii, "#e6a97c")}{ellipse(center, opening, "url(#inside)")}"
+  "{ellipse(center, radii, bare_clay)}{ellipse(center, opening, "url(#inside)")}"
 }
 
 // A stamp lying flat on the wall. `across` and `up` are each one millimeter long, at right angles,
@@ -154,26 +196,27 @@ fn placements(plan: Plan, ring: Ring) -> List<Placement> {
   })
 }
 
-fn Placement.faces_the_eye(self) -> Bool { @across.cross(@up).dot(eye) > 0.0 }
+// Returns how much of its true area it has on the page. That's negative if it faces away.
+fn Placement.share_in(self, view: View) -> F64 { @across.cross(@up).dot(view.eye) }
 
-fn Placement.matrix(self) -> Text {
-  (right, down) = (project(@across), project(@up.scale(-1.0)))
+fn Placement.matrix(self, view: View) -> Text {
+  (right, down) = (view.project(@across), view.project(@up.scale(-1.0)))
   axes = [right.x, right.y, down.x, down.y].map(part => number(part, 4)).join(" ")
-  "matrix({axes} {svg.pair(project(@center))})"
+  "matrix({axes} {svg.pair(view.project(@center))})"
 }
 
-fn impressions(plan: Plan, ring: Ring, ring_number: Int) -> Html {
+fn impressions(plan: Plan, ring: Ring, id: Str, view: View) -> Html {
   var parts = List<Html>()
   for placement in placements(plan, ring) {
-    if not placement.faces_the_eye() { continue }
+    if placement.share_in(view) <= 0.0 { continue }
     parts.push("""
-      <use href="#stamp{ring.band.stamp}" transform="{placement.matrix()}"/>
+      <use href="#stamp{ring.band.stamp}" transform="{placement.matrix(view)}"/>
 
       """)
   }
 
   """
-    <g id="ring{ring_number}">
+    <g id="{id}">
     {parts}</g>
 
     """

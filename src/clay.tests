@@ -18,7 +18,7 @@ test "a mug shows the near half of a ring, with the front impression upright at 
   plan = search.best_plan(samples.pot("{mug}stamp a square 10x10"))
   ring =
     plan.rings.first_where(ring => ring.division.phase is :impression) else panic("they alternate")
-  drawn = impressions(plan, ring, 1).text()
+  drawn = impressions(plan, ring, "ring1", views.usual).text()
   expect drawn.count("<use") == 9
   expect drawn.contains("matrix(1 0 0 0.9801 0 ")
 }

@@ -1,50 +1,95 @@
-// Lays out the picture: the decorated pot, with a label beside each ring.
+// Lays out the picture: the decorated pot, with a label beside each ring. If that hides a whole
+// ring, the pot is shown again from below.
 import markup
 import vectors { vec2 }
 import ./clay
-import ./plans { Plan }
+import ./plans { Plan, Ring }
 import ./report
-import ./svg { Lettering, Point }
+import ./svg { Lettering, Point, number }
+import ./views { View }
 
 const paper = "#f5efe4"
 const faint = "#a08f7b"
+const dark = "#5c4a3a"
+
+// An impression that has this much of its true area on the page is easy to judge.
+const plain_share = 0.5
+
+// One view of the pot. `rings` are the positions of those that are labeled beside it.
+data Panel { view: View, rings: List<Int> }
 
 // The pot is drawn at its true size. The lettering and the borders grow with it, in `unit`s.
 pub fn draw(plan: Plan) -> Text {
-  (low, high) = bounds(plan)
+  (low, high) = bounds(plan, views.usual)
   unit = max(high.y - low.y, high.x - low.x) / 60.0
   column = high.x + 5.0 * unit
-  (labels, labels_width) = ring_labels(plan, low.y, high.y, column, unit)
+  panels = panels_for(plan)
+  labels = panels.map(panel => ring_labels(plan, panel, column, unit))
+  var drawing_width = 0.0
+  for (_, width) in labels { drawing_width = max(drawing_width, column + width - low.x) }
 
   summary = report.summary(plan)
-  drawing_width = column + labels_width - low.x
   heading_width =
     max(svg.label_width(plan.pot.name, 3.0 * unit), svg.label_width(summary, 1.3 * unit))
-  size = vec2(max(drawing_width, heading_width) + 12.0 * unit, high.y - low.y + 20.0 * unit)
-  origin = vec2((size.x - drawing_width) / 2.0, 13.0 * unit) - low
-  drawing: Html = """
-    <g transform="translate({svg.pair(origin)})">
-    {clay.draw(plan)}{labels}</g>
-
-    """
-  svg.document(plan.pot.name, size, paper, [
-    svg.label(vec2(size.x / 2.0, 5.0 * unit), plan.pot.name, Lettering {
+  width = max(drawing_width, heading_width) + 12.0 * unit
+  small = Lettering { size: 1.3 * unit, anchor: :middle }
+  var body: List<Html> = [
+    svg.label(vec2(width / 2.0, 5.0 * unit), plan.pot.name, Lettering {
+      ..small,
       size: 3.0 * unit,
-      anchor: :middle,
     }),
-    svg.label(vec2(size.x / 2.0, 8.6 * unit), summary, Lettering {
-      size: 1.3 * unit,
-      anchor: :middle,
-    }),
-    drawing,
-  ])
+    svg.label(vec2(width / 2.0, 8.6 * unit), summary, small),
+  ]
+
+  var level = 13.0 * unit
+  for index, panel in panels {
+    (top_left, bottom_right) = bounds(plan, panel.view)
+    origin = vec2((width - drawing_width) / 2.0, level) - top_left
+    preface = if panel.view.is_from_below() {
+      svg.label(vec2(0.0, top_left.y - 2.0 * unit), "From below", small)
+    } else {
+      clay.definitions(plan)
+    }
+
+    body.push("""
+      <g transform="translate({svg.pair(origin)})">
+      {preface}{clay.draw(plan, panel.view)}{labels[index].0}</g>
+
+      """)
+    level += bottom_right.y - top_left.y + 7.0 * unit
+  }
+
+  svg.document(plan.pot.name, vec2(width, level), paper, body)
+}
+
+// A ring is labeled in the usual view, unless only the one from below shows it.
+fn panels_for(plan: Plan) -> List<Panel> {
+  all = List.filled_by(plan.rings.size, i => i)
+  hidden = all.filter(i => best_share(plan, plan.rings[i], views.usual) is none)
+  if hidden.is_empty() { return [Panel { view: views.usual, rings: all }] }
+
+  view = views.from_below.max_by(each => {
+    shares = hidden.filter_map(i => best_share(plan, plan.rings[i], each))
+    (shares.size, shares.count(share => share >= plain_share))
+  }) else panic("there are views from below")
+
+  shown = hidden.filter(i => best_share(plan, plan.rings[i], view) is not none)
+  [
+    Panel { view: views.usual, rings: all.filter(i => not shown.has(i)) },
+    Panel { view, rings: shown },
+  ]
+}
+
+// Returns none if the view hides the whole ring.
+fn best_share(plan: Plan, ring: Ring, view: View) -> F64? {
+  clay.sightings(plan, ring, view).first()?.share
 }
 
 // Returns the top left and the bottom right of the pot on the page.
-fn bounds(plan: Plan) -> (Point, Point) {
-  var low = clay.ellipse_of(plan.pot.wall.foot()).0, high = low
+fn bounds(plan: Plan, view: View) -> (Point, Point) {
+  var low = view.ellipse_of(plan.pot.wall.foot()).0, high = low
   for station in plan.pot.wall.stations {
-    (center, radii) = clay.ellipse_of(station)
+    (center, radii) = view.ellipse_of(station)
     low = low.min(center - radii)
     high = high.max(center + radii)
   }
@@ -53,29 +98,49 @@ fn bounds(plan: Plan) -> (Point, Point) {
 }
 
 // Returns the labels, which start at `column`, and their width.
-fn ring_labels(plan: Plan, top: F64, bottom: F64, column: F64, unit: F64) -> (List<Html>, F64) {
-  edges = plan.rings.map(ring => {
-    (center, radii) = clay.ellipse_of(plan.center_of(ring))
+fn ring_labels(plan: Plan, panel: Panel, column: F64, unit: F64) -> (List<Html>, F64) {
+  view = panel.view
+  edges = panel.rings.map(index => {
+    (center, radii) = view.ellipse_of(plan.center_of(plan.rings[index]))
     vec2(radii.x + 0.6 * unit, center.y)
   })
 
-  line_height = min(2.1 * unit, (bottom - top) / F64(max(edges.size, 1)))
-  levels = spread_out(edges.map(edge => edge.y), line_height, top)
+  (low, high) = bounds(plan, view)
+  line_height = min(2.1 * unit, (high.y - low.y) / F64(max(edges.size, 1)))
+  levels = spread_out(edges.map(edge => edge.y), line_height, low.y)
   style = Lettering { size: 0.7 * line_height }
 
   var labels = List<Html>(), width = 0.0
-  for index, ring in plan.rings {
-    stamp = plan.stamp_of(ring)
-    words = "{index + 1}. {stamp.name} × {ring.division.count}{stamp.turn_note()}"
-    elbow = vec2(column - 4.0 * unit, edges[index].y)
+  for row, index in panel.rings {
+    (ring, edge, end) = (plan.rings[index], edges[row], vec2(column - unit, levels[row]))
+    nearest = clay.sightings(plan, ring, view).min_by(each => (each.place - end).length())?.place
+
+    // From below, or behind a rim, a line to the ring's edge wouldn't tell it from the others.
+    is_edge_unclear = view.is_from_below() or clay.is_painted_over(edge, plan, ring, view)
     labels.push(
-      svg.line([edges[index], elbow, vec2(column - unit, levels[index])], faint, 0.06 * unit)
+      if is_edge_unclear and nearest is some(impression) {
+        pointer(impression, end, unit)
+      } else {
+        svg.line([edge, vec2(column - 4.0 * unit, edge.y), end], faint, 0.06 * unit)
+      }
     )
-    labels.push(svg.label(vec2(column, levels[index]), words, style))
+
+    stamp = plan.stamp_of(ring)
+    ending = if nearest is none { ", out of sight" } else { "" }
+    words = "{index + 1}. {stamp.name} × {ring.division.count}{stamp.turn_note()}{ending}"
+    labels.push(svg.label(vec2(column, levels[row]), words, style))
     width = max(width, svg.label_width(words, style.size))
   }
 
   (labels, width)
+}
+
+// This line crosses other rings, so it has a dot on the impression that it means.
+fn pointer(impression: Point, end: Point, unit: F64) -> Html {
+  """
+    {svg.line([impression, end], dark, 0.06 * unit)}<circle cx="{number(impression.x)}" cy="{number(impression.y)}" r="{number(0.16 * unit)}" fill="{paper}"/>
+
+    """
 }
 
 // Moves levels, which run up the page, until they're `apart` and none is above `top`.
