@@ -202,6 +202,33 @@ test "a ring that can't be kept is a mistake in the file, and nothing is saved" 
   })
 }
 
+test "slanting stamps get every count that leaves the gap, and no more" with scenarios {
+  (pot, ring, most, least_gap) = each(
+    ("{samples.mug}stamp s leaf 5x11 turn 60", "ring s 50", 18, "2.2"),
+    ("{samples.mug}stamp s leaf 5x11 turn 60\ngap 2.5", "ring s 50", 12, "8.9"),
+    ("point 0 80\npoint 20 260\nstamp s leaf 4x20 turn 60", "ring s along 40", 36, "2.2"),
+  )
+  with_tool(() => {
+    write_file("a.pot", "{pot}\n{ring} count {most + 6}")
+    refused = run_command("a.pot out")
+    expect refused.exit_code == 1 and refused.stderr.contains("at most {most} fit")
+
+    write_file("a.pot", "{pot}\n{each("{ring} count {most}", "{ring}")}")
+    printed = run_command("a.pot out").stdout
+    expect printed.starts_with("Pot: 1 ring, {most} impressions")
+    expect printed.contains(" {least_gap}    60\n")
+  })
+}
+
+test "on a curved bowl, they get no more than fit" with scenarios {
+  with_tool(() => {
+    bowl = "point 0 70\npoint 30 170\npoint 80 230\n"
+    write_file("a.pot", "{bowl}stamp s leaf 4x20 turn -60\nring s along 40 count 36\n")
+    result = run_command("a.pot out")
+    expect result.exit_code == 1 and result.stdout == "" and result.stderr.contains("at most 30")
+  })
+}
+
 test "a count only has to suit the symmetry that's in use" with scenarios {
   with_tool(() => {
     write_file("a.pot", "{tiled_mug}ring tile 50 count 20")
