@@ -164,9 +164,12 @@ pub fn corner_angle(wall: Wall, stamp: Stamp, center: Int, sunk: F64) -> F64 {
 }
 
 // Returns spots all round the turned stamp's edge.
-fn edge_of(stamp: Stamp) -> List<Spot> {
+fn edge_of(stamp: Stamp, each_side: Size = 40) -> List<Spot> {
   corners = corners_of(stamp)
-  List.filled_by(160, i => corners[i / 40].mix(corners[(i / 40 + 1) % 4], F64(i % 40) / 40.0))
+  List.filled_by(4 * each_side, i => {
+    side = i / each_side
+    corners[side].mix(corners[(side + 1) % 4], F64(i % each_side) / F64(each_side))
+  })
 }
 
 // Returns the shortest way over the wall, in any direction, between neighbors in a ring.
@@ -179,6 +182,30 @@ pub fn shortest_clay(wall: Wall, stamp: Stamp, center: Int, count: Int) -> F64 {
       around = tau / F64(count) + b.angle - a.angle
       least =
         min(least, F64(a.distance - b.distance).powi(2) + a.radius * b.radius * around.powi(2))
+    }
+  }
+
+  least.sqrt()
+}
+
+// Returns the shortest straight line between the edges of two neighbors. No way over the wall is
+// shorter.
+pub fn shortest_line(wall: Wall, stamp: Stamp, center: Int, count: Int) -> F64 {
+  up = upward(wall, stamp, center) else panic("the stamp lies on the wall")
+  touches = edge_of(stamp).map(spot => landing(wall, center, up, spot))
+  edges = [0.0, tau / F64(count)].map(shift => touches.map(touch => {
+    angle = touch.angle + shift
+    Vec3.of(vec2(angle.cos(), angle.sin()).scale(touch.radius), profile_at(wall, touch.distance).y)
+  }))
+
+  var least = F64.infinity()
+  for side, edge in edges {
+    for i, from in edge {
+      along = edge[(i + 1) % edge.size] - from
+      for point in edges[1 - side] {
+        share = ((point - from).dot(along) / max(along.length_squared(), 1.0)).clamp(0.0, 1.0)
+        least = min(least, (point - from - along.scale(share)).length_squared())
+      }
     }
   }
 
@@ -206,22 +233,28 @@ fn landing(wall: Wall, center: Int, up: Vec3<F64>, spot: Spot) -> Touch {
   }
 }
 
-// Whether a stamp's edge gets more than 2 micrometers into another of its ring, on its way to its
-// full depth.
-pub fn neighbors_meet(wall: Wall, stamp: Stamp, center: Int, count: Int) -> Bool {
+// Whether a stamp's edge gets into another of its ring, on its way to its full depth. The other is
+// `allowance` larger on every side.
+pub fn neighbors_meet(
+  wall: Wall,
+  stamp: Stamp,
+  center: Int,
+  count: Int,
+  allowance: F64 = -2.0,
+) -> Bool {
   up = upward(wall, stamp, center) else panic("the stamp lies on the wall")
   outward = vec3(0.0, 1.0, 0.0).cross(up)
   middle = vec3(profile_at(wall, center).x, 0.0, profile_at(wall, center).y)
   deepest = -full_depth(wall, stamp, center)
-  inside = vec2(F64(stamp.width), F64(stamp.height)).map(side => side / 2.0 - 2.0)
-  for spot in edge_of(stamp) {
+  inside = vec2(F64(stamp.width), F64(stamp.height)).map(side => side / 2.0 + allowance)
+  for spot in edge_of(stamp, each_side: 200) {
     for rise in [3.0, F64(stamp.depth) / 2.0] {
       point = middle + vec3(0.0, spot.x, 0.0) + up.scale(spot.y) + outward.scale(deepest + rise)
       for other in [-2, -1, 1, 2].filter(each => each % count != 0) {
         angle = point.y.atan2(point.x) + tau * F64(other) / F64(count)
         offset =
           Vec3.of(vec2(angle.cos(), angle.sin()).scale(point.xy().length()), point.z) - middle
-        if not (2.0 < offset.dot(outward) - deepest < F64(stamp.depth)) { continue }
+        if not (-allowance < offset.dot(outward) - deepest < F64(stamp.depth)) { continue }
         upright = turned(vec2(offset.y, offset.dot(up)), -stamp.turn).abs()
         if upright.x < inside.x and upright.y < inside.y { return true }
       }

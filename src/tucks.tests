@@ -73,3 +73,41 @@ test "in a wreath on a mug, the least gap is the clay straight across from flank
   clay = imprints.shortest_clay(plan.pot.wall, plan.pot.stamps[0], 50_000, 18)
   expect F64(plan.least_gap(plan.rings[0])).is_near(clay, 100.0)
 }
+
+// The model is slow, so this only tries every fifth band.
+fn expect_no_room_for_one_more(pot: Pot) {
+  for band in zones.all_bands(pot).filter(band => band.center % 5000 == 0) {
+    (stamp, count) = (pot.stamps[band.stamp], band.capacity + 1)
+    if stamp.turn % 90 == 0 { continue }
+    clay = imprints.shortest_line(pot.wall, stamp, band.center, count)
+    expect clay < F64(pot.spacing.gap + 100)
+      or imprints.neighbors_meet(pot.wall, stamp, band.center, count, allowance: 50.0)
+  }
+}
+
+test "one more than fit would be within a tenth of the gap, or would meet at full depth" (
+  sketch: Sketch,
+  turns: [Turn; 2],
+) {
+  pot = samples.turned(sketch.pot(), turns)
+  expect_no_room_for_one_more(pot)
+  expect_no_room_for_one_more(Pot { ..pot, spacing: Spacing { symmetry: 1, gap: 0, margin: 0 } })
+}
+
+test "so it would for thin bars on a neck, a cone and a plate" {
+  profile = each("point 0 24\npoint 40 24", "point 0 20\npoint 30 80", "point 0 110\npoint 1 10")
+  bar = "stamp bar square 2x20 depth {each(1, 6)} turn {each(1, 20, -45, 70, 83, 89)}"
+  expect_no_room_for_one_more(
+    samples.pot("symmetry 1\nmargin 0\ngap {each(0, 2)}\n{profile}\n{bar}")
+  )
+}
+
+// A cone unrolls, so the shortest way over it is known. On a plate, it's a straight line.
+test "on a plate, the least gap is the straight way across, however sparse the ring" (turn: Turn) {
+  if turn % 90 == 0 { return }
+  ring = "stamp a leaf 4x20 turn {turn}\nring a along 40 count {each(2, 6, 18)}"
+  plan = search.best_plan(samples.pot("symmetry 1\npoint 0 80\npoint 0.1 260\n{ring}"))
+  clay =
+    imprints.shortest_line(plan.pot.wall, plan.pot.stamps[0], 40_000, plan.rings[0].division.count)
+  expect clay - 50.0 <= F64(plan.least_gap(plan.rings[0])) <= clay
+}
