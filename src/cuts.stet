@@ -1,11 +1,11 @@
 // The clay that a stamp cuts at its full depth. That's its whole rectangle, pressed straight in by
 // its depth from where it first touches the wall.
-import math { pi }
+import math { tau }
 import vectors { vec2 }
+import ./blocks { Block }
 import ./clearance { Span }
 import ./faces { Face }
 import ./lengths { Length, longest }
-import ./tucks
 import ./walls { Point }
 
 // Angles are whole parts of a turn. A quarter is exact, so that four stamps can just touch.
@@ -29,13 +29,17 @@ pub data Cut {
 // `touch` is how far in front of its center the face first touches the wall. Returns none if it
 // gets as far as the pot's axis.
 pub fn press(face: Face, touch: Span, depth: Length) -> Cut? {
-  corners =
-    face.swept(touch.high, touch.low - F64(depth)).map(corner => face.center.point() + corner)
+  deepest = touch.low - F64(depth)
+  corners = face.swept(touch.high, deepest).map(corner => face.center.point() + corner)
   innermost = corners.min_by(corner => corner.x) else panic("a rectangle has corners")
   if innermost.x <= 0.0 { return none }
 
-  turns = (tucks.covered_width(face, innermost.x) / 2.0).atan2(innermost.x) / pi
-  angle = (turns * F64(whole_turn)).ceil().to_int(1, whole_turn / 2)
+  var radians = 2.0 * (F64(face.width) / 2.0).atan2(innermost.x)
+  if face.slant is some(slant) {
+    radians = Block(face, slant, touch.high, deepest).angle_taken(radians)
+  }
+
+  angle = (radians / tau * F64(whole_turn)).ceil().to_int(1, whole_turn / 2)
     else panic("a stamp that's short of the axis takes up to half a turn")
   var section = [Corner { radius: 0, height: 0 }; 8]
   for i, corner in corners {

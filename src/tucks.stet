@@ -15,7 +15,7 @@ pub data Tuck {
 
 // Returns how much of the face's width the stamp can cover, on any one circle. Seen from the side,
 // none of it is nearer the axis than `innermost`.
-pub fn covered_width(face: Face, innermost: F64) -> F64 {
+fn covered_width(face: Face, innermost: F64) -> F64 {
   width = F64(face.width)
   slant = face.slant else return width
   level = F64(slant.thickness) / slant.cos()
