@@ -1,9 +1,7 @@
 # Notes
 
 ## Open questions about the spec
-- **May slanting neighbors tuck in, with the tip of one above the tail of the next?** Here they may,
-  as in a wreath, so long as their turned rectangles keep the gap. So 18 of `leaf 9x16 turn 30` go
-  around an 80 mm mug. The alternative gives each its own upright box, and would refuse more than 12.
+None.
 
 ## Rules that must always hold
 1. No ring ends with half a space. It holds a whole number of evenly spaced impressions, and that
@@ -24,6 +22,7 @@
 12. Every impression is drawn at the turn that I gave its stamp, and the table, picture and wheel
     agree on it.
 13. I can see every ring in the picture, or its label tells me that I can't.
+14. I'm never refused a count or a place that plainly fits.
 
 ## Other rules that a user would notice
 - Rings nest by their stagger, each in a band of its own. Each motif of the sparser ring sits
@@ -58,9 +57,11 @@
   other parts of the wall, are then those of the upright box around it. Flatness is judged over that
   box too, except where it's further from the middle than the stamp's corners are. So a thin stamp
   that would fit aslant in a waist may be refused.
-- Between slanting neighbors, the gap is kept in every direction, and not just around the pot. The
-  least gap is measured straight across their facing sides, or around the pot between their boxes if
-  that's more. It and the count err on the safe side, most where the ring curves tightly.
+- Slanting neighbors may tuck in. A count fits whenever their turned rectangles leave 0.1 mm more
+  than the gap, by the shortest way over the wall, and don't meet at full depth. One that leaves less
+  to spare may be refused.
+- The least gap is never overstated, before it's rounded to the nearest tenth. For slanting stamps
+  it's about 0.02 mm short, and shorter in a sparse ring on a curved wall.
 - A turn is shown as it's given, so -180 and 180 look alike but keep their signs. `+30` is read as
   30, and `30.0` is a mistake, as it is for a count.
 - A ring is centered on a whole millimeter along the wall. On a leaning or curved wall, its band

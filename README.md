@@ -17,8 +17,8 @@ It prints the plan, and saves two drawings in the folder that you name, replacin
   but the pot's foot may then cover the tracks.
 
 The plan's **least gap** is the clay that's left between two neighbors in a ring, measured around
-the pot at the band's narrow edge, on the surface. Where slanting neighbors tuck in, it's measured
-straight across from one to the next.
+the pot at the band's narrow edge, on the surface. Between slanting neighbors, it's the shortest
+way over the wall from one to the next.
 
 You can press each stamp all the way in, by its depth from where it first touches. Down there,
 impressions may touch, but they don't cut the same clay, or come out through another part of the
@@ -67,6 +67,7 @@ an impression. If any ring is turned, the table ends with a column of turns.
 
 The stamp's whole rectangle turns with it, so it may need a taller band, or fit in other places.
 Slanting neighbors tuck in, with the tip of one above the tail of the next, and still keep your gap.
+A count fits whenever they leave a tenth of a millimeter more than that, and don't meet at full depth.
 
 ### Laying out the design
 Give any number of these lines, anywhere in the file. examples/jug.pot uses all three.

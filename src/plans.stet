@@ -5,6 +5,7 @@ import ./cuts
 import ./faces { Face }
 import ./footprints { Footprint }
 import ./layouts { Layout, OwnRing }
+import ./outlines { Outline }
 import ./pots { Pot, Stamp }
 import ./rhythm { Division }
 import ./walls { Station }
@@ -102,8 +103,8 @@ pub fn Plan.beat(self) -> Int? {
   beat
 }
 
-// Returns the clay between two impressions at the band's narrow edge. It's measured around the pot,
-// or straight across their flanks if they tuck in.
+// Returns the clay between two impressions. It's measured around the pot at the band's narrow edge,
+// or by the shortest way over the wall if they slant.
 pub fn Plan.least_gap(self, ring: Ring) -> Int {
   claim if @rings.has(ring) {
     result >= @pot.spacing.gap
@@ -111,15 +112,15 @@ pub fn Plan.least_gap(self, ring: Ring) -> Int {
       and not neighbors_are_apart(@pot, ring, result + 1)
   }
 
-  radius = @pot.wall.narrowest(ring.band.low, ring.band.high)
-  face = @face_of(ring)
+  clay_in(@pot, ring)
+}
 
-  // Without this step, the claim takes a long search.
-  prove if @rings.has(ring) { face_on(@pot, ring.band) == face } by {
-    prove neighbors_are_apart(@pot, ring, @pot.spacing.gap)
-  }
-
-  zones.clay_between(ring.division.count, face, radius)
+fn clay_in(pot: Pot, ring: Ring) -> Int {
+  band = ring.band
+  face = faces.held_against(pot.wall, pot.stamps[band.stamp], band.center)
+    else panic("no stamp lies on a fold")
+  (under, radius) = (pot.wall.between(band.low, band.high), pot.wall.narrowest(band.low, band.high))
+  zones.clay_between(ring.division.count, face, under, radius)
 }
 
 spec fn is_as_asked(ring: Ring, own: OwnRing) -> Bool {
@@ -166,26 +167,30 @@ spec fn is_cut_to_full_depth(pot: Pot, band: Band) -> Bool {
   cuts.press(face, touch, pot.stamps[band.stamp].depth) == band.cut
 }
 
-// At the band's narrow edge, `clay` is left between the arcs that the impressions cover.
+// `clay` is left between the outlines of neighbors that slant. For others, it's left between the
+// arcs that they cover, at the band's narrow edge.
 spec fn neighbors_are_apart(pot: Pot, ring: Ring, clay: Int) -> Bool {
   opaque
-  band = ring.band
-  face_on(pot, band) is some(face)
-    and zones.keeps_apart(clay, ring.division.count, face, pot.wall.narrowest(band.low, band.high))
+  (band, count) = (ring.band, ring.division.count)
+  face = face_on(pot, band) else return false
+  if face.slant is some(slant) {
+    return clay <= Outline(face, slant, pot.wall.between(band.low, band.high)).clay_between(count)
+  }
+
+  zones.leaves_clay(clay, count, face.width, pot.wall.narrowest(band.low, band.high))
 }
 
-// The band is as tall as its stamp, and wherever its circumference is measured, that's enough for
-// all the impressions at their full width, with a gap after each. The width of one that slants is
-// from flank to flank.
+// The band is as tall as its stamp. Unless that slants, then wherever the band's circumference is
+// measured, that's enough for all the impressions at their full width, with a gap after each.
 spec fn has_room(pot: Pot, ring: Ring) -> Bool {
   band = ring.band
   stamp = pot.stamps.get(band.stamp) else return false
   footprint = footprints.of(stamp)
-  width = footprint.slant?.thickness else footprint.width
-  band.low + footprint.height <= band.high <= pot.wall.length
-    and every station in pot.wall.between(band.low, band.high) {
-      ring.division.count * (width + pot.spacing.gap) * 100_000 <= 2 * 314_159 * station.radius
-    }
+  if not (band.low + footprint.height <= band.high <= pot.wall.length) { return false }
+  footprint.slant is not none or every station in pot.wall.between(band.low, band.high) {
+    ring.division.count * (footprint.width + pot.spacing.gap) * 100_000
+      <= 2 * 314_159 * station.radius
+  }
 }
 
 fn is_sound(pot: Pot, ring: Ring) -> Bool {
@@ -201,6 +206,7 @@ fn is_sound(pot: Pot, ring: Ring) -> Bool {
     and zones.band_at(pot, ring.band.stamp, ring.band.center) == ring.band
     and ring.division.count % pot.spacing.symmetry == 0
     and ring.division.count <= ring.band.capacity
+    and clay_in(pot, ring) >= pot.spacing.gap
 }
 
 fn lacks_an_own_ring(pot: Pot, rings: [Ring]) -> Bool {

@@ -56,16 +56,20 @@ test "the model sees that one more leaf would be short of the gap, and one more 
   expect imprints.neighbors_meet(pot.wall, pot.stamps[1], 50_000, 24)
 }
 
-test "the least gap never promises more clay than is left, in any direction" (
-  sketch: Sketch,
-  turns: [Turn; 2],
-) {
-  plan = search.best_plan(samples.turned(sketch.pot(), turns))
+fn expect_least_gaps_left(pot: Pot) {
+  plan = search.best_plan(pot)
   for ring in plan.rings {
     (stamp, count) = (plan.stamp_of(ring), ring.division.count)
     clay = imprints.shortest_clay(plan.pot.wall, stamp, ring.band.center, count)
     expect F64(plan.pot.spacing.gap) <= F64(plan.least_gap(ring)) <= clay + 2.0
   }
+}
+
+test "the least gap never promises more clay than is left, in any direction" (
+  sketch: Sketch,
+  turns: [Turn; 2],
+) {
+  expect_least_gaps_left(samples.turned(sketch.pot(), turns))
 }
 
 test "in a wreath on a mug, the least gap is the clay straight across from flank to flank" {
@@ -110,4 +114,10 @@ test "on a plate, the least gap is the straight way across, however sparse the r
   clay =
     imprints.shortest_line(plan.pot.wall, plan.pot.stamps[0], 40_000, plan.rings[0].division.count)
   expect clay - 50.0 <= F64(plan.least_gap(plan.rings[0])) <= clay
+}
+
+test "the least gap allows for a corner that the stamps lie across, where the neck is narrowest" {
+  neck = "gap 0\nmargin 0\npoint 0 11\npoint 1 11 corner\npoint 36 46\npoint 37 10\n"
+  pot = samples.pot("{neck}stamp a square 4x9 turn 2\nstamp b square 3x3 depth 0")
+  expect_least_gaps_left(pot)
 }

@@ -4,9 +4,9 @@ import ./cuts { Cut }
 import ./faces { Face }
 import ./footprints
 import ./lengths { Breadth, Length, millimeter }
+import ./outlines { Outline }
 import ./pots { Pot }
-import ./tucks
-import ./walls { Radius }
+import ./walls { Radius, Station }
 
 // A band that could hold one ring. `low`, `center` and `high` are distances along the wall.
 pub data Band {
@@ -14,7 +14,7 @@ pub data Band {
   low: Size,
   center: Size,
   high: Size,
-  capacity: Size,  // the most impressions that fit, both at its narrow edge and at their full depth
+  capacity: Size,  // the most impressions that fit, both on the surface and at their full depth
   cut: Cut,
 }
 
@@ -68,43 +68,26 @@ pub spec fn leaves_clay(clay: Int, count: Int, width: Breadth, radius: Radius) -
   arc_over(width, radius) is some(arc) and count * (arc + clay) * 100_000 <= 2 * 314_159 * radius
 }
 
-// Returns how many leave the gap, whether side by side or tucked in.
-fn room_on_surface(face: Face, gap: Length, radius: Radius) -> Size {
-  require face.width <= 2 * radius
+// Returns how many leave the gap on the surface, up to `most`. `radius` is the band's narrowest.
+fn room_on_surface(face: Face, band: [Station], radius: Radius, gap: Length, most: Size) -> Size {
+  claim result <= most
 
-  claim every count in 1..=result { keeps_apart(gap, count, face, radius) }
-  claim not keeps_apart(gap, result + 1, face, radius)
-  claim result * ((face.slant?.thickness else face.width) + gap) * 100_000 <= 2 * 314_159 * radius
-
-  side_by_side = capacity(face.width, gap, radius)
-  tuck = tucks.of(face, radius) else return side_by_side
-  max(side_by_side, circumference(radius) / (tuck.arc + tuck.space_for(gap)))
+  if face.slant is some(slant) { return Outline(face, slant, band).capacity(gap, most) }
+  min(capacity(face.width, gap, radius), most)
 }
 
 // Returns the clay that's sure to be left between neighbors, in a ring of `count`.
-pub fn clay_between(count: Int, face: Face, radius: Radius) -> Int {
+pub fn clay_between(count: Int, face: Face, band: [Station], radius: Radius) -> Int {
   require count >= 1, face.width <= 2 * radius
 
-  claim keeps_apart(result, count, face, radius)
-  claim every clay: Length {
-    if keeps_apart(clay, count, face, radius) { clay <= result }
+  claim if face.slant is none {
+    every clay: Int {
+      leaves_clay(clay, count, face.width, radius) == (clay <= result)
+    }
   }
 
-  claim not keeps_apart(result + 1, count, face, radius)
-
-  share = circumference(radius) / count
-  side_by_side = share - arc_under(face.width, radius)
-  tuck = tucks.of(face, radius) else return side_by_side
-  max(side_by_side, tuck.clay_in(share - tuck.arc))
-}
-
-// Whether `count` impressions around a circle leave `clay` between their boxes or their flanks.
-pub spec fn keeps_apart(clay: Int, count: Int, face: Face, radius: Radius) -> Bool {
-  opaque
-  if leaves_clay(clay, count, face.width, radius) { return true }
-  if face.slant is none or count < 1 or face.width > 2 * radius { return false }
-  share = 2 * 314_159 * radius / 100_000 / count
-  tucks.of(face, radius) is some(tuck) and tuck.leaves_clay(clay, share - tuck.arc)
+  if face.slant is some(slant) { return Outline(face, slant, band).clay_between(count) }
+  circumference(radius) / count - arc_under(face.width, radius)
 }
 
 // Returns the band for a ring around `center`, or none if the stamp can't go there.
@@ -126,7 +109,7 @@ pub fn band_at(pot: Pot, stamp_index: Size, center: Size) -> Band? {
   if not clearance.is_unobstructed(face, touch, stamp.depth, pot.wall, low, high) { return none }
 
   cut = try cuts.press(face, touch, stamp.depth)
-  room = min(room_on_surface(face, pot.spacing.gap, radius), cut.capacity())
+  room = room_on_surface(face, under, radius, pot.spacing.gap, cut.capacity())
   if room < pot.spacing.symmetry { return none }
   Band { stamp: stamp_index, low, center, high, capacity: room, cut }
 }
