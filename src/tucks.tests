@@ -82,7 +82,6 @@ test "in a wreath on a mug, the least gap is the clay straight across from flank
 fn expect_no_room_for_one_more(pot: Pot) {
   for band in zones.all_bands(pot).filter(band => band.center % 5000 == 0) {
     (stamp, count) = (pot.stamps[band.stamp], band.capacity + 1)
-    if stamp.turn % 90 == 0 { continue }
     clay = imprints.shortest_line(pot.wall, stamp, band.center, count)
     expect clay < F64(pot.spacing.gap + 100)
       or imprints.neighbors_meet(pot.wall, stamp, band.center, count, allowance: 50.0)
@@ -120,4 +119,12 @@ test "the least gap allows for a corner that the stamps lie across, where the ne
   neck = "gap 0\nmargin 0\npoint 0 11\npoint 1 11 corner\npoint 36 46\npoint 37 10\n"
   pot = samples.pot("{neck}stamp a square 4x9 turn 2\nstamp b square 3x3 depth 0")
   expect_least_gaps_left(pot)
+}
+
+// Its corners land 1.1 mm further out than the middle of its lower edge does.
+test "on a plate, a stamp that doesn't slant gets every count that plainly fits too" {
+  ring = "stamp a {each("leaf 4x20 turn 90", "leaf 20x4")}\nring a along 14 count 12"
+  plan = search.best_plan(samples.pot("point 0 60\npoint 20 240\n{ring}"))
+  clay = imprints.shortest_line(plan.pot.wall, plan.pot.stamps[0], 14_000, 12)
+  expect clay > 2200.0 and F64(plan.least_gap(plan.rings[0])).is_near(clay, 10.0)
 }
