@@ -60,6 +60,8 @@ None.
 - Slanting neighbors may tuck in. A count fits whenever their turned rectangles leave 0.1 mm more
   than the gap, by the shortest way over the wall, and don't meet at full depth. One that leaves less
   to spare may be refused.
+- A stamp that doesn't slant is counted at its band's narrow edge. But on a leaning wall its corners
+  land further out, and it gets any larger count at which they leave 0.1 mm more than the gap.
 - The least gap is never overstated, before it's rounded to the nearest tenth. For slanting stamps
   it's about 0.02 mm short, and shorter in a sparse ring on a curved wall.
 - A turn is shown as it's given, so -180 and 180 look alike but keep their signs. `+30` is read as

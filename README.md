@@ -17,7 +17,8 @@ It prints the plan, and saves two drawings in the folder that you name, replacin
   but the pot's foot may then cover the tracks.
 
 The plan's **least gap** is the clay that's left between two neighbors in a ring, measured around
-the pot at the band's narrow edge, on the surface. Between slanting neighbors, it's the shortest
+the pot at the band's narrow edge, on the surface. If only the stamps' corners keep the gap, as
+when they're wide and the wall leans, it's measured there. Between slanting neighbors, it's the shortest
 way over the wall from one to the next.
 
 You can press each stamp all the way in, by its depth from where it first touches. Down there,

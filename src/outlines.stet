@@ -1,11 +1,12 @@
-// The edge of a slanting stamp's rectangle, where it lands on the wall, and the clay between one
-// such outline and the next in a ring. That's the shortest way over the wall, in any direction.
+// The edge of a stamp's rectangle, where it lands on the wall. If the stamp slants, the clay
+// between two neighbors is the shortest way over the wall, in any direction, from one outline to
+// the next.
 import math { pi, tau }
 import vectors { Vec2, vec2 }
 import ./faces { Face }
 import ./footprints { Slant }
 import ./lengths { Length }
-import ./walls { Station, station_spacing }
+import ./walls { Radius, Station, station_spacing }
 
 // An outline is made of straight pieces, whose middles stray no further than this from the real
 // one.
@@ -69,6 +70,21 @@ fn is_in_line(from: Landing, middle: Landing, to: Landing) -> Bool {
   share = share_nearest_origin(start, stop)
   hollow = from.radius + (to.radius - from.radius) * share - middle.radius
   start.mix(stop, share).length() + max(hollow, 0.0) <= stray
+}
+
+// Returns the smallest circle that passes under the sides of a stamp that doesn't slant. On a
+// leaning wall, that's wider than the band's narrow edge.
+pub fn narrowest_at_sides(face: Face, band: [Station]) -> Radius {
+  corner = vec2(F64(face.width), F64(face.height)).scale(0.5)
+  (lower, upper) = (land(face, band, vec2(corner.x, -corner.y)), land(face, band, corner))
+  var radius = min(lower.radius, upper.radius)
+  for i, station in band {
+    if lower.distance < F64(i * station_spacing) < upper.distance {
+      radius = min(radius, F64(station.radius))
+    }
+  }
+
+  radius.round().to_int(1, lengths.longest / 2) else panic("it's between the band's circles")
 }
 
 fn land(face: Face, band: [Station], spot: Spot) -> Landing {

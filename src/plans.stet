@@ -103,8 +103,8 @@ pub fn Plan.beat(self) -> Int? {
   beat
 }
 
-// Returns the clay between two impressions. It's measured around the pot at the band's narrow edge,
-// or by the shortest way over the wall if they slant.
+// Returns the clay between two impressions. It's measured around the pot, or by the shortest way
+// over the wall if they slant.
 pub fn Plan.least_gap(self, ring: Ring) -> Int {
   claim if @rings.has(ring) {
     result >= @pot.spacing.gap
@@ -120,7 +120,7 @@ fn clay_in(pot: Pot, ring: Ring) -> Int {
   face = faces.held_against(pot.wall, pot.stamps[band.stamp], band.center)
     else panic("no stamp lies on a fold")
   (under, radius) = (pot.wall.between(band.low, band.high), pot.wall.narrowest(band.low, band.high))
-  zones.clay_between(ring.division.count, face, under, radius)
+  zones.clay_between(ring.division.count, face, under, radius, pot.spacing.gap)
 }
 
 spec fn is_as_asked(ring: Ring, own: OwnRing) -> Bool {
@@ -168,29 +168,35 @@ spec fn is_cut_to_full_depth(pot: Pot, band: Band) -> Bool {
 }
 
 // `clay` is left between the outlines of neighbors that slant. For others, it's left between the
-// arcs that they cover, at the band's narrow edge.
+// arcs that they cover: at the band's narrow edge if that has the gap, or else under their sides.
 spec fn neighbors_are_apart(pot: Pot, ring: Ring, clay: Int) -> Bool {
   opaque
   (band, count) = (ring.band, ring.division.count)
   face = face_on(pot, band) else return false
+  (under, edge) = (pot.wall.between(band.low, band.high), pot.wall.narrowest(band.low, band.high))
   if face.slant is some(slant) {
-    return clay <= Outline(face, slant, pot.wall.between(band.low, band.high)).clay_between(count)
+    return clay <= Outline(face, slant, under).clay_between(count)
   }
 
-  zones.leaves_clay(clay, count, face.width, pot.wall.narrowest(band.low, band.high))
+  if zones.leaves_clay(pot.spacing.gap, count, face.width, edge) {
+    zones.leaves_clay(clay, count, face.width, edge)
+  } else {
+    zones.leaves_clay(clay, count, face.width, outlines.narrowest_at_sides(face, under))
+  }
 }
 
-// The band is as tall as its stamp. Unless that slants, then wherever the band's circumference is
-// measured, that's enough for all the impressions at their full width, with a gap after each.
+// The band is as tall as its stamp. Unless that slants, there's room for all the impressions at
+// their full width, with a gap after each, on every circle of the band or of those under their
+// sides.
 spec fn has_room(pot: Pot, ring: Ring) -> Bool {
   band = ring.band
-  stamp = pot.stamps.get(band.stamp) else return false
-  footprint = footprints.of(stamp)
-  if not (band.low + footprint.height <= band.high <= pot.wall.length) { return false }
-  footprint.slant is not none or every station in pot.wall.between(band.low, band.high) {
-    ring.division.count * (footprint.width + pot.spacing.gap) * 100_000
-      <= 2 * 314_159 * station.radius
-  }
+  face = face_on(pot, band) else return false
+  if band.low + face.height > band.high { return false }
+  under = pot.wall.between(band.low, band.high)
+  needed = ring.division.count * (face.width + pot.spacing.gap) * 100_000
+  face.slant is not none
+    or (every station in under { needed <= 2 * 314_159 * station.radius })
+    or needed <= 2 * 314_159 * outlines.narrowest_at_sides(face, under)
 }
 
 fn is_sound(pot: Pot, ring: Ring) -> Bool {

@@ -8,6 +8,10 @@ import ./outlines { Outline }
 import ./pots { Pot }
 import ./walls { Radius, Station }
 
+// A ring that's short of the gap at its band's narrow edge still fits if its stamps' own sides
+// leave this much more than the gap. That's a tenth of a millimeter, less a little for rounding.
+const plainly_spare = 90
+
 // A band that could hold one ring. `low`, `center` and `high` are distances along the wall.
 pub data Band {
   stamp: Size,  // a position in the pot's stamps
@@ -33,7 +37,7 @@ pub fn Band.is_sparse_with(self, count: Int) -> Bool { 2 * count < @capacity }
 // Pi is rounded down, so that no ring counts on clay that isn't there.
 pub fn circumference(radius: Radius) -> Size { radius * 628_318 / 100_000 }
 
-pub fn capacity(width: Breadth, gap: Length, radius: Radius) -> Size {
+pub fn capacity(width: Breadth, gap: Size, radius: Radius) -> Size {
   // That many stamps at their full width, with a gap after each, don't reach all the way around.
   claim result * (width + gap) * 100_000 <= 2 * 314_159 * radius
 
@@ -73,21 +77,24 @@ fn room_on_surface(face: Face, band: [Station], radius: Radius, gap: Length, mos
   claim result <= most
 
   if face.slant is some(slant) { return Outline(face, slant, band).capacity(gap, most) }
-  min(capacity(face.width, gap, radius), most)
+  at_sides = capacity(face.width, gap + plainly_spare, outlines.narrowest_at_sides(face, band))
+  min(max(capacity(face.width, gap, radius), at_sides), most)
 }
 
 // Returns the clay that's sure to be left between neighbors, in a ring of `count`.
-pub fn clay_between(count: Int, face: Face, band: [Station], radius: Radius) -> Int {
-  require count >= 1, face.width <= 2 * radius
-
-  claim if face.slant is none {
-    every clay: Int {
-      leaves_clay(clay, count, face.width, radius) == (clay <= result)
-    }
-  }
-
+pub fn clay_between(count: Int, face: Face, band: [Station], radius: Radius, gap: Length) -> Int {
   if face.slant is some(slant) { return Outline(face, slant, band).clay_between(count) }
-  circumference(radius) / count - arc_under(face.width, radius)
+  at_edge = clay_around(count, face.width, radius)
+  if at_edge >= gap { return at_edge }
+  clay_around(count, face.width, outlines.narrowest_at_sides(face, band))
+}
+
+fn clay_around(count: Int, width: Breadth, radius: Radius) -> Int {
+  require count >= 1, width <= 2 * radius
+
+  claim every clay: Int { leaves_clay(clay, count, width, radius) == (clay <= result) }
+
+  circumference(radius) / count - arc_under(width, radius)
 }
 
 // Returns the band for a ring around `center`, or none if the stamp can't go there.

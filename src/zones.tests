@@ -289,7 +289,7 @@ fn expect_neighbors_apart(pot: Pot) {
 
     // One more would be short of the gap on the surface, or meet its neighbors below it.
     radius = pot.wall.narrowest(band.low, band.high)
-    if band.capacity == capacity(stamp.width, pot.spacing.gap, radius) { continue }
+    if band.capacity >= capacity(stamp.width, pot.spacing.gap, radius) { continue }
     deeper = imprints.full_depth(pot.wall, stamp, band.center, allowance: -4.0) + 2.0
     expect imprints.corner_angle(pot.wall, stamp, band.center, deeper) > pi / F64(band.capacity + 1)
   }
