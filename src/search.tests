@@ -257,3 +257,9 @@ test "stamps that sink into a step don't meet below its surface" {
     expect corner.y.atan2(corner.x) <= tau / F64(2 * band.capacity) + 0.001
   }
 }
+
+test "a bottle gets no nearly empty ring on its shoulder" {
+  bottle = "point 0 270\npoint 160 280\npoint 256 40\npoint 320 50\nstamp s dot 7x7"
+  rings = best_plan(samples.pot(bottle)).rings
+  expect rings.size >= 36 and rings.all(ring => 2 * ring.division.count >= ring.band.capacity)
+}
