@@ -177,3 +177,82 @@ test "on each wall, some of the generated layouts are accepted and some are refu
   accepted = List.filled_by(40, seed => check_design(design(profile, u64(seed))))
   expect accepted.has(true) and accepted.has(false)
 }
+
+// The rest is about pots with no layout, whose rings should all be at least half full.
+
+fn half_full_choices(pot: Pot, band: Band) -> List<Marks> {
+  choices_on(pot, band).filter(marks => 2 * marks.count >= band.capacity)
+}
+
+// `contested` are the centers and stamps of the bands that could meet some other in the clay. What
+// can go above a stack only depends on those of its own, on its top ring and on that ring's
+// choices.
+data Stacker { pot: Pot, bands: List<Band>, contested: Set<(Int, Int)>, tried: Set<Text> = Set() }
+
+// Whether rings that are half full can go on top of these, until there's no room for another.
+fn Stacker.can_finish(edit self, stack: [Band], choices: [Marks]) -> Bool {
+  free = @bands.filter(band => with_band(@pot, stack, band) is not none)
+  if free.is_empty() { return true }
+
+  if stack.last() is some(top) {
+    if free.any(band => band.low < top.low and not @contested.has((band.center, band.stamp))) {
+      return false
+    }
+
+    names = stack
+      .filter(band => band == top or @contested.has((band.center, band.stamp)))
+      .map(band => (band.center, band.stamp))
+    passed = free.filter(band => band.low < top.low).map(band => (band.center, band.stamp))
+    key = "{names} {passed} {choices}"
+    if @tried.has(key) { return false }
+    @tried.add(key)
+  }
+
+  for band in free.filter(each => each.low > (stack.last()?.low else -1)) {
+    next = half_full_choices(@pot, band)
+      .filter(marks => stack.is_empty() or choices.any(below => do_nest(below, marks)))
+    if not next.is_empty() and @can_finish(stack + [band], next) { return true }
+  }
+
+  false
+}
+
+fn can_be_half_full(pot: Pot, bands: [Band]) -> Bool {
+  contested = bands.filter(band => bands.any(other => {
+    max(band.low - other.high, other.low - band.high) >= pot.spacing.gap
+      and not band.cut.is_apart_from(other.cut)
+  }))
+
+  var stacker = Stacker {
+    pot,
+    bands,
+    contested: Set.of(contested.map(band => (band.center, band.stamp))),
+  }
+
+  stacker.can_finish([], [])
+}
+
+fn expect_no_needless_sparse_ring(pot: Pot) {
+  is_half_full =
+    search.best_plan(pot).rings.all(ring => 2 * ring.division.count >= ring.band.capacity)
+  expect is_half_full or not can_be_half_full(pot, zones.all_bands(pot))
+}
+
+// A wide body has more counts than the beam can hold, and few of them suit a narrow neck.
+fn bottle(seed: u64) -> Text {
+  var rng = random.new(seed)
+  (body, neck, side) = (200 + rng.below(200), 20 + rng.below(40), 5 + rng.below(4))
+  shoulder = 30 + rng.below(60)
+  "symmetry {2 + rng.below(5)}\npoint 0 {body}\npoint {shoulder} {body + 10}\n"
+    + "point {shoulder + 40 + rng.below(40)} {neck}\npoint {shoulder + 100} {neck + 10}\n"
+    + "stamp s dot {side}x{side}"
+}
+
+test "a bottle only gets a sparse ring if every plan that fills it has one" (seed: u64) {
+  expect_no_needless_sparse_ring(samples.pot(bottle(seed)))
+}
+
+test "so does any pot with no layout" (sketch: samples.Sketch, shoulder: samples.Shoulder) {
+  expect_no_needless_sparse_ring(sketch.pot())
+  expect_no_needless_sparse_ring(shoulder.pot())
+}
