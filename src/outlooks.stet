@@ -1,5 +1,5 @@
 // How many sparse rings a draft still has ahead of it. The beam only sees what's below it, so it
-// would drop the counts that suit a pin or a stamp further up.
+// would drop the counts that suit a pin, a stamp or a narrow neck further up.
 import ./courses { Course }
 import ./pots { Symmetry }
 import ./rhythm { Division }

@@ -38,14 +38,33 @@ pub fn best_plan(pot: Pot) -> Plan {
   course = Course(bands.filter(band => pot.layout.allows(band)), own, pot.spacing.gap)
 
   // A pot whose layout rules nothing out is planned as if it had none.
-  looks_ahead = not own.is_empty() or course.bands.size < bands.size
-  var rings = best_rings(pot, course, looks_ahead) else bridged_rings(pot, course, own)
+  has_layout = not own.is_empty() or course.bands.size < bands.size
+  var rings = if has_layout {
+    best_rings(pot, course, looks_ahead: true) else bridged_rings(pot, course, own)
+  } else {
+    free_rings(pot, course)
+  }
+
   if not own.is_empty() {
     spare_room.fill(edit rings, course.bands, pot.spacing)
     put_on_spokes(edit rings, own)
   }
 
   Plan.of(pot, rings) else panic("the search follows the rules")
+}
+
+// Plans a pot with no layout. Looking ahead is slow, so that's left until the beam has needed a
+// sparse ring.
+fn free_rings(pot: Pot, course: Course) -> List<Ring> {
+  first = best_rings(pot, course, looks_ahead: false) else panic("only a pin is a dead end")
+  if sparse_rings(first) == 0 { return first }
+
+  second = best_rings(pot, course, looks_ahead: true) else panic("only a pin is a dead end")
+  if sparse_rings(second) < sparse_rings(first) { second } else { first }
+}
+
+fn sparse_rings(rings: [Ring]) -> Size {
+  rings.count(ring => ring.band.is_sparse_with(ring.division.count))
 }
 
 // The beam may drop every draft that could get past the potter's rings. Then the bridges that they
