@@ -23,6 +23,7 @@ None.
     agree on it.
 13. I can see every ring in the picture, or its label tells me that I can't.
 14. I'm never refused a count or a place that plainly fits.
+15. Without layout lines, a ring is only under half full when there's no other way.
 
 ## Other rules that a user would notice
 - Rings nest by their stagger, each in a band of its own. Each motif of the sparser ring sits
@@ -84,7 +85,7 @@ None.
   all that the other's does. So beside a shoulder, or on a curve with a small gap, rings may be more
   than the gap apart, and part of a zone may stay plain.
 - Rings are placed from the foot up. Where a rim is only thick enough for rings on one side, it's
-  mostly the underside that gets them.
+  mostly the underside that gets them, unless that would take a sparse ring.
 - A ring can slide along any one of its stamp's listed zones. Two zones may overlap at a shoulder,
   where the stamp can hang a little way over from either side, but can't lie across.
 - Margins, and the gap between rings, are measured along the wall.

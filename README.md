@@ -168,9 +168,9 @@ plan that passes:
 - The printed table and zones, reading the file, and the curve through the measurements.
 - That a failed, killed or simultaneous run never leaves the drawings of two different plans.
 - That without a layout, the search always finds a plan, and leaves no room for another ring. It
-  looks for a handsome plan, and may miss the best one. It's meant to use a ring that's less than
-  half full only as a last resort, but on a bottle it sometimes uses one without need.
-- Against a model that tries every stack of rings: that your counts are only refused if no plan could
+  looks for a handsome plan, and may miss the best one.
+- Against a model that tries every stack of rings: that without a layout, no ring is less than half
+  full if the pot can be filled without one, that your counts are only refused if no plan could
   keep them, that no ring could be added and still nest, and that yours are on the spokes where they
   can be.
 - On examples: each mistake's message, and that a layout gets no sparse ring that it doesn't force.

@@ -8,6 +8,7 @@ import ./plans { Plan }
 import ./pots { Pot }
 import ./samples
 import ./search
+import ./stacks { half_full }
 import ./zones { Band }
 
 // Each is about 80 mm along the wall. The last is a disc that's too thin for rings back to back.
@@ -255,4 +256,42 @@ test "a bottle only gets a sparse ring if every plan that fills it has one" (see
 test "so does any pot with no layout" (sketch: samples.Sketch, shoulder: samples.Shoulder) {
   expect_no_needless_sparse_ring(sketch.pot())
   expect_no_needless_sparse_ring(shoulder.pot())
+}
+
+// The search seldom needs a stack to be found for it, so this asks for one directly. Most bands are
+// left out, and the others hold 2 or 4 by turns, so that there often isn't one.
+fn check_stack(profile: Size, seed: u64) -> Bool {
+  stamps = "stamp a square 9x4\nstamp b square 6x3 depth 3"
+  pot = samples.pot("symmetry 2\ngap {seed % 2}\nmargin 9\n{tight_profiles[profile]}\n{stamps}")
+  var rng = random.new(seed), bands = List<Band>()
+  (stripe, rarity) = (6000 + rng.below(10_000), 5 + rng.below(12))
+  for band in zones.all_bands(pot) {
+    capacity = if band.center / stripe % 2 == 0 { 3 } else { 5 }
+    if rng.below(rarity) == 0 { bands.push(Band { ..band, capacity }) }
+  }
+
+  found = half_full(courses.Course(bands, [], pot.spacing.gap), pot.spacing.symmetry)
+  expect (found is not none) == can_be_half_full(pot, bands)
+  stack = found else return false
+  for i, band in stack { expect with_band(pot, stack[..i], band) == stack[..i + 1] }
+  expect bands.all(band => with_band(pot, stack, band) is none)
+  expect can_nest(stack.map(band => half_full_choices(pot, band)))
+  true
+}
+
+// A sharp shoulder, a ball, and a thin flange under a neck.
+const tight_profiles: List<Text> = [
+  "point 0 60\npoint 9 140 corner\npoint 18 60",
+  "point 0 40\npoint 30 80\npoint 60 40",
+  "point 0 50\npoint 0.1 120 corner\npoint 1.6 120 corner\npoint 1.7 50 corner\npoint 50 50",
+]
+
+test "a stack of rings that are half full is found just when there is one" (seed: u64) {
+  for profile in 0..tight_profiles.size { _ = check_stack(profile, seed) }
+}
+
+test "on each wall, some of the drawn bands have such a stack and some don't" {
+  profile = each(0..tight_profiles.size)
+  found = List.filled_by(60, seed => check_stack(profile, u64(seed)))
+  expect found.has(true) and found.has(false)
 }

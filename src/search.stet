@@ -14,6 +14,7 @@ import ./pot_file { Mistake }
 import ./pots { Pot }
 import ./rhythm { Division }
 import ./spare_room
+import ./stacks
 import ./zones { Band }
 
 const beam_width = 12
@@ -60,6 +61,13 @@ fn free_rings(pot: Pot, course: Course) -> List<Ring> {
   if sparse_rings(first) == 0 { return first }
 
   second = best_rings(pot, course, looks_ahead: true) else panic("only a pin is a dead end")
+  if sparse_rings(second) == 0 { return second }
+
+  if stacks.half_full(course, pot.spacing.symmetry) is some(stack) {
+    pinned = Course([], stack.map(band => Pin { band, count: none }), course.gap)
+    return best_rings(pot, pinned, looks_ahead: true) else panic("the stack's rings can nest")
+  }
+
   if sparse_rings(second) < sparse_rings(first) { second } else { first }
 }
 

@@ -263,3 +263,27 @@ test "a bottle gets no nearly empty ring on its shoulder" {
   rings = best_plan(samples.pot(bottle)).rings
   expect rings.size >= 36 and rings.all(ring => 2 * ring.division.count >= ring.band.capacity)
 }
+
+// The bulge has room for just two rings. As 24s, both would need a space on the spokes, to nest
+// with the neck's 12s.
+test "a sparse ring that can't be avoided is kept, and a wide flange below doesn't delay that" {
+  flange = "point 0 60\npoint 0.01 300 corner\npoint 1.5 300 corner\npoint 1.51 60 corner\n"
+  bulge = "point 30 60 corner\npoint 30.1 66 corner\npoint 51.3 66 corner\npoint 51.4 60 corner\n"
+  pot = samples.pot("symmetry 12\n{flange}{bulge}point 70 60\nstamp s dot 6x6")
+  expect sparse_rings(best_plan(pot).rings) == 1
+}
+
+test "beside a shoulder, where rings rule one another out, a sparse ring is still avoided" {
+  rest = Sketch {
+    foot: 11,
+    points: [(1, 10, false); 3],
+    stamps: [(4, 3, 9); 2],
+    symmetry: 5,
+    gap: 11,
+    margin: 0,
+  }
+
+  pot = Shoulder { degrees_below: 11, degrees_above: 10, length: 10, rest }.pot()
+  expect sparse_rings(best_plan(pot).rings) == 0
+  expect_no_room_for_another_ring(pot)
+}
