@@ -116,6 +116,48 @@ test "a stamp's zones are listed whatever the layout says" with scenarios {
   expect_printed("{tiled_mug}plain 0 40\nplain 50 120\n", expected)
 }
 
+test "a listed zone is long enough for its own ring" with scenarios {
+  dish = "point 0 96\npoint 10 138\nstamp s dot 8x11\n"
+  with_tool(() => {
+    write_file("a.pot", dish)
+    write_file("b.pot", "{dish}only s along 5.4 17.7")
+    printed = run_command("a.pot out").stdout
+    expect printed.starts_with("Pot: 1 ring, 30 impressions")
+      and printed.ends_with("s: 5.4 to 17.7\n")
+    expect run_command("b.pot out").stdout == printed
+  })
+}
+
+test "a zone is rounded outward, to the tenth" with scenarios {
+  pot = "point 0 80\npoint 22 80\nstamp tile square 10x10.46\nonly tile along 5.7 16.3\n"
+  expected = """
+    Pot: 1 ring, 18 impressions, symmetry 6, every count a multiple of 18
+
+    ring  stamp  count  on the spokes  height  along wall  least gap
+       1  tile      18  impression       11.0        11.0        3.9
+
+    Where each stamp fits, in mm along the wall from the foot:
+      tile: 5.7 to 16.3
+
+    """
+  expect_printed(pot, expected)
+}
+
+test "a plate's printed plan says nothing of its views" with scenarios {
+  pot = "point 0 140\npoint 12 260\nstamp seed dot 4x4.5\nring seed along 30 count 48\n"
+  expected = """
+    Pot: 1 ring, 48 impressions, symmetry 6, every count a multiple of 48
+
+    ring  stamp  count  on the spokes  height  along wall  least gap
+       1  seed      48  impression        5.9        30.0        8.7
+
+    Where each stamp fits, in mm along the wall from the foot:
+      seed: 5.7 to 55.3
+
+    """
+  expect_printed(pot, expected)
+}
+
 test "the potter's rings have an impression on the spokes, where they can" with scenarios {
   pot = """
     {tiled_mug}
