@@ -4,6 +4,7 @@ import ./pots
 import ./samples { Sketch }
 import ./search
 import ./walls { Measurement, Wall }
+import ./layouts
 
 // Returns the cells of the printed table, from the foot up.
 fn printed_rings(plan: Plan) -> List<List<Text>> {
@@ -103,4 +104,27 @@ test "a stamp that fits but isn't chosen is marked, wherever it is in the file" 
   stamps = each("{tall}{short}", "{short}{tall}")
   lines = text(search.best_plan(samples.pot("point 0 80\npoint 20 80\n{stamps}"))).lines()
   expect lines.has("  tall: 5.0 to 15.0") and lines.has("  short: 5.5 to 14.5 (not used)")
+}
+
+test "`only` lines that are copied from the zones allow every ring, and little more" (
+  sketch: Sketch,
+  turns: [pots.Turn; 2],
+) {
+  pot = samples.turned(sketch.pot(), turns)
+  bands = zones.all_bands(pot)
+  for index, line in text(search.best_plan(pot)).lines().last_items(pot.stamps.size) {
+    ends = line.replace(",", "").words().filter_map(word => lengths.parse_place(word))
+    own = bands.filter(band => band.stamp == index)
+    only = ends.chunks(2).map(pair => {
+      layouts.Permit {
+        stamp: index,
+        stretch: layouts.Stretch { line: 1, from: pair[0], to: pair[1] },
+      }
+    })
+
+    expect own.all(band => not only.is_empty() and layouts.Layout { only }.allows(band))
+    expect ends.all(
+      end => own.any(band => min((band.low - end).abs(), (band.high - end).abs()) < 100)
+    )
+  }
 }
