@@ -85,7 +85,8 @@ Give any number of these lines, anywhere in the file. examples/jug.pot uses all 
 
 Places are heights from the table. Put `along` before the numbers to measure along the wall from the
 foot. TO may be past the lip, by any amount. "Where each stamp fits" lists all of a stamp's zones,
-whatever these lines say.
+whatever these lines say. Each is rounded outward to the tenth, so an `only ... along` line that's
+copied from it allows every ring in it.
 
 The program fills the rest wherever a ring can nest, even if it has to be sparse, as when a 6 joins
 your 18 to your 24. Then each of your rings, from the foot up, gets an impression on the spokes if

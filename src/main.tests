@@ -198,7 +198,7 @@ test "her rings are placed by height or along the wall, and the lower one leads"
        1  seed      24  impression       20.0        25.0       10.1
 
     Where each stamp fits, in mm along the wall from the foot:
-      seed: 5.0 to 44.0
+      seed: 5.0 to 44.1
 
     """
   expect_printed(pot, expected)

@@ -1,7 +1,7 @@
 // Pins the potter's own rings to the wall, or says which old rule one of them would break.
 import ./courses { Pin }
 import ./layouts { OwnRing }
-import ./lengths { rounded }
+import ./lengths { rounded, rounded_outward }
 import ./pot_file { Mistake }
 import ./pots { Pot }
 import ./rhythm { Count }
@@ -72,7 +72,4 @@ fn clash_between(lower: Band, upper: Band, gap: lengths.Length) -> Text? {
 }
 
 // The edges are rounded outward, so that a band that reaches too far never seems just to touch.
-fn extent(band: Band) -> Text {
-  tenth = lengths.millimeter / 10
-  "along {rounded(band.low - band.low % tenth)} to {rounded(band.high.round_up(tenth))}"
-}
+fn extent(band: Band) -> Text { "along {rounded_outward(band.low, band.high)}" }

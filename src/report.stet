@@ -1,7 +1,7 @@
 // The plan in words, for the terminal.
 import printf
 import unicode
-import ./lengths { rounded }
+import ./lengths { rounded, rounded_outward }
 import ./plans { Plan }
 import ./zones
 
@@ -52,7 +52,7 @@ fn zone_lines(plan: Plan) -> List<Text> {
   bands = zones.all_bands(plan.pot)
   var lines = List<Text>()
   for index, stamp in plan.pot.stamps {
-    spans = zones.zones_of(bands, index).map(zone => "{rounded(zone.low)} to {rounded(zone.high)}")
+    spans = zones.zones_of(bands, index).map(zone => rounded_outward(zone.low, zone.high))
     places = if spans.is_empty() {
       "nowhere, since the wall is too curved, narrow or short"
     } else if plan.rings.any(ring => ring.band.stamp == index) {
