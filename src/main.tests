@@ -262,7 +262,23 @@ test "slanting stamps get every count that leaves the gap, and no more" with sce
   })
 }
 
-test "on a curved bowl, they get no more than fit" with scenarios {
+test "a thin slanting stamp fits in a waist, if it's deep enough for what's under it"
+    with scenarios {
+  waist = "point 0 100\npoint 40 70\npoint 80 100\nstamp s square 2x20 turn 45"
+  with_tool(() => {
+    write_file("a.pot", "{waist}{each("", " depth 0.6")}\nring s 40")
+    expect run_command("a.pot out").stdout.starts_with("Pot: 1 ring, 36 impressions")
+
+    write_file("a.pot", "{waist}\nring s 40 count 42")
+    expect run_command("a.pot out").stderr.contains("at most 36")
+
+    write_file("a.pot", "{waist} depth 0.4\nring s 40")
+    result = run_command("a.pot out")
+    expect result.exit_code == 1 and result.stdout == "" and result.stderr.contains("line 5")
+  })
+}
+
+test "on a curved bowl, slanting stamps get no more than fit" with scenarios {
   with_tool(() => {
     bowl = "point 0 70\npoint 30 170\npoint 80 230\n"
     write_file("a.pot", "{bowl}stamp s leaf 4x20 turn -60\nring s along 40 count 36\n")
