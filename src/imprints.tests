@@ -212,6 +212,20 @@ pub fn shortest_line(wall: Wall, stamp: Stamp, center: Int, count: Int) -> F64 {
   least.sqrt()
 }
 
+// Returns how far the wall departs from flat under the stamp, with a close look at its edge. That's
+// moved both up and down the wall by `allowance`. Returns none if part of the stamp misses the pot.
+pub fn relief(wall: Wall, stamp: Stamp, center: Int, allowance: F64) -> F64? {
+  up = try upward(wall, stamp, center)
+  var imprint = try press(wall, stamp, center, allowance)
+  for spot in edge_of(stamp) {
+    for shift in [-allowance, allowance] {
+      imprint.touches.push(landing(wall, center, up, spot + vec2(0.0, shift)))
+    }
+  }
+
+  imprint.depth()
+}
+
 // Returns where a spot lands on the wall, to the micrometer.
 fn landing(wall: Wall, center: Int, up: Vec3<F64>, spot: Spot) -> Touch {
   middle = profile_at(wall, center)

@@ -321,3 +321,38 @@ test "a stamp may go wherever the wall is plainly flat and roomy enough" (sketch
     }
   }
 }
+
+// This tries each place with a stamp that's too shallow for it, and with one that's plainly deep
+// enough. A band ends on a station, so the planner may look that far past the stamp.
+fn expect_flatness_judged_under_stamps(pot: Pot) {
+  for stamp in pot.stamps.filter(each => each.turn % 90 != 0) {
+    half = footprints.of(stamp).height.ceil_div(2)
+    for center in half..=pot.wall.length - half by 3 * millimeter {
+      face = faces.held_against(pot.wall, stamp, center) else continue
+      low = face.edge(pot.wall, center, :lower) else continue
+      high = face.edge(pot.wall, center, :upper) else continue
+      (under, radius) = (pot.wall.between(low, high), pot.wall.narrowest(low, high))
+      if radius < face.width or not face.lies_flat_on(under, radius, lengths.longest) { continue }
+
+      least = imprints.relief(pot.wall, stamp, center, allowance: 0.0) else continue
+      most = imprints.relief(pot.wall, stamp, center, allowance: 200.0) else continue
+      expect face.lies_flat_on(under, radius, (most + 50.0).to_int() else panic("it's finite"))
+      if Size.of((least - 3.0).floor().to_int() else panic("it's finite")) is some(shallow) {
+        expect not face.lies_flat_on(under, radius, shallow)
+      }
+    }
+  }
+}
+
+test "a slanting stamp needs the depth of the wall that's under it, and little more" (
+  sketch: Sketch,
+  turns: [Turn; 2],
+) {
+  expect_flatness_judged_under_stamps(samples.turned(sketch.pot(), turns))
+}
+
+test "so does a thin bar, in a waist and on a jar" {
+  profile = each("point 0 100\npoint 40 70\npoint 80 100\n", samples.jar.cut_text("stamp").0)
+  bar = "stamp bar square 2x20 turn {each(1, 20, -45, 70, 83, 89)}"
+  expect_flatness_judged_under_stamps(samples.pot("{profile}{bar}"))
+}
