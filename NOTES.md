@@ -55,9 +55,8 @@ None.
 - A stamp takes up its whole rectangle, whatever its shape, and the rectangle turns with it. So even
   a dot needs a taller band at `turn 45`.
 - A stamp slants unless its turn is a multiple of 90. Its band, and its distance from other rings and
-  other parts of the wall, are then those of the upright box around it. Flatness is judged over that
-  box too, except where it's further from the middle than the stamp's corners are. So a thin stamp
-  that would fit aslant in a waist may be refused.
+  other parts of the wall, are then those of the upright box around it. Flatness is judged under the
+  turned rectangle itself, and about 0.1 mm above and below it.
 - Slanting neighbors may tuck in. A count fits whenever their turned rectangles leave 0.1 mm more
   than the gap, by the shortest way over the wall, and don't meet at full depth. One that leaves less
   to spare may be refused.
@@ -70,8 +69,8 @@ None.
 - A ring is centered on a whole millimeter along the wall. On a leaning or curved wall, its band
   runs past the stamp on the side where the pot widens, as far as the corners land.
 - A stamp is pressed straight in, and all of it has to land on the wall, so no corner hangs past a
-  rim or a shoulder that it can't reach. Flatness is judged over the whole band at its narrowest
-  radius, so a stamp that would only just fit may be refused.
+  rim or a shoulder that it can't reach. Unless it slants, flatness is judged over the whole band at
+  its narrowest radius. Either way, a stamp that would only just fit may be refused.
 - A stamp's full depth is its whole rectangle, pressed straight in by its `depth` from where it
   first touches the wall. Down there, impressions may touch. The gap is only kept on the surface.
 - The base and the inside aren't "another part of the wall". So a stamp may be deeper than the clay

@@ -160,8 +160,8 @@ plan that passes:
   as really fit.
 - Against the same model, at any turn: that a stamp's mark stays in its band, that it's deep enough,
   that no two impressions meet, and that the printed gap is there in every direction, except near
-  the middle of a lid or a plate. A slanting stamp may be refused where it would fit, or get fewer
-  impressions than would fit.
+  the middle of a lid or a plate. That one more impression would leave less than 0.1 mm over the gap,
+  or would meet its neighbor, and that a slanting stamp needs little more depth than the wall under it.
 - By reading the drawings back: that the picture has each ring's own stamp, at its true size, turn
   and height, at every mark that faces you in either view, that each ring is left in sight where its
   label points, or is labeled as out of sight, that the wheel has a tick for every impression, and

@@ -187,7 +187,8 @@ fn placements(plan: Plan, ring: Ring) -> List<Placement> {
   to_sides = bulge / 2.0 + F64(faces.sagitta(face.width, face.center.radius)) * up.y
 
   // The box around a slanting stamp may need more depth than the stamp has.
-  sunk = min(to_sides, F64(plan.stamp_of(ring).depth))
+  depth = F64(plan.stamp_of(ring).depth)
+  sunk = to_sides.clamp(-depth / 2.0, depth)
   center = (face.center.point() - outward.scale(sunk)).scale(in_millimeters(1))
   ring.division.angles().map(angle => Placement {
     center: turned(center, angle),

@@ -12,6 +12,9 @@ import ./walls { Radius, Station, Wall }
 
 type Offset = Int where -longest <= it <= longest
 
+// How closely a circle is followed up the face, in micrometers, to see where it's under a stamp.
+const close_enough = 20
+
 // The face is centered over `center`, and goes `run` outward for each `rise` upward. If the stamp
 // slants, the face is the upright box around it.
 pub data Face {
@@ -123,7 +126,19 @@ pub fn Face.lies_flat_on(self, under: [Station], radius: Radius, depth: Length) 
   claim if result { @reaches_all_of(under, depth) }
 
   if @width > 2 * radius or @is_folded(under) { return false }
-  (lowest, highest) = @elevations(under, radius)
+
+  // Most walls are flat enough under a slanting stamp's whole box, which is quicker to see.
+  @is_level(under, radius, depth, is_close: false)
+    or (@slant is not none and @is_level(under, radius, depth, is_close: true))
+}
+
+fn Face.is_level(self, under: [Station], radius: Radius, depth: Length, is_close: Bool) -> Bool {
+  require @width <= 2 * radius
+  proved require every station in under { radius <= station.radius }
+
+  claim if result { @reaches_all_of(under, depth) }
+
+  (lowest, highest) = @elevations(under, radius, is_close)
   scale = @scale_rounded_down()
   if highest - lowest > depth * scale { return false }
   prove every a in under {
@@ -140,8 +155,14 @@ fn Face.is_folded(self, under: [Station]) -> Bool {
   any i in 1..under.size { @along(under[i]) < @along(under[i - 1]) }
 }
 
+// How far some points of a circle fall back from the profile.
+data Falls { least: Length, most: Length }
+
+spec fn Falls.has(self, fall: Int) -> Bool { @least <= fall <= @most }
+
 // Returns the least and the greatest, of the face's center and the circles where they're under it.
-fn Face.elevations(self, stations: [Station], radius: Radius) -> (Int, Int) {
+// Unless it `is_close`, a slanting stamp is taken to fill its box.
+fn Face.elevations(self, stations: [Station], radius: Radius, is_close: Bool) -> (Int, Int) {
   require @width <= 2 * radius
   proved require every station in stations { radius <= station.radius }
 
@@ -150,42 +171,85 @@ fn Face.elevations(self, stations: [Station], radius: Radius) -> (Int, Int) {
   sag: Length = sagitta(@width, radius)
   var lowest = 0, highest = 0
   for station in stations {
+    var falls = Falls { least: 0, most: sag }
+    proof falls_within_width(self, station, radius, sag)
+    if is_close and @slant is some(slant) {
+      falls = @narrowed(slant, station, falls) else continue
+
+      // A closer look is slow, so it's only taken where it could matter.
+      if @elevation(station) - falls.least * @rise > highest {
+        falls.least = @last_fall(slant, station, falls, :lower) else continue
+      }
+
+      if @elevation(station) - falls.most * @rise < lowest {
+        falls.most = @last_fall(slant, station, falls, :upper) else continue
+      }
+    }
+
     // A wall that leans is flatter, from side to side, than its radius suggests.
-    fall = @fall_of(station, radius, sag)
-    lowest = min(lowest, @elevation(station) - fall * max(@rise, 0))
-    highest = max(highest, @elevation(station) - fall * min(@rise, 0))
-    proof circle_stays_between(self, station, fall, lowest, highest)
+    (near, far) = (falls.least * @rise, falls.most * @rise)
+    lowest = min(lowest, @elevation(station) - max(near, far))
+    highest = max(highest, @elevation(station) - min(near, far))
+    proof circle_stays_between(self, station, falls, lowest, highest)
   }
 
   (lowest, highest)
 }
 
-// Returns how far a circle may fall back under the stamp, given its `sag` under the whole face. No
-// part of a slanting stamp is further from its middle than its corners are, so near the ends of its
-// box it's narrower.
-inline fn Face.fall_of(self, station: Station, radius: Radius, sag: Length) -> Length {
-  proved require radius <= station.radius, is_sagitta(sag, @width, radius)
+// Returns the least or the most that a circle falls under a slanting stamp, of these `falls`, or
+// none if it's not under it. On a leaning wall, how far it falls decides where it is on the face,
+// so they're halved until that hardly matters.
+fn Face.last_fall(self, slant: Slant, station: Station, falls: Falls, end: End) -> Length? {
+  proved require @slant == slant
 
-  claim @falls_by_at_most(station, result)
-
-  proof falls_within_width(self, station, radius, sag)
-  slant = @slant else return sag
-  (middle, drift, scale) = (@along(station), @run * sag, @scale_rounded_up())
-  nearest = max(max(middle - max(drift, 0), min(drift, 0) - middle), 0) / scale
-  chord = max(slant.diagonal_squared() - 4 * nearest * nearest, 0).isqrt() + 1
-  if chord >= @width { return sag }
-
-  fall = sagitta(chord, radius)
-  prove every x: Int {
-    if @may_cover(station, x) { station.radius - x <= fall }
-  } by {
-    if @may_cover(station, x) {
-      is_within_chord(self, slant, station, x, sag, scale, nearest, chord)
-      falls_back_at_most(chord, station, x, radius, fall)
+  claim every x: Int {
+    if @may_cover(station, x) and falls.has(station.radius - x) {
+      result is some(last) and end.sign * (station.radius - x) <= end.sign * last
     }
   }
 
-  fall
+  Falls { least, most } = try @narrowed(slant, station, falls)
+  if (falls.most - falls.least) * @run.abs() <= close_enough * max(@run.abs(), @rise.abs()) {
+    return if end is :lower { least } else { most }
+  }
+
+  middle = (least + most) / 2
+  (lower, upper) = (Falls { least, most: middle }, Falls { least: middle + 1, most })
+  (outer, inner) = if end is :lower { (lower, upper) } else { (upper, lower) }
+  @last_fall(slant, station, outer, end) else @last_fall(slant, station, inner, end)
+}
+
+// Returns those of the `falls` at which the circle may be under the stamp.
+fn Face.narrowed(self, slant: Slant, station: Station, falls: Falls) -> Falls? {
+  proved require @slant == slant
+
+  claim every x: Int {
+    if @may_cover(station, x) and falls.has(station.radius - x) {
+      result is some(closer) and closer.has(station.radius - x)
+    }
+  }
+
+  // A circle stands for the wall as far as the next one, since a corner may land between them.
+  radius = station.radius
+  step = (walls.station_spacing * radius).ceil_div(max(radius - falls.most, 1))
+  (near, far, scale) = (falls.least * @run, falls.most * @run, @scale_rounded_up())
+  low = (@along(station) - max(near, far)).floor_div(scale) - step
+  high = (@along(station) - min(near, far)).floor_div(scale) + step
+
+  // The circle is the same to the left as to the right.
+  (left, right) = slant.span_between(low, high)
+  (nearest, furthest) = (max(max(left, -right), 0), min(max(-left, right), radius))
+  if left > right or nearest > furthest { return none }
+  least = max(falls.least, fall_at(nearest, radius))
+  most = min(falls.most, fall_at(min(furthest + 1, radius), radius))
+  if least <= most { Falls { least, most } } else { none }
+}
+
+// Returns how far a circle has fallen back from its tangent, this far across. It's rounded up.
+fn fall_at(across: Size, radius: Radius) -> Length {
+  require across <= radius
+
+  radius - (radius * radius - across * across).isqrt()
 }
 
 // Returns how far a station stands out toward the stamp from its center, times the face's scale.
@@ -227,17 +291,20 @@ pub spec fn Face.spans(self, station: Station, x: Int) -> Bool {
   0 <= x <= station.radius and 4 * (station.radius * station.radius - x * x) <= @width * @width
 }
 
-// Whether it's also no further from the face's middle than a slanting stamp's corners are.
+// Whether it's also under the stamp's turned rectangle, to the micrometer, if that slants. The
+// circle has such a point to the left and another to the right.
 pub spec fn Face.may_cover(self, station: Station, x: Int) -> Bool {
-  slant = @slant else return @spans(station, x)
-  up = (x - @center.radius) * @run + (station.height - @center.height) * @rise
-  spare = slant.diagonal_squared() - 4 * (station.radius * station.radius - x * x)
-  @spans(station, x) and 4 * up * up <= spare * (@run * @run + @rise * @rise)
+  if not @spans(station, x) { return false }
+  slant = @slant else return true
+  across = (station.radius * station.radius - x * x).isqrt()
+  scaled = (x - @center.radius) * @run + (station.height - @center.height) * @rise
+  up = scaled.floor_div(@scale_rounded_up())
+  slant.covers(across, up) or slant.covers(-across, up)
 }
 
-spec fn Face.falls_by_at_most(self, station: Station, fall: Int) -> Bool {
+spec fn Face.falls_within(self, station: Station, falls: Falls) -> Bool {
   every x: Int {
-    if @may_cover(station, x) { station.radius - x <= fall }
+    if @may_cover(station, x) { falls.has(station.radius - x) }
   }
 }
 

@@ -3,14 +3,29 @@
 import ./lengths { Breadth, Extent, longest, millimeter }
 import ./pots { Stamp }
 
-type Lean = Int where 0 < it < 90
+// A sine or a cosine is a whole number of parts, so that the rule about flatness is exact.
+const whole = 1 << 32
+type Parts = Int where 0 < it < whole
+
+type Offset = Int where -500 * longest <= it <= 500 * longest
 
 // A rectangle that's neither upright nor on its side. Its flanks are the two sides that face its
 // neighbors in a ring, which a level line through its middle would cross.
 pub data Slant {
   thickness: Extent,  // from one flank to the other
   length: Extent,     // of a flank
-  lean: Lean,         // of a flank, in degrees from upright
+  sine: Parts,        // of a flank's lean from upright
+  cosine: Parts,
+}
+
+// `lean` is in degrees.
+fn leaning(thickness: Extent, length: Extent, lean: Int) -> Slant {
+  angle = F64(lean).to_radians()
+  Slant { thickness, length, sine: parts_of(angle.sin()), cosine: parts_of(angle.cos()) }
+}
+
+fn parts_of(ratio: F64) -> Parts {
+  (ratio * F64(whole)).round().to_int(1, whole - 1) else panic("a flank leans by 1 to 89 degrees")
 }
 
 // `width` and `height` are those of the upright box around the rectangle, rounded up.
@@ -24,9 +39,9 @@ pub fn of(stamp: Stamp) -> Footprint {
   if lean == 0 { return Footprint { width, height } }
   if lean == 90 { return Footprint { width: height, height: width } }
 
-  var slant = Slant { thickness: width, length: height, lean }
+  var slant = leaning(width, height, lean)
   if F64(width) * slant.sin() > F64(height) * slant.cos() {
-    slant = Slant { thickness: height, length: width, lean: 90 - lean }
+    slant = leaning(height, width, 90 - lean)
   }
 
   (thickness, length) = (F64(slant.thickness), F64(slant.length))
@@ -37,11 +52,29 @@ pub fn of(stamp: Stamp) -> Footprint {
   }
 }
 
-pub fn Slant.sin(self) -> F64 { F64(@lean).to_radians().sin() }
+pub fn Slant.sin(self) -> F64 { F64(@sine) / F64(whole) }
 
-pub fn Slant.cos(self) -> F64 { F64(@lean).to_radians().cos() }
+pub fn Slant.cos(self) -> F64 { F64(@cosine) / F64(whole) }
 
-pub fn Slant.diagonal_squared(self) -> Int { @thickness * @thickness + @length * @length }
+// Returns how far left and right the rectangle may reach, between two levels. All are measured from
+// its middle. If it isn't there at all, the left may be past the right.
+pub fn Slant.span_between(self, low: Offset, high: Offset) -> (Int, Int) {
+  claim every across: Int, up: Int {
+    if low <= up <= high and @covers(across, up) { result.0 <= across <= result.1 }
+  }
+
+  (flank, end) = (@thickness * (whole / 2), @length * (whole / 2))
+  (
+    max((low * @sine - flank).ceil_div(@cosine), (-end - high * @cosine).ceil_div(@sine)),
+    min((high * @sine + flank).floor_div(@cosine), (end - low * @cosine).floor_div(@sine)),
+  )
+}
+
+// Whether a point is between the rectangle's flanks, and between its ends.
+pub spec fn Slant.covers(self, across: Int, up: Int) -> Bool {
+  -@thickness * whole <= 2 * (across * @cosine - up * @sine) <= @thickness * whole
+    and -@length * whole <= 2 * (across * @sine + up * @cosine) <= @length * whole
+}
 
 fn rounded_up(side: F64) -> Breadth {
   side.ceil().to_int(millimeter, 2 * longest)

@@ -13,7 +13,7 @@ test "a half turn takes the same room, and a quarter turn swaps the sides" {
 
 test "a slanting stamp's flanks are the sides that face its neighbors" {
   stamp = each(tile(9000, 16_000, 30), tile(9000, 16_000, -150), tile(16_000, 9000, 120))
-  slant = Slant { thickness: 9000, length: 16_000, lean: 30 }
+  slant = leaning(thickness: 9000, length: 16_000, lean: 30)
   expect of(stamp) == Footprint { width: 15_795, height: 18_357, slant }
 }
 

@@ -356,3 +356,8 @@ test "so does a thin bar, in a waist and on a jar" {
   bar = "stamp bar square 2x20 turn {each(1, 20, -45, 70, 83, 89)}"
   expect_flatness_judged_under_stamps(samples.pot("{profile}{bar}"))
 }
+
+test "so does one whose corner only just misses a wall that's square to it" {
+  gourd = "point 0 12\npoint 1 123\npoint 9 60\npoint 26 90\nstamp a square 23x5 turn 12"
+  expect_flatness_judged_under_stamps(samples.pot(gourd))
+}

@@ -9,51 +9,24 @@ proof fn falls_back_at_most(width: Int, station: Station, x: Int, radius: Int, s
   claim station.radius - x <= sag
 }
 
-proof fn falls_within_width(face: Face, station: Station, radius: Int, sag: Int) {
+proof fn falls_within_width(face: Face, station: Station, radius: Int, sag: Length) {
   require radius <= station.radius, is_sagitta(sag, face.width, radius)
 
-  claim face.falls_by_at_most(station, sag)
+  claim face.falls_within(station, Falls { least: 0, most: sag })
 }
 
-// A point that's at least `nearest` up or down the face can only be so far across it.
-proof fn is_within_chord(
+proof fn circle_stays_between(
   face: Face,
-  slant: Slant,
   station: Station,
-  x: Int,
-  sag: Int,
-  scale: Int,
-  nearest: Int,
-  chord: Int,
+  falls: Falls,
+  lowest: Int,
+  highest: Int,
 ) {
-  spec middle = face.along(station)
-  spec drift = face.run * sag
-  spec square = face.run * face.run + face.rise * face.rise
+  spec near = face.elevation(station) - falls.least * face.rise
+  spec far = face.elevation(station) - falls.most * face.rise
 
-  require face.slant == slant, face.may_cover(station, x), station.radius - x <= sag
-  require scale >= 0, scale * scale >= square, nearest >= 0
-  require nearest * scale <= max(max(middle - max(drift, 0), min(drift, 0) - middle), 0)
-  require chord * chord >= slant.diagonal_squared() - 4 * nearest * nearest
-
-  claim 4 * (station.radius * station.radius - x * x) <= chord * chord
-
-  up = (x - face.center.radius) * face.run + (station.height - face.center.height) * face.rise
-  spare = slant.diagonal_squared() - 4 * (station.radius * station.radius - x * x)
-  prove min(drift, 0) <= middle - up <= max(drift, 0)
-  unscaled(nearest, scale, square, up.abs(), spare)
-}
-
-proof fn unscaled(nearest: Int, scale: Int, square: Int, scaled: Int, spare: Int) {
-  require nearest >= 0, scale >= 0, scale * scale >= square > 0
-  require nearest * scale <= scaled, 4 * scaled * scaled <= spare * square
-
-  claim 4 * nearest * nearest <= spare
-}
-
-proof fn circle_stays_between(face: Face, station: Station, fall: Int, lowest: Int, highest: Int) {
-  require face.falls_by_at_most(station, fall)
-  require lowest <= face.elevation(station) - fall * max(face.rise, 0)
-  require highest >= face.elevation(station) - fall * min(face.rise, 0)
+  require face.falls_within(station, falls)
+  require lowest <= min(near, far), max(near, far) <= highest
 
   claim face.stays_between(station, lowest, highest)
 }
