@@ -11,6 +11,7 @@ import ./pots { Symmetry }
 import ./report
 import ./search
 import ./wheel
+import ./zones { Band }
 
 // Plans rings of stamps around a pot.
 data Options {
@@ -28,20 +29,22 @@ type Failure = bad_pot(Text) | read_failed(Text) | write_failed(Text)
 
 fn run(options: Options) {
   text = io.read_text(options.pot.path()) catch e { fail Failure.read_failed("{e}") }
-  plan = plan_for(text, options.symmetry) catch e {
+  (plan, bands) = plan_for(text, options.symmetry) catch e {
     fail Failure.bad_pot("{options.pot.text()}: {e.describe()}")
   }
 
   save_drawings(plan, options) catch io.Error(e) { fail Failure.write_failed("{e}") }
-  io.with_stdout(add => add(report.text(plan))) catch e {
+  io.with_stdout(add => add(report.text(plan, bands))) catch e {
     fail Failure.write_failed("the output is incomplete: {e.text()}")
   }
 }
 
-fn plan_for(text: Str, symmetry: Symmetry?) -> Plan {
+// Returns all of the pot's bands too, since they're slow to find and the report lists them.
+fn plan_for(text: Str, symmetry: Symmetry?) -> (Plan, List<Band>) {
   var pot = pot_file.parse(text)
   if symmetry is some(chosen) { pot.spacing.symmetry = chosen }
-  search.best_plan(pot)
+  bands = zones.all_bands(pot)
+  (search.best_plan(pot, bands), bands)
 }
 
 fn save_drawings(plan: Plan, options: Options) {

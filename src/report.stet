@@ -3,7 +3,7 @@ import printf
 import unicode
 import ./lengths { rounded, rounded_outward }
 import ./plans { Plan }
-import ./zones
+import ./zones { Band }
 
 pub fn summary(plan: Plan) -> Text {
   if plan.is_plain_by_layout() { return "your layout leaves this pot plain" }
@@ -13,11 +13,12 @@ pub fn summary(plan: Plan) -> Text {
   "{rings}, {total}, symmetry {plan.pot.spacing.symmetry}, every count a multiple of {beat}"
 }
 
-pub fn text(plan: Plan) -> Text {
+// `bands` are all that the pot has.
+pub fn text(plan: Plan, bands: [Band]) -> Text {
   var lines: List<Text> = ["{shown(plan.pot.name)}: {summary(plan)}", ""]
   if not plan.rings.is_empty() { lines.push(ring_table(plan)) }
   lines.push("Where each stamp fits, in mm along the wall from the foot:")
-  lines.append(zone_lines(plan))
+  lines.append(zone_lines(plan, bands))
   lines.join("\n") + "\n"
 }
 
@@ -48,8 +49,7 @@ fn ring_table(plan: Plan) -> Text {
   unicode.format_table(rows, [:right, :left, :right, :left, :right, :right, :right, :right])
 }
 
-fn zone_lines(plan: Plan) -> List<Text> {
-  bands = zones.all_bands(plan.pot)
+fn zone_lines(plan: Plan, bands: [Band]) -> List<Text> {
   var lines = List<Text>()
   for index, stamp in plan.pot.stamps {
     spans = zones.zones_of(bands, index).map(zone => rounded_outward(zone.low, zone.high))
