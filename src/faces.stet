@@ -202,6 +202,7 @@ fn Face.elevations(self, stations: [Station], radius: Radius, is_close: Bool) ->
 fn Face.last_fall(self, slant: Slant, station: Station, falls: Falls, end: End) -> Length? {
   proved require @slant == slant
 
+  claim if result is some(last) { falls.has(last) }
   claim every x: Int {
     if @may_cover(station, x) and falls.has(station.radius - x) {
       result is some(last) and end.sign * (station.radius - x) <= end.sign * last
@@ -223,6 +224,7 @@ fn Face.last_fall(self, slant: Slant, station: Station, falls: Falls, end: End) 
 fn Face.narrowed(self, slant: Slant, station: Station, falls: Falls) -> Falls? {
   proved require @slant == slant
 
+  claim if result is some(closer) { falls.least <= closer.least <= closer.most <= falls.most }
   claim every x: Int {
     if @may_cover(station, x) and falls.has(station.radius - x) {
       result is some(closer) and closer.has(station.radius - x)
@@ -239,9 +241,29 @@ fn Face.narrowed(self, slant: Slant, station: Station, falls: Falls) -> Falls? {
   // The circle is the same to the left as to the right.
   (left, right) = slant.span_between(low, high)
   (nearest, furthest) = (max(max(left, -right), 0), min(max(-left, right), radius))
+  prove every x: Int {
+    if @may_cover(station, x) and falls.has(radius - x) {
+      left <= right and nearest <= across_at(radius, x) <= furthest
+    }
+  } by {
+    if @may_cover(station, x) and falls.has(radius - x) {
+      is_between_levels(self, station, falls, x)
+      prove low <= @level_of(station, x) <= high
+      prove 0 <= across_at(radius, x) <= radius
+    }
+  }
+
   if left > right or nearest > furthest { return none }
   least = max(falls.least, fall_at(nearest, radius))
   most = min(falls.most, fall_at(min(furthest + 1, radius), radius))
+  prove every x: Int {
+    if @may_cover(station, x) and falls.has(radius - x) { least <= radius - x <= most }
+  } by {
+    if @may_cover(station, x) and falls.has(radius - x) {
+      falls_further_across(radius, x, nearest, furthest)
+    }
+  }
+
   if least <= most { Falls { least, most } } else { none }
 }
 
@@ -294,12 +316,19 @@ pub spec fn Face.spans(self, station: Station, x: Int) -> Bool {
 // Whether it's also under the stamp's turned rectangle, to the micrometer, if that slants. The
 // circle has such a point to the left and another to the right.
 pub spec fn Face.may_cover(self, station: Station, x: Int) -> Bool {
+  opaque
   if not @spans(station, x) { return false }
   slant = @slant else return true
-  across = (station.radius * station.radius - x * x).isqrt()
-  scaled = (x - @center.radius) * @run + (station.height - @center.height) * @rise
-  up = scaled.floor_div(@scale_rounded_up())
+  (across, up) = (across_at(station.radius, x), @level_of(station, x))
   slant.covers(across, up) or slant.covers(-across, up)
+}
+
+// How far across the face that point is, and how far up it. Both are rounded down.
+spec fn across_at(radius: Int, x: Int) -> Int { max(radius * radius - x * x, 0).isqrt() }
+
+spec fn Face.level_of(self, station: Station, x: Int) -> Int {
+  scaled = (x - @center.radius) * @run + (station.height - @center.height) * @rise
+  scaled.floor_div(@scale_rounded_up())
 }
 
 spec fn Face.falls_within(self, station: Station, falls: Falls) -> Bool {

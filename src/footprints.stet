@@ -64,10 +64,26 @@ pub fn Slant.span_between(self, low: Offset, high: Offset) -> (Int, Int) {
   }
 
   (flank, end) = (@thickness * (whole / 2), @length * (whole / 2))
-  (
-    max((low * @sine - flank).ceil_div(@cosine), (-end - high * @cosine).ceil_div(@sine)),
-    min((high * @sine + flank).floor_div(@cosine), (end - low * @cosine).floor_div(@sine)),
-  )
+  left = max((low * @sine - flank).ceil_div(@cosine), (-end - high * @cosine).ceil_div(@sine))
+  right = min((high * @sine + flank).floor_div(@cosine), (end - low * @cosine).floor_div(@sine))
+  prove every across: Int, up: Int {
+    if low <= up <= high and @covers(across, up) { left <= across <= right }
+  } by {
+    if low <= up <= high and @covers(across, up) {
+      prove low * @sine <= up * @sine <= high * @sine
+      prove low * @cosine <= up * @cosine <= high * @cosine
+      divided(across, @cosine, low * @sine - flank, high * @sine + flank)
+      divided(across, @sine, -end - high * @cosine, end - low * @cosine)
+    }
+  }
+
+  (left, right)
+}
+
+proof fn divided(across: Int, parts: Parts, least: Int, most: Int) {
+  require least <= across * parts <= most
+
+  claim least.ceil_div(parts) <= across <= most.floor_div(parts)
 }
 
 // Whether a point is between the rectangle's flanks, and between its ends.

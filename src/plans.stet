@@ -5,7 +5,7 @@ import ./cuts
 import ./faces { Face }
 import ./footprints { Footprint }
 import ./layouts { Layout, OwnRing }
-import ./outlines { Outline }
+import ./outlines
 import ./pots { Pot, Stamp }
 import ./rhythm { Division }
 import ./walls { Station }
@@ -116,6 +116,16 @@ pub fn Plan.least_gap(self, ring: Ring) -> Int {
 }
 
 fn clay_in(pot: Pot, ring: Ring) -> Int {
+  claim if face_on(pot, ring.band) is not none {
+    neighbors_are_apart(pot, ring, result) and not neighbors_are_apart(pot, ring, result + 1)
+  }
+
+  claim if face_on(pot, ring.band) is not none {
+    (result >= pot.spacing.gap) == neighbors_are_apart(pot, ring, pot.spacing.gap)
+  }
+
+  claim if face_on(pot, ring.band) is not none and result >= pot.spacing.gap { has_room(pot, ring) }
+
   band = ring.band
   face = faces.held_against(pot.wall, pot.stamps[band.stamp], band.center)
     else panic("no stamp lies on a fold")
@@ -167,36 +177,28 @@ spec fn is_cut_to_full_depth(pot: Pot, band: Band) -> Bool {
   cuts.press(face, touch, pot.stamps[band.stamp].depth) == band.cut
 }
 
-// `clay` is left between the outlines of neighbors that slant. For others, it's left between the
-// arcs that they cover: at the band's narrow edge if that has the gap, or else under their sides.
+// On the surface, `clay` is left between the impressions.
 spec fn neighbors_are_apart(pot: Pot, ring: Ring, clay: Int) -> Bool {
   opaque
-  (band, count) = (ring.band, ring.division.count)
+  band = ring.band
   face = face_on(pot, band) else return false
   (under, edge) = (pot.wall.between(band.low, band.high), pot.wall.narrowest(band.low, band.high))
-  if face.slant is some(slant) {
-    return clay <= Outline(face, slant, under).clay_between(count)
-  }
-
-  if zones.leaves_clay(pot.spacing.gap, count, face.width, edge) {
-    zones.leaves_clay(clay, count, face.width, edge)
-  } else {
-    zones.leaves_clay(clay, count, face.width, outlines.narrowest_at_sides(face, under))
-  }
+  zones.keeps_apart(clay, ring.division.count, face, under, edge, pot.spacing.gap)
 }
 
 // The band is as tall as its stamp. Unless that slants, there's room for all the impressions at
 // their full width, with a gap after each, on every circle of the band or of those under their
 // sides.
 spec fn has_room(pot: Pot, ring: Ring) -> Bool {
+  opaque
   band = ring.band
   face = face_on(pot, band) else return false
   if band.low + face.height > band.high { return false }
   under = pot.wall.between(band.low, band.high)
-  needed = ring.division.count * (face.width + pot.spacing.gap) * 100_000
+  (count, length) = (ring.division.count, face.width + pot.spacing.gap)
   face.slant is not none
-    or (every station in under { needed <= 2 * 314_159 * station.radius })
-    or needed <= 2 * 314_159 * outlines.narrowest_at_sides(face, under)
+    or (every station in under { zones.has_length_for(count, length, station.radius) })
+    or zones.has_length_for(count, length, outlines.narrowest_at_sides(face, under))
 }
 
 fn is_sound(pot: Pot, ring: Ring) -> Bool {

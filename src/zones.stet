@@ -83,6 +83,14 @@ fn room_on_surface(face: Face, band: [Station], radius: Radius, gap: Length, mos
 
 // Returns the clay that's sure to be left between neighbors, in a ring of `count`.
 pub fn clay_between(count: Int, face: Face, band: [Station], radius: Radius, gap: Length) -> Int {
+  claim keeps_apart(result, count, face, band, radius, gap)
+  claim not keeps_apart(result + 1, count, face, band, radius, gap)
+  claim (result >= gap) == keeps_apart(gap, count, face, band, radius, gap)
+  claim if result >= gap and face.slant is none {
+    has_length_for(count, face.width + gap, radius)
+      or has_length_for(count, face.width + gap, outlines.narrowest_at_sides(face, band))
+  }
+
   if face.slant is some(slant) { return Outline(face, slant, band).clay_between(count) }
   at_edge = clay_around(count, face.width, radius)
   if at_edge >= gap { return at_edge }
@@ -93,12 +101,40 @@ fn clay_around(count: Int, width: Breadth, radius: Radius) -> Int {
   require count >= 1, width <= 2 * radius
 
   claim every clay: Int { leaves_clay(clay, count, width, radius) == (clay <= result) }
+  claim every clay in 0..=result { has_length_for(count, width + clay, radius) }
 
   circumference(radius) / count - arc_under(width, radius)
 }
 
+// Whether `clay` is left between the outlines of neighbors that slant. For others, it has to be
+// left between the arcs that they cover: at the band's narrow edge if that has the gap, or else
+// under their sides.
+pub spec fn keeps_apart(
+  clay: Int,
+  count: Int,
+  face: Face,
+  band: [Station],
+  edge: Radius,
+  gap: Length,
+) -> Bool {
+  opaque
+  if face.slant is some(slant) {
+    return clay <= Outline(face, slant, band).clay_between(count)
+  }
+
+  if leaves_clay(gap, count, face.width, edge) { return leaves_clay(clay, count, face.width, edge) }
+  leaves_clay(clay, count, face.width, outlines.narrowest_at_sides(face, band))
+}
+
+// Whether a circle is as long as `count` of these lengths, end to end.
+pub spec fn has_length_for(count: Int, length: Int, radius: Int) -> Bool {
+  count * length * 100_000 <= 2 * 314_159 * radius
+}
+
 // Returns the band for a ring around `center`, or none if the stamp can't go there.
 pub fn band_at(pot: Pot, stamp_index: Size, center: Size) -> Band? {
+  claim if result is some(band) { band.capacity * band.cut.angle <= cuts.whole_turn }
+
   stamp = pot.stamps[stamp_index]
   half_height = footprints.of(stamp).height.ceil_div(2)
   if not is_inside_margins(pot, center - half_height, center + half_height) { return none }

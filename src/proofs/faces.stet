@@ -15,6 +15,38 @@ proof fn falls_within_width(face: Face, station: Station, radius: Int, sag: Leng
   claim face.falls_within(station, Falls { least: 0, most: sag })
 }
 
+proof fn is_between_levels(face: Face, station: Station, falls: Falls, x: Int) {
+  spec near = falls.least * face.run
+  spec far = falls.most * face.run
+  spec scale = face.scale_rounded_up()
+
+  require falls.has(station.radius - x)
+
+  claim (face.along(station) - max(near, far)).floor_div(scale) <= face.level_of(station, x)
+  claim face.level_of(station, x) <= (face.along(station) - min(near, far)).floor_div(scale)
+
+  scaled = (x - face.center.radius) * face.run + (station.height - face.center.height) * face.rise
+  prove scaled == face.along(station) - (station.radius - x) * face.run
+  prove min(near, far) <= (station.radius - x) * face.run <= max(near, far)
+  keeps_order(face.along(station) - max(near, far), scaled, scale)
+  keeps_order(scaled, face.along(station) - min(near, far), scale)
+}
+
+proof fn keeps_order(a: Int, b: Int, scale: Int) {
+  require a <= b, scale > 0
+
+  claim a.floor_div(scale) <= b.floor_div(scale)
+}
+
+// The further across a point of a circle is, the further it has fallen back.
+proof fn falls_further_across(radius: Radius, x: Int, nearest: Int, furthest: Int) {
+  require 0 <= x <= radius, 0 <= nearest <= across_at(radius, x) <= furthest <= radius
+
+  claim fall_at(nearest, radius) <= radius - x <= fall_at(min(furthest + 1, radius), radius)
+
+  prove nearest * nearest <= radius * radius - x * x < (furthest + 1) * (furthest + 1)
+}
+
 proof fn circle_stays_between(
   face: Face,
   station: Station,
