@@ -248,8 +248,6 @@ fn Face.narrowed(self, slant: Slant, station: Station, falls: Falls) -> Falls? {
   } by {
     if @may_cover(station, x) and falls.has(radius - x) {
       is_between_levels(self, station, falls, x)
-      prove low <= @level_of(station, x) <= high
-      prove 0 <= across_at(radius, x) <= radius
     }
   }
 

@@ -70,8 +70,6 @@ pub fn Slant.span_between(self, low: Offset, high: Offset) -> (Int, Int) {
     if low <= up <= high and @covers(across, up) { left <= across <= right }
   } by {
     if low <= up <= high and @covers(across, up) {
-      prove low * @sine <= up * @sine <= high * @sine
-      prove low * @cosine <= up * @cosine <= high * @cosine
       divided(across, @cosine, low * @sine - flank, high * @sine + flank)
       divided(across, @sine, -end - high * @cosine, end - low * @cosine)
     }

@@ -24,18 +24,6 @@ proof fn is_between_levels(face: Face, station: Station, falls: Falls, x: Int) {
 
   claim (face.along(station) - max(near, far)).floor_div(scale) <= face.level_of(station, x)
   claim face.level_of(station, x) <= (face.along(station) - min(near, far)).floor_div(scale)
-
-  scaled = (x - face.center.radius) * face.run + (station.height - face.center.height) * face.rise
-  prove scaled == face.along(station) - (station.radius - x) * face.run
-  prove min(near, far) <= (station.radius - x) * face.run <= max(near, far)
-  keeps_order(face.along(station) - max(near, far), scaled, scale)
-  keeps_order(scaled, face.along(station) - min(near, far), scale)
-}
-
-proof fn keeps_order(a: Int, b: Int, scale: Int) {
-  require a <= b, scale > 0
-
-  claim a.floor_div(scale) <= b.floor_div(scale)
 }
 
 // The further across a point of a circle is, the further it has fallen back.
