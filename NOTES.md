@@ -1,7 +1,9 @@
 # Notes
 
 ## Open questions about the spec
-None.
+- **Does the rule that a count fits with 0.1 mm to spare cover stamps that don't slant?** Here it
+  does, so on a plate, 12 of `leaf 20x4` fit where their corners leave 2.3 mm, though the band's
+  narrow edge would leave only 1.6. The alternative measures them at that edge alone, and allows 6.
 
 ## Rules that must always hold
 1. No ring ends with half a space. It holds a whole number of evenly spaced impressions, and that
@@ -64,6 +66,8 @@ None.
   land further out, and it gets any larger count at which they leave 0.1 mm more than the gap.
 - The least gap is never overstated, before it's rounded to the nearest tenth. For slanting stamps
   it's about 0.02 mm short, and shorter in a sparse ring on a curved wall.
+- In a hollow, a slanting stamp may be taken to sink a little further than it does, so a count that
+  only just stays apart at full depth may be refused.
 - A turn is shown as it's given, so -180 and 180 look alike but keep their signs. `+30` is read as
   30, and `30.0` is a mistake, as it is for a count.
 - A ring is centered on a whole millimeter along the wall. On a leaning or curved wall, its band

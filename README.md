@@ -17,9 +17,9 @@ It prints the plan, and saves two drawings in the folder that you name, replacin
   but the pot's foot may then cover the tracks.
 
 The plan's **least gap** is the clay that's left between two neighbors in a ring, measured around
-the pot at the band's narrow edge, on the surface. If only the stamps' corners keep the gap, as
-when they're wide and the wall leans, it's measured there. Between slanting neighbors, it's the shortest
-way over the wall from one to the next.
+the pot at the band's narrow edge, on the surface. If only the stamps' own corners keep the gap, as
+when they're wide and the wall leans, it's measured there. Between slanting neighbors, it's the
+shortest way over the wall from one to the next.
 
 You can press each stamp all the way in, by its depth from where it first touches. Down there,
 impressions may touch, but they don't cut the same clay, or come out through another part of the
@@ -68,7 +68,7 @@ an impression. If any ring is turned, the table ends with a column of turns.
 
 The stamp's whole rectangle turns with it, so it may need a taller band, or fit in other places.
 Slanting neighbors tuck in, with the tip of one above the tail of the next, and still keep your gap.
-A count fits whenever they leave a tenth of a millimeter more than that, and don't meet at full depth.
+A count fits whenever they leave 0.1 mm more than that, and don't meet at full depth.
 
 ### Laying out the design
 Give any number of these lines, anywhere in the file. examples/jug.pot uses all three.
@@ -110,9 +110,9 @@ and 3 if it can't write.
   impression or of a space on each.
 - Of two rings that nest, each impression of the sparser one is opposite the middle of a space, and
   none is centered directly above another.
-- The least gap is never less than your `gap`, before it's rounded for printing. It's the distance
-  from one mark to the next around the band's narrow edge, less the arc under the stamp. Where
-  neighbors tuck in, that's scaled down for their slant.
+- The least gap is never less than your `gap`, before it's rounded for printing. Unless the stamp
+  slants, it's the distance from one mark to the next, less the arc under the stamp. That's around
+  the band's narrow edge or, if that lacks the gap, the smallest circle under the stamp's sides.
 - A stamp turned 180° is planned at its upright size, and one turned 90° with its width and height
   swapped.
 
@@ -123,8 +123,8 @@ plan that passes:
 - every band is inside the margins, and at least the gap from every other, along the wall;
 - both edges of a band pass outside its stamp at true size, corners and all;
 - all over a band, within the stamp's width, the wall departs from flat by no more than its depth,
-  leaving out any wall that's further from a slanting stamp's middle than its corners are;
-- at a band's narrow edge, the arcs that the impressions cover leave the gap after each;
+  or if the stamp slants, just under its turned rectangle;
+- the impressions leave the gap after each, measured as the least gap is;
 - the angles that a ring's impressions take at their full depth add up to no more than a turn;
 - in the pot's cross section, a straight line passes between the outlines of any two rings at their
   full depth;
@@ -140,10 +140,12 @@ plan that passes:
 - That the planner tilts each stamp to follow a leaning wall is only tested, and so is refusing a
   wall that folds back on itself.
 - An arc's length comes from the library's arcsine, which they take on trust.
-- They measure the gap in a ring around the pot. Near the middle of a lid or a plate, the straight
-  way between two impressions is shorter, and can be less than your `gap`.
+- Unless a stamp slants, they measure the gap in a ring around the pot. Near the middle of a lid or a
+  plate, the straight way between two impressions is shorter, and can be less than your `gap`.
+  Finding the smallest circle under a stamp's sides is only tested.
 - A stamp slants unless its turn is a multiple of 90. The room that it then takes is only tested:
-  the upright box around it, how far its neighbors can tuck in, and how much that narrows the gap.
+  the angle of its rectangle, the upright box around it, and the shortest way to its neighbor. That
+  way is taken to be over wall like the band's, so a very sparse ring may have a shortcut outside it.
 - The clay that a stamp cuts at full depth is taken as given, as an angle around the pot and an
   outline in its cross section. Working those out is only tested, to a few micrometers.
 - They're about the wall inside a band. That a stamp at its full depth doesn't cut or come out
@@ -160,19 +162,21 @@ plan that passes:
   as really fit.
 - Against the same model, at any turn: that a stamp's mark stays in its band, that it's deep enough,
   that no two impressions meet, and that the printed gap is there in every direction, except near
-  the middle of a lid or a plate. That one more impression would leave less than 0.1 mm over the gap,
-  or would meet its neighbor, and that a slanting stamp needs little more depth than the wall under it.
+  the middle of a lid or a plate. Also that one more impression would leave less than 0.1 mm over the
+  gap or would meet its neighbor, and that a slanting stamp needs little more depth than the wall
+  under it asks for.
 - By reading the drawings back: that the picture has each ring's own stamp, at its true size, turn
   and height, at every mark that faces you in either view, that each ring is left in sight where its
   label points, or is labeled as out of sight, that the wheel has a tick for every impression, and
   that the labels, the key and the table give each ring's turn.
-- The printed table and zones, reading the file, and the curve through the measurements.
+- The printed table, that the listed zones allow all their rings, reading the file, and the curve
+  through the measurements.
 - That a failed, killed or simultaneous run never leaves the drawings of two different plans.
 - That without a layout, the search always finds a plan, and leaves no room for another ring. It
   looks for a handsome plan, and may miss the best one.
 - Against a model that tries every stack of rings: that without a layout, no ring is less than half
-  full if the pot can be filled without one, that your counts are only refused if no plan could
-  keep them, that no ring could be added and still nest, and that yours are on the spokes where they
-  can be.
+  full if the pot can be filled without one, that your counts are only refused if no plan could keep
+  them, that no ring could be added and still nest, and that yours are on the spokes where they can
+  be.
 - On examples: each mistake's message, and that a layout gets no sparse ring that it doesn't force.
   Where your rings leave room in which nothing can nest, the search may miss a way to avoid one.

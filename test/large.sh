@@ -53,3 +53,11 @@ for turn in 45 180 22 -30; do
   test "$(grep -c ", turned $turn°</text>" out/pot.svg)" = "$rings"
   test "$(grep -c ", turned $turn°</text>" out/wheel.svg)" = "$rings"
 done
+
+# The widest plate. The usual view hides every ring, so each is drawn and labeled from below.
+printf 'point 0 100\npoint 60 2000\nstamp seed dot 4x4\nstamp willow leaf 5x11 turn 60\n' > plate.pot
+"$PROGRAM" plate.pot out > plan.txt
+rings=$(grep -cE '^ *[0-9]+  ' plan.txt)
+test "$rings" -gt 50
+test "$(grep -c '<g id="below' out/pot.svg)" = "$rings"
+test "$(sed -n '/From below/,$p' out/pot.svg | grep -c ' × ')" = "$rings"
