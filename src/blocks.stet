@@ -1,6 +1,5 @@
 // The block of clay that a slanting stamp cuts, in three dimensions. Neighbors in a ring can tuck
 // in, with the tip of one above the tail of the next, until their blocks touch.
-import arrays
 import vectors { Vec3, vec2, vec3 }
 import ./faces { Face }
 import ./footprints { Slant }
@@ -43,11 +42,10 @@ pub fn Block.angle_taken(self, enough: F64) -> F64 {
 
 fn Block.turned(self, angle: F64) -> Block {
   turn = vec2(angle.cos(), angle.sin())
-  Block {
-    center: Vec3.of(@center.xy().rotate(turn), @center.z),
-    axes: arrays.map(@axes, axis => Vec3.of(axis.xy().rotate(turn), axis.z)),
-    reach: @reach,
-  }
+  var block = Block { ..self, center: Vec3.of(@center.xy().rotate(turn), @center.z) }
+  for edit axis in block.axes { axis = Vec3.of(axis.xy().rotate(turn), axis.z) }
+
+  block
 }
 
 // If any plane parts two blocks, then one does that lies along a face, or along an edge of each.

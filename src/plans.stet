@@ -65,6 +65,7 @@ pub fn Plan.of(take pot: Pot, take rings: List<Ring>) -> Plan? {
   if lacks_an_own_ring(pot, rings) { return none }
   for i, ring in rings {
     invariant every lower in rings[..i] { is_sound(pot, lower) }
+    invariant every lower in rings[..i] { has_room(pot, lower) }  // This shortens the proof.
     invariant every lower in rings[..i] { pot.layout.admits(lower.band, lower.division.count) }
     invariant every j in 1..i { may_follow(pot, rings[j - 1], rings[j]) }
     invariant every j in 0..i {
