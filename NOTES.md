@@ -39,8 +39,8 @@
   number. That's the common rhythm, and it and the stagger carry on across a plain zone.
 - Room that the layout allows is only left unused where no ring could be added and still nest,
   however all the rings were then staggered. That holds even if the rhythm makes the ring sparse.
-  But a ring that's less than half full is a last resort, and an upright wall only has one if the
-  potter's lines force it.
+  But a ring that's less than half full is a last resort, though with layout lines the search
+  may miss a way to avoid one.
 - Counts are chosen first, and the stagger last. Then each of the potter's rings, from the foot up,
   has an impression on the spokes if all the rings can still nest.
 - A place can't be negative, but may be more than 2000, since a wall can be longer than that. A
