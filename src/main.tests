@@ -45,6 +45,15 @@ fn expect_printed(pot: Str, expected: Str) {
   })
 }
 
+// Expects a mistake in the file, with nothing printed or saved, and returns the message.
+fn refusal_of(pot: Str, options: Str = "") -> Text {
+  write_file("refused.pot", pot)
+  result = run_command("refused.pot unsaved {options}")
+  expect result.exit_code == 1 and result.stdout == ""
+  expect read_file("unsaved/pot.svg") is none and read_file("unsaved/wheel.svg") is none
+  result.stderr
+}
+
 const no_tiles = """
   Pot: no stamp fits this pot, so it's left plain
 
@@ -237,10 +246,7 @@ test "a ring that can't be kept is a mistake in the file, and nothing is saved" 
     ("stamp seed dot 4x4\nring tile 20 count 18\nring seed 80 count 24", "", "line 5, line 6: "),
   )
   with_tool(() => {
-    write_file("a.pot", "{tiled_mug}{lines}")
-    result = run_command("a.pot out {options}")
-    expect result.exit_code == 1 and result.stdout == "" and result.stderr.contains(expected)
-    expect read_file("out/pot.svg") is none and read_file("out/wheel.svg") is none
+    expect refusal_of("{tiled_mug}{lines}", options).contains(expected)
   })
 }
 
@@ -251,9 +257,7 @@ test "slanting stamps get every count that leaves the gap, and no more" with sce
     ("point 0 80\npoint 20 260\nstamp s leaf 4x20 turn 60", "ring s along 40", 36, "2.2"),
   )
   with_tool(() => {
-    write_file("a.pot", "{pot}\n{ring} count {most + 6}")
-    refused = run_command("a.pot out")
-    expect refused.exit_code == 1 and refused.stderr.contains("at most {most} fit")
+    expect refusal_of("{pot}\n{ring} count {most + 6}").contains("at most {most} fit")
 
     write_file("a.pot", "{pot}\n{each("{ring} count {most}", "{ring}")}")
     printed = run_command("a.pot out").stdout
@@ -268,22 +272,16 @@ test "a thin slanting stamp fits in a waist, if it's deep enough for what's unde
   with_tool(() => {
     write_file("a.pot", "{waist}{each("", " depth 0.6")}\nring s 40")
     expect run_command("a.pot out").stdout.starts_with("Pot: 1 ring, 36 impressions")
-
-    write_file("a.pot", "{waist}\nring s 40 count 42")
-    expect run_command("a.pot out").stderr.contains("at most 36")
-
-    write_file("a.pot", "{waist} depth 0.4\nring s 40")
-    result = run_command("a.pot out")
-    expect result.exit_code == 1 and result.stdout == "" and result.stderr.contains("line 5")
+    expect refusal_of("{waist}\nring s 40 count 42").contains("at most 36")
+    expect refusal_of("{waist} depth 0.4\nring s 40").contains("line 5")
   })
 }
 
 test "on a curved bowl, slanting stamps get no more than fit" with scenarios {
   with_tool(() => {
     bowl = "point 0 70\npoint 30 170\npoint 80 230\n"
-    write_file("a.pot", "{bowl}stamp s leaf 4x20 turn -60\nring s along 40 count 36\n")
-    result = run_command("a.pot out")
-    expect result.exit_code == 1 and result.stdout == "" and result.stderr.contains("at most 30")
+    expect refusal_of("{bowl}stamp s leaf 4x20 turn -60\nring s along 40 count 36\n")
+      .contains("at most 30")
   })
 }
 
@@ -401,20 +399,15 @@ test "a bad turn is a mistake in the file, and nothing is saved" with scenarios 
     ("stamp tile square 10x10 turn 90 turn 90", "line 3"),
   )
   with_tool(() => {
-    write_file("a.pot", "point 0 80\npoint 100 80\n{lines}\n")
-    result = run_command("a.pot out")
-    expect result.exit_code == 1 and result.stdout == "" and result.stderr.contains(expected)
-    expect read_file("out/pot.svg") is none and read_file("out/wheel.svg") is none
+    expect refusal_of("{samples.mug}{lines}\n").contains(expected)
   })
 }
 
 // The tile fits at 45 and 55.
 test "the nearest place for a ring is measured from its rounded center" with scenarios {
   with_tool(() => {
-    write_file("a.pot", "{samples.bicone}stamp tile square 10x10\nring tile along 50.4\n")
-    result = run_command("a.pot out")
-    expect result.exit_code == 1 and result.stdout == ""
-    expect result.stderr.contains("nearest is along 45.0")
+    expect refusal_of("{samples.bicone}stamp tile square 10x10\nring tile along 50.4\n")
+      .contains("nearest is along 45.0")
   })
 }
 
@@ -443,10 +436,8 @@ test "each mistake has its message and exit code" with scenarios {
 
 test "a shape with no area is a mistake in the file, and nothing is saved" with scenarios {
   with_tool(() => {
-    write_file("bad", "point 0 40\npoint 20 40\nshape slash 0,0 1,1 2,2\nstamp tile slash 10x10\n")
-    message = "bands: bad: line 3: the shape's corners all lie on one straight line\n"
-    expect run_command("bad out") == CommandResult { exit_code: 1, stderr: message }
-    expect read_file("out/pot.svg") is none and read_file("out/wheel.svg") is none
+    expect refusal_of("point 0 40\npoint 20 40\nshape slash 0,0 1,1 2,2\nstamp tile slash 10x10\n")
+      == "bands: refused.pot: line 3: the shape's corners all lie on one straight line\n"
   })
 }
 
