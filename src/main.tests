@@ -38,10 +38,10 @@ test "the command line's symmetry replaces the file's" with scenarios {
   })
 }
 
-fn expect_printed(pot: Str, expected: Str) {
+fn expect_printed(pot: Str, expected: Str, options: Str = "") {
   with_tool(() => {
     write_file("a.pot", pot)
-    expect run_command("a.pot out") == CommandResult { stdout: expected }
+    expect run_command("a.pot out {options}") == CommandResult { stdout: expected }
   })
 }
 
@@ -242,6 +242,9 @@ test "a ring that can't be kept is a mistake in the file, and nothing is saved" 
   (lines, options, expected) = each(
     ("ring tile 50 count 24", "", "at most 18"),
     ("ring tile 7", "", "nearest is along 10.0"),
+    ("ring tile 101", "", "past the lip"),
+    ("plain 54 60\nring tile 50", "", "line 4, line 5"),
+    ("ring tile 50\nring tile 61", "", "within the gap"),
     ("ring tile 50 count 18", "--symmetry 4", "line 4: the count 18 isn't a multiple"),
     ("stamp seed dot 4x4\nring tile 20 count 18\nring seed 80 count 24", "", "line 5, line 6: "),
   )
@@ -285,11 +288,65 @@ test "on a curved bowl, slanting stamps get no more than fit" with scenarios {
   })
 }
 
+test "on a plate, an upright stamp gets a count at which only its corners leave the gap"
+    with scenarios {
+  expected = """
+    Pot: 1 ring, 12 impressions, symmetry 6, every count a multiple of 12
+
+    ring  stamp  count  on the spokes  height  along wall  least gap
+       1  s         12  impression        3.0        14.0        2.4
+
+    Where each stamp fits, in mm along the wall from the foot:
+      s: 5.3 to 87.1
+
+    """
+  expect_printed(
+    "point 0 60\npoint 20 240\nstamp s leaf 20x3.3\nring s along 14 count 12\n",
+    expected,
+  )
+}
+
 test "a count only has to suit the symmetry that's in use" with scenarios {
   with_tool(() => {
     write_file("a.pot", "{tiled_mug}ring tile 50 count 20")
     expect run_command("a.pot out -s 5").stdout.starts_with("Pot: 1 ring, 20 impressions,")
   })
+}
+
+test "`--symmetry` outranks the file's own `symmetry` line" with scenarios {
+  pot = """
+    # For the kitchen
+    name Tiled mug
+    symmetry 6  # the command line outranks this
+    {tiled_mug}ring tile 50 count 20
+    """
+  expected = """
+    Tiled mug: 1 ring, 20 impressions, symmetry 5, every count a multiple of 20
+
+    ring  stamp  count  on the spokes  height  along wall  least gap
+       1  tile      20  impression       50.0        50.0        2.5
+
+    Where each stamp fits, in mm along the wall from the foot:
+      tile: 5.0 to 95.0
+
+    """
+  expect_printed(pot, expected, "--symmetry 5")
+}
+
+test "a stamp's zones on the two sides of a shoulder are both listed" with scenarios {
+  lines = "stamp tile square 10x10\nstamp moon dot 40x40\nring tile along 20 count 18\n"
+  expected = """
+    Pot: 1 ring, 18 impressions, symmetry 6, every count a multiple of 18
+
+    ring  stamp  count  on the spokes  height  along wall  least gap
+       1  tile      18  impression       16.0        20.0        7.1
+
+    Where each stamp fits, in mm along the wall from the foot:
+      tile: 5.0 to 50.4, 49.6 to 95.0
+      moon: nowhere, since the wall is too curved, narrow or short
+
+    """
+  expect_printed("{samples.bicone}{lines}", expected)
 }
 
 test "teeth may hang point down" with scenarios {
