@@ -2,7 +2,7 @@
 // ring, the pot is shown again from below.
 import markup
 import vectors { vec2 }
-import ./clay
+import ./painting
 import ./plans { Plan, Ring }
 import ./report
 import ./svg { Lettering, Point, number }
@@ -48,12 +48,12 @@ pub fn draw(plan: Plan) -> Text {
     preface = if panel.view.is_from_below() {
       svg.label(vec2(0.0, top_left.y - 2.0 * unit), "From below", small)
     } else {
-      clay.definitions(plan)
+      painting.definitions(plan)
     }
 
     body.push("""
       <g transform="translate({svg.pair(origin)})">
-      {preface}{clay.draw(plan, panel.view)}{labels[index].0}</g>
+      {preface}{painting.draw(plan, panel.view)}{labels[index].0}</g>
 
       """)
     level += bottom_right.y - top_left.y + 7.0 * unit
@@ -82,7 +82,7 @@ fn panels_for(plan: Plan) -> List<Panel> {
 
 // Returns none if the view hides the whole ring.
 fn best_share(plan: Plan, ring: Ring, view: View) -> F64? {
-  clay.sightings(plan, ring, view).first()?.share
+  painting.sightings(plan, ring, view).first()?.share
 }
 
 // Returns the top left and the bottom right of the pot on the page.
@@ -113,10 +113,11 @@ fn ring_labels(plan: Plan, panel: Panel, column: F64, unit: F64) -> (List<Html>,
   var labels = List<Html>(), width = 0.0
   for row, index in panel.rings {
     (ring, edge, end) = (plan.rings[index], edges[row], vec2(column - unit, levels[row]))
-    nearest = clay.sightings(plan, ring, view).min_by(each => (each.place - end).length())?.place
+    nearest =
+      painting.sightings(plan, ring, view).min_by(each => (each.place - end).length())?.place
 
     // From below, or behind a rim, a line to the ring's edge wouldn't tell it from the others.
-    is_edge_unclear = view.is_from_below() or clay.is_painted_over(edge, plan, ring, view)
+    is_edge_unclear = view.is_from_below() or painting.is_painted_over(edge, plan, ring, view)
     labels.push(
       if is_edge_unclear and nearest is some(impression) {
         pointer(impression, end, unit)

@@ -1,4 +1,5 @@
-// Pins the potter's own rings to the wall, or says which old rule one of them would break.
+// Pins the potter's own rings to the wall, or says why one of them can't go where she asks.
+// Whether their counts can nest is left to src/bridges.stet.
 import ./courses { Pin }
 import ./layouts { OwnRing }
 import ./lengths { rounded, rounded_outward }

@@ -9,7 +9,7 @@ fn complaint(text: Str) -> Text {
   "accepted"
 }
 
-test "a ring that breaks an old rule is refused, with each line that's involved" {
+test "a ring whose place or count can't be kept is refused, with each line that's involved" {
   (lines, expected) = each(
     ("ring tile 7", "line 4: tile doesn't fit along 7.0, and the nearest is along 10.0"),
     ("ring tile 100", "line 4: tile doesn't fit along 100.0, and the nearest is along 90.0"),

@@ -5,7 +5,7 @@ import ./cuts
 import ./faces { Face }
 import ./footprints { Footprint }
 import ./layouts { Layout, OwnRing }
-import ./outlines
+import ./contours
 import ./pots { Pot, Stamp }
 import ./rhythm { Division }
 import ./walls { Station }
@@ -199,7 +199,7 @@ spec fn has_room(pot: Pot, ring: Ring) -> Bool {
   (count, length) = (ring.division.count, face.width + pot.spacing.gap)
   face.slant is not none
     or (every station in under { zones.has_length_for(count, length, station.radius) })
-    or zones.has_length_for(count, length, outlines.narrowest_at_sides(face, under))
+    or zones.has_length_for(count, length, contours.narrowest_at_sides(face, under))
 }
 
 fn is_sound(pot: Pot, ring: Ring) -> Bool {

@@ -21,9 +21,13 @@ type Measure = height | along
 
 // A line of the layout, as it's written. It may come before the points and the stamps that it
 // needs.
-type Request = plain(Span) | only(stamp: Text, Span) | ring(stamp: Text, Spot, count: Int?)
-data Spot { measure: Measure, place: Size }
-data Span { measure: Measure, from: Size, to: Size }
+type Request =
+  | plain(WrittenStretch)
+  | only(stamp: Text, WrittenStretch)
+  | ring(stamp: Text, WrittenPlace, count: Int?)
+
+data WrittenPlace { measure: Measure, place: Size }
+data WrittenStretch { measure: Measure, from: Size, to: Size }
 
 // What the lines so far have said.
 type Reading {
@@ -72,11 +76,11 @@ fn Reading.add_line(edit self, line: Int, words: [Str]) {
     ["point", height, diameter, "corner"] => @add_point(height, diameter, true)
     ["shape", name, _, _, _, ..] => @add_shape(name, words[2..])
     ["stamp", name, shape, size, ..] => @add_stamp(name, shape, size, words[4..])
-    ["plain", from, to] => @requests[line] = :plain(parse_span(:height, from, to))
-    ["plain", "along", from, to] => @requests[line] = :plain(parse_span(:along, from, to))
-    ["only", stamp, from, to] => @requests[line] = :only(stamp, parse_span(:height, from, to))
+    ["plain", from, to] => @requests[line] = :plain(parse_stretch(:height, from, to))
+    ["plain", "along", from, to] => @requests[line] = :plain(parse_stretch(:along, from, to))
+    ["only", stamp, from, to] => @requests[line] = :only(stamp, parse_stretch(:height, from, to))
     ["only", stamp, "along", from, to] =>
-      @requests[line] = :only(stamp, parse_span(:along, from, to))
+      @requests[line] = :only(stamp, parse_stretch(:along, from, to))
     ["ring", stamp, place] => @requests[line] = parse_ring(stamp, :height, place, none)
     ["ring", stamp, "along", place] => @requests[line] = parse_ring(stamp, :along, place, none)
     ["ring", stamp, place, "count", count] =>
@@ -172,15 +176,15 @@ fn layout_of(requests: Map<Int, Request>, wall: Wall, stamps: [Stamp]) -> Layout
   var layout = Layout {}
   for line, request in requests {
     match request {
-      :plain(span) => layout.plain.push(span.stretch(wall, line))
-      :only(name, span) => layout.only.push(Permit {
+      :plain(written) => layout.plain.push(written.stretch(wall, line))
+      :only(name, written) => layout.only.push(Permit {
         stamp: find_stamp(stamps, name, line),
-        stretch: span.stretch(wall, line),
+        stretch: written.stretch(wall, line),
       })
-      :ring(name, spot, count) => layout.rings.push(OwnRing {
+      :ring(name, written, count) => layout.rings.push(OwnRing {
         line,
         stamp: find_stamp(stamps, name, line),
-        center: spot.center(wall, line),
+        center: written.center(wall, line),
         count,
       })
     }
@@ -202,12 +206,12 @@ fn Measure.distance(self, wall: Wall, place: Size) -> Size {
   }
 }
 
-fn Span.stretch(self, wall: Wall, line: Int) -> Stretch {
+fn WrittenStretch.stretch(self, wall: Wall, line: Int) -> Stretch {
   Stretch { line, from: @measure.distance(wall, @from), to: @measure.distance(wall, @to) }
 }
 
 // Returns the nearest whole millimeter along the wall, or the lower on a tie.
-fn Spot.center(self, wall: Wall, line: Int) -> Size {
+fn WrittenPlace.center(self, wall: Wall, line: Int) -> Size {
   lip = match @measure {
     :height => Int(wall.lip().height)
     :along => wall.length
@@ -222,7 +226,11 @@ fn Spot.center(self, wall: Wall, line: Int) -> Size {
 }
 
 fn parse_ring(stamp: Str, measure: Measure, place: Str, count: Str?) -> Request {
-  :ring(stamp, Spot { measure, place: parse_place(place) }, count.map(text => parse_count(text)))
+  :ring(
+    stamp,
+    WrittenPlace { measure, place: parse_place(place) },
+    count.map(text => parse_count(text)),
+  )
 }
 
 fn parse_count(text: Str) -> Int {
@@ -230,13 +238,13 @@ fn parse_count(text: Str) -> Int {
   fail BadLine { message: "the count has to be a whole number above 0, not {text}" }
 }
 
-fn parse_span(measure: Measure, from: Str, to: Str) -> Span {
-  span = Span { measure, from: parse_place(from), to: parse_place(to) }
-  if span.from >= span.to {
+fn parse_stretch(measure: Measure, from: Str, to: Str) -> WrittenStretch {
+  written = WrittenStretch { measure, from: parse_place(from), to: parse_place(to) }
+  if written.from >= written.to {
     fail BadLine { message: "FROM has to be below TO, but {from} isn't below {to}" }
   }
 
-  span
+  written
 }
 
 fn parse_place(text: Str) -> Size {

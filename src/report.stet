@@ -52,13 +52,13 @@ fn ring_table(plan: Plan) -> Text {
 fn zone_lines(plan: Plan, bands: [Band]) -> List<Text> {
   var lines = List<Text>()
   for index, stamp in plan.pot.stamps {
-    spans = zones.zones_of(bands, index).map(zone => rounded_outward(zone.low, zone.high))
-    places = if spans.is_empty() {
+    listed = zones.zones_of(bands, index).map(zone => rounded_outward(zone.low, zone.high))
+    places = if listed.is_empty() {
       "nowhere, since the wall is too curved, narrow or short"
     } else if plan.rings.any(ring => ring.band.stamp == index) {
-      spans.join(", ")
+      listed.join(", ")
     } else {
-      spans.join(", ") + " (not used)"
+      listed.join(", ") + " (not used)"
     }
 
     lines.push("  {shown(stamp.name)}: {places}")

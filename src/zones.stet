@@ -4,7 +4,7 @@ import ./cuts { Cut }
 import ./faces { Face }
 import ./footprints
 import ./lengths { Breadth, Length, millimeter }
-import ./outlines { Outline }
+import ./contours { Contour }
 import ./pots { Pot }
 import ./walls { Radius, Station }
 
@@ -76,8 +76,8 @@ pub spec fn leaves_clay(clay: Int, count: Int, width: Breadth, radius: Radius) -
 fn room_on_surface(face: Face, band: [Station], radius: Radius, gap: Length, most: Size) -> Size {
   claim result <= most
 
-  if face.slant is some(slant) { return Outline(face, slant, band).capacity(gap, most) }
-  at_sides = capacity(face.width, gap + plainly_spare, outlines.narrowest_at_sides(face, band))
+  if face.slant is some(slant) { return Contour(face, slant, band).capacity(gap, most) }
+  at_sides = capacity(face.width, gap + plainly_spare, contours.narrowest_at_sides(face, band))
   min(max(capacity(face.width, gap, radius), at_sides), most)
 }
 
@@ -88,13 +88,13 @@ pub fn clay_between(count: Int, face: Face, band: [Station], radius: Radius, gap
   claim (result >= gap) == keeps_apart(gap, count, face, band, radius, gap)
   claim if result >= gap and face.slant is none {
     has_length_for(count, face.width + gap, radius)
-      or has_length_for(count, face.width + gap, outlines.narrowest_at_sides(face, band))
+      or has_length_for(count, face.width + gap, contours.narrowest_at_sides(face, band))
   }
 
-  if face.slant is some(slant) { return Outline(face, slant, band).clay_between(count) }
+  if face.slant is some(slant) { return Contour(face, slant, band).clay_between(count) }
   at_edge = clay_around(count, face.width, radius)
   if at_edge >= gap { return at_edge }
-  clay_around(count, face.width, outlines.narrowest_at_sides(face, band))
+  clay_around(count, face.width, contours.narrowest_at_sides(face, band))
 }
 
 fn clay_around(count: Int, width: Breadth, radius: Radius) -> Int {
@@ -106,7 +106,7 @@ fn clay_around(count: Int, width: Breadth, radius: Radius) -> Int {
   circumference(radius) / count - arc_under(width, radius)
 }
 
-// Whether `clay` is left between the outlines of neighbors that slant. For others, it has to be
+// Whether `clay` is left between the contours of neighbors that slant. For others, it has to be
 // left between the arcs that they cover: at the band's narrow edge if that has the gap, or else
 // under their sides.
 pub spec fn keeps_apart(
@@ -119,11 +119,11 @@ pub spec fn keeps_apart(
 ) -> Bool {
   opaque
   if face.slant is some(slant) {
-    return clay <= Outline(face, slant, band).clay_between(count)
+    return clay <= Contour(face, slant, band).clay_between(count)
   }
 
   if leaves_clay(gap, count, face.width, edge) { return leaves_clay(clay, count, face.width, edge) }
-  leaves_clay(clay, count, face.width, outlines.narrowest_at_sides(face, band))
+  leaves_clay(clay, count, face.width, contours.narrowest_at_sides(face, band))
 }
 
 // Whether a circle is as long as `count` of these lengths, end to end.

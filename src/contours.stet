@@ -1,6 +1,6 @@
-// The edge of a stamp's rectangle, where it lands on the wall. If the stamp slants, the clay
-// between two neighbors is the shortest way over the wall, in any direction, from one outline to
-// the next.
+// A stamp's contour is the edge of its rectangle, where that lands on the wall. If the stamp
+// slants, the clay between two neighbors is the shortest way over the wall, in any direction, from
+// one contour to the next.
 import math { pi, tau }
 import vectors { Vec2, vec2 }
 import ./faces { Face }
@@ -8,12 +8,12 @@ import ./footprints { Slant }
 import ./lengths { Length }
 import ./walls { Radius, Station, station_spacing }
 
-// An outline is made of straight pieces, whose middles stray no further than this from the real
+// A contour is made of straight pieces, whose middles stray no further than this from the real
 // one.
 const stray = 4.0
 
 // A piece that crosses a corner of the wall may stray twice as far elsewhere, and there are two
-// outlines. So this much of the way between them isn't counted on.
+// contours. So this much of the way between them isn't counted on.
 const doubt = 16
 
 // A place on the stamp's face, from its middle. x runs across the wall, and y up it.
@@ -25,9 +25,9 @@ data Landing { spot: Spot, distance: F64, angle: F64, radius: F64 }
 
 // `landings` go all the way round, so the last is the first again. `flare` is the most that the
 // band's radius changes, for each step along the wall.
-pub type Outline { band: [Station], landings: List<Landing>, flare: F64, narrowest: F64 }
+pub type Contour { band: [Station], landings: List<Landing>, flare: F64, narrowest: F64 }
 
-pub fn Outline.new(face: Face, slant: Slant, band: [Station]) -> Outline {
+pub fn Contour.new(face: Face, slant: Slant, band: [Station]) -> Contour {
   flank = vec2(slant.sin(), slant.cos()).scale(F64(slant.length) / 2.0)
   end = vec2(slant.cos(), -slant.sin()).scale(F64(slant.thickness) / 2.0)
   corners = [flank + end, flank - end, -flank - end, end - flank]
@@ -48,10 +48,10 @@ pub fn Outline.new(face: Face, slant: Slant, band: [Station]) -> Outline {
   }
 
   flare = min(F64(steepest) / F64(station_spacing), 1.0)
-  Outline { band, landings, flare, narrowest: F64(narrowest) }
+  Contour { band, landings, flare, narrowest: F64(narrowest) }
 }
 
-// Carries the outline on to `to`, in as many pieces as it takes.
+// Carries the contour on to `to`, in as many pieces as it takes.
 fn extend(edit landings: List<Landing>, face: Face, band: [Station], to: Landing) {
   from = landings[landings.size - 1]
   middle = land(face, band, from.spot.mix(to.spot, 0.5))
@@ -118,17 +118,17 @@ inline fn height_on(face: Face, up: walls.Point, station: Station, spot: Spot) -
 
 // Returns the clay that's sure to be left between neighbors, in a ring of `count`. That's 0 if they
 // overlap.
-pub fn Outline.clay_between(self, count: Int) -> Size {
+pub fn Contour.clay_between(self, count: Int) -> Size {
   var least = F64.infinity()
   for mine in 1..@landings.size {
     for theirs in 1..@landings.size { least = @way_between(mine, theirs, count, least) }
   }
 
-  max((least.floor().to_int() else panic("an outline has pieces")) - doubt, 0)
+  max((least.floor().to_int() else panic("a contour has pieces")) - doubt, 0)
 }
 
 // Returns the largest count, up to `most`, that leaves the gap.
-pub fn Outline.capacity(self, gap: Length, most: Size) -> Size {
+pub fn Contour.capacity(self, gap: Length, most: Size) -> Size {
   claim result <= most
 
   if gap == 0 { return most }
@@ -154,9 +154,9 @@ pub fn Outline.capacity(self, gap: Length, most: Size) -> Size {
   count
 }
 
-// Returns the shortest way from a piece of the outline to a piece of its neighbor's, or `limit` if
+// Returns the shortest way from a piece of the contour to a piece of its neighbor's, or `limit` if
 // that's less. Each piece is named by the landing that it ends at.
-inline fn Outline.way_between(self, mine: Size, theirs: Size, count: Int, limit: F64) -> F64 {
+inline fn Contour.way_between(self, mine: Size, theirs: Size, count: Int, limit: F64) -> F64 {
   (a, b) = (@landings[mine - 1], @landings[mine])
   (c, d) = (@landings[theirs - 1], @landings[theirs])
   if min(a.distance, b.distance) - max(c.distance, d.distance) >= limit { return limit }
@@ -177,7 +177,7 @@ inline fn Outline.way_between(self, mine: Size, theirs: Size, count: Int, limit:
 // Returns the way from a landing to one of the neighbor's: x around the pot, and y along the wall.
 // Its length is exact on a cone, which unrolls. Elsewhere, the wall between them is taken for a
 // cone that's as narrow as it is halfway, and flares as much as any of the band does.
-fn Outline.step(self, from: Landing, to: Landing, pitch: F64) -> Vec2<F64> {
+fn Contour.step(self, from: Landing, to: Landing, pitch: F64) -> Vec2<F64> {
   angle = pitch + to.angle - from.angle
   unrolled = (@flare * angle).clamp(-pi, pi)
   chord = if @flare == 0.0 { angle } else { 2.0 * (unrolled / 2.0).sin() / @flare }
@@ -187,7 +187,7 @@ fn Outline.step(self, from: Landing, to: Landing, pitch: F64) -> Vec2<F64> {
   vec2(chord * radius, to.distance - from.distance)
 }
 
-fn Outline.radius_at(self, distance: F64) -> F64 {
+fn Contour.radius_at(self, distance: F64) -> F64 {
   place = distance / F64(station_spacing)
   index = place.to_int_clamped(0, @band.size - 2)
   @band[index].point().mix(@band[index + 1].point(), place - F64(index)).x
