@@ -88,15 +88,15 @@ inline fn clipped(a: Point, b: Point, reach: F64) -> Span? {
 //
 // A slanting stamp gets a range. It touches no sooner than its box would, but in a hollow it may
 // touch later, and so cut deeper.
-pub fn first_touch(face: Face, band: [Station]) -> Span {
-  soonest = touch_along(face, lanes_of(face), band)
+pub fn first_touch(face: Face, under: [Station]) -> Span {
+  soonest = touch_along(face, lanes_of(face), under)
   slant = face.slant else return Span { low: soonest, high: soonest }
-  Span { low: touch_along(face, lanes_on(slant, face), band), high: soonest }
+  Span { low: touch_along(face, lanes_on(slant, face), under), high: soonest }
 }
 
-fn touch_along(face: Face, lanes: [Lane], band: [Station]) -> F64 {
+fn touch_along(face: Face, lanes: [Lane], under: [Station]) -> F64 {
   var touch = 0.0
-  for_each_piece(face, lanes, band, piece => {
+  for_each_piece(face, lanes, under, piece => {
     if piece.high > touch { touch = piece.high }
   })
 

@@ -6,7 +6,7 @@ import vectors { Vec2, vec2 }
 import ./faces { Face }
 import ./footprints { Slant }
 import ./lengths { Length }
-import ./walls { Radius, Station, station_spacing }
+import ./walls { Radius, Station, Strip, station_spacing }
 
 // A contour is made of straight pieces, whose middles stray no further than this from the real
 // one.
@@ -25,41 +25,41 @@ data Landing { spot: Spot, distance: F64, angle: F64, radius: F64 }
 
 // `landings` go all the way round, so the last is the first again. `flare` is the most that the
 // band's radius changes, for each step along the wall.
-pub type Contour { band: [Station], landings: List<Landing>, flare: F64, narrowest: F64 }
+pub type Contour { under: Strip, landings: List<Landing>, flare: F64 }
 
-pub fn Contour.new(face: Face, slant: Slant, band: [Station]) -> Contour {
+pub fn Contour.new(face: Face, slant: Slant, under: Strip) -> Contour {
   flank = vec2(slant.sin(), slant.cos()).scale(F64(slant.length) / 2.0)
   end = vec2(slant.cos(), -slant.sin()).scale(F64(slant.thickness) / 2.0)
   corners = [flank + end, flank - end, -flank - end, end - flank]
-  var landings: List<Landing> = [land(face, band, corners[3])]
+  var landings: List<Landing> = [land(face, under, corners[3])]
   for corner in corners {
     from = landings[landings.size - 1]
 
     // A bend one way and then the other may not show at the middle of a whole side.
     for share in [0.4, 1.0] {
-      extend(edit landings, face, band, land(face, band, from.spot.mix(corner, share)))
+      extend(edit landings, face, under, land(face, under, from.spot.mix(corner, share)))
     }
   }
 
-  var steepest = 0, narrowest = band[0].radius
-  for i in 1..band.size {
-    steepest = max(steepest, (band[i].radius - band[i - 1].radius).abs())
-    narrowest = min(narrowest, band[i].radius)
+  stations = under.stations
+  var steepest = 0
+  for i in 1..stations.size {
+    steepest = max(steepest, (stations[i].radius - stations[i - 1].radius).abs())
   }
 
   flare = min(F64(steepest) / F64(station_spacing), 1.0)
-  Contour { band, landings, flare, narrowest: F64(narrowest) }
+  Contour { under, landings, flare }
 }
 
 // Carries the contour on to `to`, in as many pieces as it takes.
-fn extend(edit landings: List<Landing>, face: Face, band: [Station], to: Landing) {
+fn extend(edit landings: List<Landing>, face: Face, under: Strip, to: Landing) {
   from = landings[landings.size - 1]
-  middle = land(face, band, from.spot.mix(to.spot, 0.5))
+  middle = land(face, under, from.spot.mix(to.spot, 0.5))
   if is_in_line(from, middle, to) or (to.spot - from.spot).length() <= stray {
     landings.push(to)
   } else {
-    extend(edit landings, face, band, middle)
-    extend(edit landings, face, band, to)
+    extend(edit landings, face, under, middle)
+    extend(edit landings, face, under, to)
   }
 }
 
@@ -74,11 +74,11 @@ fn is_in_line(from: Landing, middle: Landing, to: Landing) -> Bool {
 
 // Returns the smallest circle that passes under the sides of a stamp that doesn't slant. On a
 // leaning wall, that's wider than the band's narrow edge.
-pub fn narrowest_at_sides(face: Face, band: [Station]) -> Radius {
+pub fn narrowest_at_sides(face: Face, under: Strip) -> Radius {
   corner = vec2(F64(face.width), F64(face.height)).scale(0.5)
-  (lower, upper) = (land(face, band, vec2(corner.x, -corner.y)), land(face, band, corner))
+  (lower, upper) = (land(face, under, vec2(corner.x, -corner.y)), land(face, under, corner))
   var radius = min(lower.radius, upper.radius)
-  for i, station in band {
+  for i, station in under.stations {
     if lower.distance < F64(i * station_spacing) < upper.distance {
       radius = min(radius, F64(station.radius))
     }
@@ -87,11 +87,12 @@ pub fn narrowest_at_sides(face: Face, band: [Station]) -> Radius {
   radius.round().to_int(1, lengths.longest / 2) else panic("it's between the band's circles")
 }
 
-fn land(face: Face, band: [Station], spot: Spot) -> Landing {
-  up = face.up()
-  index =
-    1 + band[1..band.size - 1].partition_point(each => height_on(face, up, each, spot) < spot.y)
-  (below, above) = (band[index - 1], band[index])
+fn land(face: Face, under: Strip, spot: Spot) -> Landing {
+  (stations, up) = (under.stations, face.up())
+  index = 1 + stations[1..stations.size - 1].partition_point(
+    each => height_on(face, up, each, spot) < spot.y
+  )
+  (below, above) = (stations[index - 1], stations[index])
   (low, high) = (height_on(face, up, below, spot), height_on(face, up, above, spot))
   share = if spot.y <= low {
     0.0
@@ -165,7 +166,7 @@ inline fn Contour.way_between(self, mine: Size, theirs: Size, count: Int, limit:
   // Even on a plate, the way round is at least 0.63 of its arc, for up to half a turn.
   pitch = tau / F64(count)
   apart = pitch + min(c.angle, d.angle) - max(a.angle, b.angle)
-  if 0.63 * @narrowest * min(apart, pi) >= limit { return limit }
+  if 0.63 * F64(@under.narrowest) * min(apart, pi) >= limit { return limit }
 
   steps = [@step(a, c, pitch), @step(a, d, pitch), @step(b, d, pitch), @step(b, c, pitch)]
   var least = limit
@@ -183,14 +184,14 @@ fn Contour.step(self, from: Landing, to: Landing, pitch: F64) -> Vec2<F64> {
   chord = if @flare == 0.0 { angle } else { 2.0 * (unrolled / 2.0).sin() / @flare }
   halfway = @radius_at((from.distance + to.distance) / 2.0)
   pinch = min(2.0 * halfway / (from.radius + to.radius), 1.0)
-  radius = max(pinch * (from.radius * to.radius).sqrt(), @narrowest)
+  radius = max(pinch * (from.radius * to.radius).sqrt(), F64(@under.narrowest))
   vec2(chord * radius, to.distance - from.distance)
 }
 
 fn Contour.radius_at(self, distance: F64) -> F64 {
   place = distance / F64(station_spacing)
-  index = place.to_int_clamped(0, @band.size - 2)
-  @band[index].point().mix(@band[index + 1].point(), place - F64(index)).x
+  index = place.to_int_clamped(0, @under.stations.size - 2)
+  @under.stations[index].point().mix(@under.stations[index + 1].point(), place - F64(index)).x
 }
 
 // Returns the length of the shortest step, of those from one to another. A step that goes backward

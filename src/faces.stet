@@ -8,7 +8,7 @@ import vectors { vec2 }
 import ./footprints { Slant }
 import ./lengths { Breadth, Length, longest }
 import ./pots { Stamp }
-import ./walls { Radius, Station, Wall }
+import ./walls { Radius, Station, Strip, Wall }
 
 type Offset = Int where -longest <= it <= longest
 
@@ -119,30 +119,27 @@ fn Face.reach_past(self, station: Station, end: End) -> Int {
 }
 
 // Whether a stamp of this depth reaches all of the wall that's under it. The wall curves away from
-// it both up the pot and around it, and the two add up at its corners. `radius` is the narrowest.
-pub fn Face.lies_flat_on(self, under: [Station], radius: Radius, depth: Length) -> Bool {
-  proved require every station in under { radius <= station.radius }
+// it both up the pot and around it, and the two add up at its corners.
+pub fn Face.lies_flat_on(self, under: Strip, depth: Length) -> Bool {
+  claim if result { @reaches_all_of(under.stations, depth) }
 
-  claim if result { @reaches_all_of(under, depth) }
-
-  if @width > 2 * radius or @is_folded(under) { return false }
+  if @width > 2 * under.narrowest or @is_folded(under.stations) { return false }
 
   // Most walls are flat enough under a slanting stamp's whole box, which is quicker to see.
-  @is_level(under, radius, depth, is_close: false)
-    or (@slant is not none and @is_level(under, radius, depth, is_close: true))
+  @is_level(under, depth, is_close: false)
+    or (@slant is not none and @is_level(under, depth, is_close: true))
 }
 
-fn Face.is_level(self, under: [Station], radius: Radius, depth: Length, is_close: Bool) -> Bool {
-  require @width <= 2 * radius
-  proved require every station in under { radius <= station.radius }
+fn Face.is_level(self, under: Strip, depth: Length, is_close: Bool) -> Bool {
+  require @width <= 2 * under.narrowest
 
-  claim if result { @reaches_all_of(under, depth) }
+  claim if result { @reaches_all_of(under.stations, depth) }
 
-  (lowest, highest) = @elevations(under, radius, is_close)
+  (lowest, highest) = @elevations(under, is_close)
   scale = @scale_rounded_down()
   if highest - lowest > depth * scale { return false }
-  prove every a in under {
-    every b in under { @reaches_both(a, b, depth) }
+  prove every a in under.stations {
+    every b in under.stations { @reaches_both(a, b, depth) }
   } by {
     both_are_reached(self, a, b, lowest, highest, depth, scale)
   }
@@ -162,17 +159,16 @@ spec fn Falls.has(self, fall: Int) -> Bool { @least <= fall <= @most }
 
 // Returns the least and the greatest, of the face's center and the circles where they're under it.
 // Unless it `is_close`, a slanting stamp is taken to fill its box.
-fn Face.elevations(self, stations: [Station], radius: Radius, is_close: Bool) -> (Int, Int) {
-  require @width <= 2 * radius
-  proved require every station in stations { radius <= station.radius }
+fn Face.elevations(self, under: Strip, is_close: Bool) -> (Int, Int) {
+  require @width <= 2 * under.narrowest
 
-  claim every station in stations { @stays_between(station, result.0, result.1) }
+  claim every station in under.stations { @stays_between(station, result.0, result.1) }
 
-  sag: Length = sagitta(@width, radius)
+  sag: Length = sagitta(@width, under.narrowest)
   var lowest = 0, highest = 0
-  for station in stations {
+  for station in under.stations {
     var falls = Falls { least: 0, most: sag }
-    proof falls_within_width(self, station, radius, sag)
+    proof falls_within_width(self, station, under.narrowest, sag)
     if is_close and @slant is some(slant) {
       falls = @narrowed(slant, station, falls) else continue
 

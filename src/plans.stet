@@ -130,8 +130,8 @@ fn clay_in(pot: Pot, ring: Ring) -> Int {
   band = ring.band
   face = faces.held_against(pot.wall, pot.stamps[band.stamp], band.center)
     else panic("no stamp lies on a fold")
-  (under, radius) = (pot.wall.between(band.low, band.high), pot.wall.narrowest(band.low, band.high))
-  zones.clay_between(ring.division.count, face, under, radius, pot.spacing.gap)
+  under = pot.wall.strip(band.low, band.high)
+  zones.clay_between(ring.division.count, face, under, pot.spacing.gap)
 }
 
 spec fn is_as_asked(ring: Ring, own: OwnRing) -> Bool {
@@ -183,8 +183,8 @@ spec fn neighbors_are_apart(pot: Pot, ring: Ring, clay: Int) -> Bool {
   opaque
   band = ring.band
   face = face_on(pot, band) else return false
-  (under, edge) = (pot.wall.between(band.low, band.high), pot.wall.narrowest(band.low, band.high))
-  zones.keeps_apart(clay, ring.division.count, face, under, edge, pot.spacing.gap)
+  under = pot.wall.strip(band.low, band.high)
+  zones.keeps_apart(clay, ring.division.count, face, under, pot.spacing.gap)
 }
 
 // The band is as tall as its stamp. Unless that slants, there's room for all the impressions at
@@ -195,10 +195,10 @@ spec fn has_room(pot: Pot, ring: Ring) -> Bool {
   band = ring.band
   face = face_on(pot, band) else return false
   if band.low + face.height > band.high { return false }
-  under = pot.wall.between(band.low, band.high)
+  under = pot.wall.strip(band.low, band.high)
   (count, length) = (ring.division.count, face.width + pot.spacing.gap)
   face.slant is not none
-    or (every station in under { zones.has_length_for(count, length, station.radius) })
+    or (every station in under.stations { zones.has_length_for(count, length, station.radius) })
     or zones.has_length_for(count, length, contours.narrowest_at_sides(face, under))
 }
 

@@ -111,15 +111,20 @@ pub fn Wall.outside(self, low: Int, high: Int) -> ([Station], [Station]) {
   (@stations[..low / station_spacing + 1], @stations[high.ceil_div(station_spacing)..])
 }
 
-// Returns the smallest radius of a band. At a waist, that's inside the band and not at an edge.
-pub fn Wall.narrowest(self, low: Int, high: Int) -> Radius {
+// A part of the wall, such as what's under a band. `narrowest` is its smallest radius, which at a
+// waist is inside it and not at an edge.
+pub type Strip { pub readonly stations: [Station], pub readonly narrowest: Radius }
+  claim every station in @stations { @narrowest <= station.radius }
+  claim any station in @stations { @narrowest == station.radius }
+
+pub fn Wall.strip(self, low: Int, high: Int) -> Strip {
   require 0 <= low <= high <= @length
 
-  claim every station in @between(low, high) { result <= station.radius }
-  claim any station in @between(low, high) { result == station.radius }
+  claim result.stations == @between(low, high)
 
-  station = @between(low, high).min_by(station => station.radius) else panic("a band has stations")
-  station.radius
+  stations = @between(low, high)
+  waist = stations.min_by(station => station.radius) else panic("a strip has stations")
+  Strip { stations, narrowest: waist.radius }
 }
 
 // Returns points along a cubic spline, closer together than stations, from just above the foot.

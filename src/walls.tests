@@ -9,7 +9,7 @@ test "a cone's wall is straight, and is measured along its slope" {
   wall = Wall([measured(0, 40), measured(40, 100)])
   expect wall.length == 50_000 and wall.stations.size == 501
   expect wall.at(25_000) == Station { radius: 35_000, height: 20_000 }
-  expect wall.narrowest(10_000, 30_000) == 26_000
+  expect wall.strip(10_000, 30_000).narrowest == 26_000
 }
 
 test "a place between two stations is on the line between them, right up to the lip" {
@@ -23,7 +23,7 @@ test "a place between two stations is on the line between them, right up to the 
 test "a corner stays sharp, and a waist is narrowest in its middle" {
   wall = Wall([measured(0, 100), measured(40, 40, is_corner: true), measured(80, 100)])
   expect wall.length == 100_000
-  expect wall.narrowest(40_000, 60_000) == 20_000
+  expect wall.strip(40_000, 60_000).narrowest == 20_000
 }
 
 test "a few measurements of a globe give a round wall" {

@@ -6,7 +6,7 @@ import ./footprints
 import ./lengths { Breadth, Length, millimeter }
 import ./contours { Contour }
 import ./pots { Pot }
-import ./walls { Radius, Station }
+import ./walls { Radius, Strip }
 
 // A ring that's short of the gap at its band's narrow edge still fits if its stamps' own sides
 // leave this much more than the gap. That's a tenth of a millimeter, less a little for rounding.
@@ -72,29 +72,29 @@ pub spec fn leaves_clay(clay: Int, count: Int, width: Breadth, radius: Radius) -
   arc_over(width, radius) is some(arc) and count * (arc + clay) * 100_000 <= 2 * 314_159 * radius
 }
 
-// Returns how many leave the gap on the surface, up to `most`. `radius` is the band's narrowest.
-fn room_on_surface(face: Face, band: [Station], radius: Radius, gap: Length, most: Size) -> Size {
+// Returns how many leave the gap on the surface, up to `most`.
+fn room_on_surface(face: Face, under: Strip, gap: Length, most: Size) -> Size {
   claim result <= most
 
-  if face.slant is some(slant) { return Contour(face, slant, band).capacity(gap, most) }
-  at_sides = capacity(face.width, gap + plainly_spare, contours.narrowest_at_sides(face, band))
-  min(max(capacity(face.width, gap, radius), at_sides), most)
+  if face.slant is some(slant) { return Contour(face, slant, under).capacity(gap, most) }
+  at_sides = capacity(face.width, gap + plainly_spare, contours.narrowest_at_sides(face, under))
+  min(max(capacity(face.width, gap, under.narrowest), at_sides), most)
 }
 
 // Returns the clay that's sure to be left between neighbors, in a ring of `count`.
-pub fn clay_between(count: Int, face: Face, band: [Station], radius: Radius, gap: Length) -> Int {
-  claim keeps_apart(result, count, face, band, radius, gap)
-  claim not keeps_apart(result + 1, count, face, band, radius, gap)
-  claim (result >= gap) == keeps_apart(gap, count, face, band, radius, gap)
+pub fn clay_between(count: Int, face: Face, under: Strip, gap: Length) -> Int {
+  claim keeps_apart(result, count, face, under, gap)
+  claim not keeps_apart(result + 1, count, face, under, gap)
+  claim (result >= gap) == keeps_apart(gap, count, face, under, gap)
   claim if result >= gap and face.slant is none {
-    has_length_for(count, face.width + gap, radius)
-      or has_length_for(count, face.width + gap, contours.narrowest_at_sides(face, band))
+    has_length_for(count, face.width + gap, under.narrowest)
+      or has_length_for(count, face.width + gap, contours.narrowest_at_sides(face, under))
   }
 
-  if face.slant is some(slant) { return Contour(face, slant, band).clay_between(count) }
-  at_edge = clay_around(count, face.width, radius)
+  if face.slant is some(slant) { return Contour(face, slant, under).clay_between(count) }
+  at_edge = clay_around(count, face.width, under.narrowest)
   if at_edge >= gap { return at_edge }
-  clay_around(count, face.width, contours.narrowest_at_sides(face, band))
+  clay_around(count, face.width, contours.narrowest_at_sides(face, under))
 }
 
 fn clay_around(count: Int, width: Breadth, radius: Radius) -> Int {
@@ -109,21 +109,17 @@ fn clay_around(count: Int, width: Breadth, radius: Radius) -> Int {
 // Whether `clay` is left between the contours of neighbors that slant. For others, it has to be
 // left between the arcs that they cover: at the band's narrow edge if that has the gap, or else
 // under their sides.
-pub spec fn keeps_apart(
-  clay: Int,
-  count: Int,
-  face: Face,
-  band: [Station],
-  edge: Radius,
-  gap: Length,
-) -> Bool {
+pub spec fn keeps_apart(clay: Int, count: Int, face: Face, under: Strip, gap: Length) -> Bool {
   opaque
   if face.slant is some(slant) {
-    return clay <= Contour(face, slant, band).clay_between(count)
+    return clay <= Contour(face, slant, under).clay_between(count)
   }
 
-  if leaves_clay(gap, count, face.width, edge) { return leaves_clay(clay, count, face.width, edge) }
-  leaves_clay(clay, count, face.width, contours.narrowest_at_sides(face, band))
+  if leaves_clay(gap, count, face.width, under.narrowest) {
+    return leaves_clay(clay, count, face.width, under.narrowest)
+  }
+
+  leaves_clay(clay, count, face.width, contours.narrowest_at_sides(face, under))
 }
 
 // Whether a circle is as long as `count` of these lengths, end to end.
@@ -144,15 +140,14 @@ pub fn band_at(pot: Pot, stamp_index: Size, center: Size) -> Band? {
   high = try face.edge(pot.wall, center, :upper)
   if not is_inside_margins(pot, low, high) { return none }
 
-  under = pot.wall.between(low, high)
-  radius = pot.wall.narrowest(low, high)
-  if not face.lies_flat_on(under, radius, stamp.depth) { return none }
+  under = pot.wall.strip(low, high)
+  if not face.lies_flat_on(under, stamp.depth) { return none }
 
-  touch = clearance.first_touch(face, under)
+  touch = clearance.first_touch(face, under.stations)
   if not clearance.is_unobstructed(face, touch, stamp.depth, pot.wall, low, high) { return none }
 
   cut = try cuts.press(face, touch, stamp.depth)
-  room = room_on_surface(face, under, radius, pot.spacing.gap, cut.capacity())
+  room = room_on_surface(face, under, pot.spacing.gap, cut.capacity())
   if room < pot.spacing.symmetry { return none }
   Band { stamp: stamp_index, low, center, high, capacity: room, cut }
 }

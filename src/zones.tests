@@ -288,7 +288,7 @@ fn expect_neighbors_apart(pot: Pot) {
     expect angle <= pi / F64(band.capacity)
 
     // One more would be short of the gap on the surface, or meet its neighbors below it.
-    radius = pot.wall.narrowest(band.low, band.high)
+    radius = pot.wall.strip(band.low, band.high).narrowest
     if band.capacity >= capacity(stamp.width, pot.spacing.gap, radius) { continue }
     deeper = imprints.full_depth(pot.wall, stamp, band.center, allowance: -4.0) + 2.0
     expect imprints.corner_angle(pot.wall, stamp, band.center, deeper) > pi / F64(band.capacity + 1)
@@ -331,14 +331,14 @@ fn expect_flatness_judged_under_stamps(pot: Pot) {
       face = faces.held_against(pot.wall, stamp, center) else continue
       low = face.edge(pot.wall, center, :lower) else continue
       high = face.edge(pot.wall, center, :upper) else continue
-      (under, radius) = (pot.wall.between(low, high), pot.wall.narrowest(low, high))
-      if radius < face.width or not face.lies_flat_on(under, radius, lengths.longest) { continue }
+      under = pot.wall.strip(low, high)
+      if under.narrowest < face.width or not face.lies_flat_on(under, lengths.longest) { continue }
 
       least = imprints.relief(pot.wall, stamp, center, allowance: 0.0) else continue
       most = imprints.relief(pot.wall, stamp, center, allowance: 200.0) else continue
-      expect face.lies_flat_on(under, radius, (most + 50.0).to_int() else panic("it's finite"))
+      expect face.lies_flat_on(under, (most + 50.0).to_int() else panic("it's finite"))
       if Size.of((least - 3.0).floor().to_int() else panic("it's finite")) is some(shallow) {
-        expect not face.lies_flat_on(under, radius, shallow)
+        expect not face.lies_flat_on(under, shallow)
       }
     }
   }
