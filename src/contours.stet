@@ -5,8 +5,9 @@ import math { pi, tau }
 import vectors { Vec2, vec2 }
 import ./faces { Face }
 import ./footprints { Slant }
+import ./landings { Landing, land }
 import ./lengths { Length }
-import ./walls { Radius, Station, Strip, station_spacing }
+import ./walls { Strip, station_spacing }
 
 // A contour is made of straight pieces, whose middles stray no further than this from the real
 // one.
@@ -16,28 +17,21 @@ const stray = 4.0
 // contours. So this much of the way between them isn't counted on.
 const doubt = 16
 
-// A place on the stamp's face, from its middle. x runs across the wall, and y up it.
-type Spot = Vec2<F64>
-
-// Where a spot lands. `distance` is along the wall from the band's first station, and `angle` is
-// around the pot from the stamp's middle.
-data Landing { spot: Spot, distance: F64, angle: F64, radius: F64 }
-
-// `landings` go all the way round, so the last is the first again. `flare` is the most that the
+// `points` go all the way round, so the last is the first again. `flare` is the most that the
 // band's radius changes, for each step along the wall.
-pub type Contour { under: Strip, landings: List<Landing>, flare: F64 }
+pub type Contour { under: Strip, points: List<Landing>, flare: F64 }
 
 pub fn Contour.new(face: Face, slant: Slant, under: Strip) -> Contour {
   flank = vec2(slant.sin(), slant.cos()).scale(F64(slant.length) / 2.0)
   end = vec2(slant.cos(), -slant.sin()).scale(F64(slant.thickness) / 2.0)
   corners = [flank + end, flank - end, -flank - end, end - flank]
-  var landings: List<Landing> = [land(face, under, corners[3])]
+  var points: List<Landing> = [land(face, under, corners[3])]
   for corner in corners {
-    from = landings[landings.size - 1]
+    from = points[points.size - 1]
 
     // A bend one way and then the other may not show at the middle of a whole side.
     for share in [0.4, 1.0] {
-      extend(edit landings, face, under, land(face, under, from.spot.mix(corner, share)))
+      extend(edit points, face, under, land(face, under, from.spot.mix(corner, share)))
     }
   }
 
@@ -48,18 +42,18 @@ pub fn Contour.new(face: Face, slant: Slant, under: Strip) -> Contour {
   }
 
   flare = min(F64(steepest) / F64(station_spacing), 1.0)
-  Contour { under, landings, flare }
+  Contour { under, points, flare }
 }
 
 // Carries the contour on to `to`, in as many pieces as it takes.
-fn extend(edit landings: List<Landing>, face: Face, under: Strip, to: Landing) {
-  from = landings[landings.size - 1]
+fn extend(edit points: List<Landing>, face: Face, under: Strip, to: Landing) {
+  from = points[points.size - 1]
   middle = land(face, under, from.spot.mix(to.spot, 0.5))
   if is_in_line(from, middle, to) or (to.spot - from.spot).length() <= stray {
-    landings.push(to)
+    points.push(to)
   } else {
-    extend(edit landings, face, under, middle)
-    extend(edit landings, face, under, to)
+    extend(edit points, face, under, middle)
+    extend(edit points, face, under, to)
   }
 }
 
@@ -72,57 +66,12 @@ fn is_in_line(from: Landing, middle: Landing, to: Landing) -> Bool {
   start.mix(stop, share).length() + max(hollow, 0.0) <= stray
 }
 
-// Returns the smallest circle that passes under the sides of a stamp that doesn't slant. On a
-// leaning wall, that's wider than the band's narrow edge.
-pub fn narrowest_at_sides(face: Face, under: Strip) -> Radius {
-  corner = vec2(F64(face.width), F64(face.height)).scale(0.5)
-  (lower, upper) = (land(face, under, vec2(corner.x, -corner.y)), land(face, under, corner))
-  var radius = min(lower.radius, upper.radius)
-  for i, station in under.stations {
-    if lower.distance < F64(i * station_spacing) < upper.distance {
-      radius = min(radius, F64(station.radius))
-    }
-  }
-
-  radius.round().to_int(1, lengths.longest / 2) else panic("it's between the band's circles")
-}
-
-fn land(face: Face, under: Strip, spot: Spot) -> Landing {
-  (stations, up) = (under.stations, face.up())
-  index = 1 + stations[1..stations.size - 1].partition_point(
-    each => height_on(face, up, each, spot) < spot.y
-  )
-  (below, above) = (stations[index - 1], stations[index])
-  (low, high) = (height_on(face, up, below, spot), height_on(face, up, above, spot))
-  share = if spot.y <= low {
-    0.0
-  } else if spot.y >= high {
-    1.0
-  } else {
-    (spot.y - low) / (high - low)
-  }
-
-  radius = below.point().mix(above.point(), share).x
-  Landing {
-    spot,
-    distance: F64((index - 1) * station_spacing) + share * (above.point() - below.point()).length(),
-    angle: (spot.x / radius).asin(),
-    radius,
-  }
-}
-
-// Returns how far up the face a station's circle passes, in line with a spot.
-inline fn height_on(face: Face, up: walls.Point, station: Station, spot: Spot) -> F64 {
-  circle = station.point()
-  (vec2((circle.x * circle.x - spot.x * spot.x).sqrt(), circle.y) - face.center.point()).dot(up)
-}
-
 // Returns the clay that's sure to be left between neighbors, in a ring of `count`. That's 0 if they
 // overlap.
 pub fn Contour.clay_between(self, count: Int) -> Size {
   var least = F64.infinity()
-  for mine in 1..@landings.size {
-    for theirs in 1..@landings.size { least = @way_between(mine, theirs, count, least) }
+  for mine in 1..@points.size {
+    for theirs in 1..@points.size { least = @way_between(mine, theirs, count, least) }
   }
 
   max((least.floor().to_int() else panic("a contour has pieces")) - doubt, 0)
@@ -135,8 +84,8 @@ pub fn Contour.capacity(self, gap: Length, most: Size) -> Size {
   if gap == 0 { return most }
   needed = F64(gap + doubt)
   var count = most
-  for mine in 1..@landings.size {
-    for theirs in 1..@landings.size {
+  for mine in 1..@points.size {
+    for theirs in 1..@points.size {
       if count == 0 or @way_between(mine, theirs, count, needed) == needed { continue }
       var fitting = 0
       while count > fitting + 1 {
@@ -156,10 +105,10 @@ pub fn Contour.capacity(self, gap: Length, most: Size) -> Size {
 }
 
 // Returns the shortest way from a piece of the contour to a piece of its neighbor's, or `limit` if
-// that's less. Each piece is named by the landing that it ends at.
+// that's less. Each piece is named by the point that it ends at.
 inline fn Contour.way_between(self, mine: Size, theirs: Size, count: Int, limit: F64) -> F64 {
-  (a, b) = (@landings[mine - 1], @landings[mine])
-  (c, d) = (@landings[theirs - 1], @landings[theirs])
+  (a, b) = (@points[mine - 1], @points[mine])
+  (c, d) = (@points[theirs - 1], @points[theirs])
   if min(a.distance, b.distance) - max(c.distance, d.distance) >= limit { return limit }
   if min(c.distance, d.distance) - max(a.distance, b.distance) >= limit { return limit }
 

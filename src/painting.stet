@@ -177,7 +177,7 @@ fn mouth(lip: Station, view: View) -> Html {
 data Placement { center: Vector, across: Vector, up: Vector }
 
 fn placements(plan: Plan, ring: Ring) -> List<Placement> {
-  face = plan.face_of(ring)
+  face = ring.band.face(plan.pot)
   up = face.up()
   outward = vec2(up.y, -up.x)
 

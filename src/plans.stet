@@ -1,11 +1,12 @@
 // A plan is the rings that go on a pot. This module has the rules that every plan has to meet,
 // however it was found, and the picture, the wheel and the report only take a Plan.
+import ./circles
 import ./clearance
 import ./cuts
 import ./faces { Face }
 import ./footprints { Footprint }
+import ./gaps { Neighbors }
 import ./layouts { Layout, OwnRing }
-import ./contours
 import ./pots { Pot, Stamp }
 import ./rhythm { Division }
 import ./walls { Station }
@@ -83,11 +84,6 @@ pub fn Plan.of(take pot: Pot, take rings: List<Ring>) -> Plan? {
 
 pub fn Plan.stamp_of(self, ring: Ring) -> Stamp { @pot.stamps[ring.band.stamp] }
 
-pub fn Plan.face_of(self, ring: Ring) -> Face {
-  faces.held_against(@pot.wall, @stamp_of(ring), ring.band.center)
-    else panic("no stamp lies on a fold")
-}
-
 // Returns the line that a ring's impressions are centered on.
 pub fn Plan.center_of(self, ring: Ring) -> Station { @pot.wall.at(ring.band.center) }
 
@@ -128,10 +124,8 @@ fn clay_in(pot: Pot, ring: Ring) -> Int {
   claim if face_on(pot, ring.band) is not none and result >= pot.spacing.gap { has_room(pot, ring) }
 
   band = ring.band
-  face = faces.held_against(pot.wall, pot.stamps[band.stamp], band.center)
-    else panic("no stamp lies on a fold")
   under = pot.wall.strip(band.low, band.high)
-  zones.clay_between(ring.division.count, face, under, pot.spacing.gap)
+  Neighbors { face: band.face(pot), under, gap: pot.spacing.gap }.clay_between(ring.division.count)
 }
 
 spec fn is_as_asked(ring: Ring, own: OwnRing) -> Bool {
@@ -184,7 +178,7 @@ spec fn neighbors_are_apart(pot: Pot, ring: Ring, clay: Int) -> Bool {
   band = ring.band
   face = face_on(pot, band) else return false
   under = pot.wall.strip(band.low, band.high)
-  zones.keeps_apart(clay, ring.division.count, face, under, pot.spacing.gap)
+  Neighbors { face, under, gap: pot.spacing.gap }.are_apart(clay, ring.division.count)
 }
 
 // The band is as tall as its stamp. Unless that slants, there's room for all the impressions at
@@ -198,8 +192,8 @@ spec fn has_room(pot: Pot, ring: Ring) -> Bool {
   under = pot.wall.strip(band.low, band.high)
   (count, length) = (ring.division.count, face.width + pot.spacing.gap)
   face.slant is not none
-    or (every station in under.stations { zones.has_length_for(count, length, station.radius) })
-    or zones.has_length_for(count, length, contours.narrowest_at_sides(face, under))
+    or (every station in under.stations { circles.has_length_for(count, length, station.radius) })
+    or circles.has_length_for(count, length, gaps.narrowest_at_sides(face, under))
 }
 
 fn is_sound(pot: Pot, ring: Ring) -> Bool {

@@ -1,4 +1,5 @@
 import math { pi }
+import ./circles
 import ./imprints
 import ./pots { Turn }
 import ./samples { Sketch, bicone, mug }
@@ -78,25 +79,6 @@ test "a stamp has no zone where the symmetry's count doesn't fit, or the pot is 
   expect zones_in("{mug}stamp a square 10x91") == []
   expect zones_in("{mug}margin 2000\nstamp a square 10x10") == []
 }
-
-test "capacity leaves room for the arc under each stamp, and wastes little" (
-  width: Breadth,
-  gap: Length,
-  radius: Radius,
-) {
-  count = F64(capacity(width, gap, radius))
-  if width > 2 * radius {
-    expect count == 0.0
-    return
-  }
-
-  arc = 2.0 * F64(radius) * (F64(width) / F64(2 * radius)).asin()
-  around = 2.0 * pi * F64(radius)
-  expect count * (arc + F64(gap)) <= around
-  expect (count + 1.0) * (arc + 1.0 + F64(gap)) > around * 0.99999 - 1.0
-}
-
-expect capacity(1000, 0, 770) == 4
 
 test "a wall that folds back on itself isn't flat, however thin the fold" {
   flange = "point 0 80\npoint 0.001 140 corner\npoint 0.002 80\n"
@@ -218,9 +200,8 @@ test "so it does beside a shoulder" (shoulder: samples.Shoulder, turns: [Turn; 2
 // Returns the planner's first touch, and the least and the most that the model's may be.
 fn first_touches(pot: Pot, band: Band) -> (clearance.Span, F64, F64) {
   stamp = pot.stamps[band.stamp]
-  face = faces.held_against(pot.wall, stamp, band.center) else panic("it has a band")
   (
-    clearance.first_touch(face, pot.wall.between(band.low, band.high)),
+    clearance.first_touch(band.face(pot), pot.wall.between(band.low, band.high)),
     F64(stamp.depth) - imprints.full_depth(pot.wall, stamp, band.center, allowance: -2.0),
     F64(stamp.depth) - imprints.full_depth(pot.wall, stamp, band.center),
   )
@@ -289,7 +270,7 @@ fn expect_neighbors_apart(pot: Pot) {
 
     // One more would be short of the gap on the surface, or meet its neighbors below it.
     radius = pot.wall.strip(band.low, band.high).narrowest
-    if band.capacity >= capacity(stamp.width, pot.spacing.gap, radius) { continue }
+    if band.capacity >= circles.capacity(stamp.width, pot.spacing.gap, radius) { continue }
     deeper = imprints.full_depth(pot.wall, stamp, band.center, allowance: -4.0) + 2.0
     expect imprints.corner_angle(pot.wall, stamp, band.center, deeper) > pi / F64(band.capacity + 1)
   }
