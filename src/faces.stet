@@ -27,12 +27,6 @@ pub data Face {
   rise: Offset,
 } where (run != 0 or rise != 0) and (slant?.thickness else width) <= width
 
-// The two ends of a face.
-pub table End | sign: Int {
-  lower       | -1
-  upper       | 1
-}
-
 // Holds a stamp parallel to the line between the stations at its two ends. Returns none if the wall
 // folds back so that they meet.
 pub fn held_against(wall: Wall, stamp: Stamp, center: Int) -> Face? {
@@ -76,46 +70,6 @@ pub fn Face.swept(self, from: F64, to: F64) -> [walls.Point; 4] {
   end = @up().scale(F64(@height) / 2.0)
   (start, stop) = (@outward().scale(from), @outward().scale(to))
   [start + end, start - end, stop - end, stop + end]
-}
-
-// Returns the distance from the foot at which the wall comes out from under one end of the face,
-// corners and all. Returns none if it never does, or gets narrower than the face first.
-//
-// That can be well past the stamp's own height. On a leaning wall the ring curves away from the
-// stamp's straight edge, and the wall that a corner then lands on may turn away from it.
-pub fn Face.edge(self, wall: Wall, center: Size, end: End) -> Size? {
-  claim if result is some(edge) {
-    edge <= wall.length
-      and 2 * end.sign * (edge - center) >= @height
-      and @is_clear_of(wall.exactly_at(edge), end.sign)
-  }
-
-  var distance = center + end.sign * @height.ceil_div(2)
-  while 0 <= distance <= wall.length {
-    station = wall.exactly_at(distance)
-    if @width > 2 * station.radius { return none }
-    overlap = @reach_past(station, end)
-    if overlap <= 0 { return distance }
-    distance += end.sign * min(overlap, walls.station_spacing)
-  }
-
-  none
-}
-
-// Returns how far one end of the face reaches past a station's circle, where it reaches furthest.
-fn Face.reach_past(self, station: Station, end: End) -> Int {
-  require @width <= 2 * station.radius
-
-  claim if result <= 0 { @is_clear_of(station, end.sign) }
-
-  (sag, scale) = (sagitta(@width, station.radius), @scale_rounded_up())
-  nearest = end.sign * @along(station) - max(end.sign * @run, 0) * sag
-  overlap = @height.ceil_div(2) - nearest.floor_div(scale)
-  prove if overlap <= 0 { @is_clear_of(station, end.sign) } by {
-    circle_is_clear(self, station, end.sign, sag, scale)
-  }
-
-  overlap
 }
 
 // Whether a stamp of this depth reaches all of the wall that's under it. The wall curves away from
@@ -174,11 +128,11 @@ fn Face.elevations(self, under: Strip, is_close: Bool) -> (Int, Int) {
 
       // A closer look is slow, so it's only taken where it could matter.
       if @elevation(station) - falls.least * @rise > highest {
-        falls.least = @last_fall(slant, station, falls, :lower) else continue
+        falls.least = @extreme_fall(slant, station, falls, :least) else continue
       }
 
       if @elevation(station) - falls.most * @rise < lowest {
-        falls.most = @last_fall(slant, station, falls, :upper) else continue
+        falls.most = @extreme_fall(slant, station, falls, :most) else continue
       }
     }
 
@@ -192,28 +146,39 @@ fn Face.elevations(self, under: Strip, is_close: Bool) -> (Int, Int) {
   (lowest, highest)
 }
 
+table Extreme | sign: Int {
+  least       | -1
+  most        | 1
+}
+
 // Returns the least or the most that a circle falls under a slanting stamp, of these `falls`, or
 // none if it's not under it. On a leaning wall, how far it falls decides where it is on the face,
 // so they're halved until that hardly matters.
-fn Face.last_fall(self, slant: Slant, station: Station, falls: Falls, end: End) -> Length? {
+fn Face.extreme_fall(
+  self,
+  slant: Slant,
+  station: Station,
+  falls: Falls,
+  extreme: Extreme,
+) -> Length? {
   proved require @slant == slant
 
-  claim if result is some(last) { falls.has(last) }
+  claim if result is some(fall) { falls.has(fall) }
   claim every x: Int {
     if @may_cover(station, x) and falls.has(station.radius - x) {
-      result is some(last) and end.sign * (station.radius - x) <= end.sign * last
+      result is some(fall) and extreme.sign * (station.radius - x) <= extreme.sign * fall
     }
   }
 
   Falls { least, most } = try @narrowed(slant, station, falls)
   if (falls.most - falls.least) * @run.abs() <= close_enough * max(@run.abs(), @rise.abs()) {
-    return if end is :lower { least } else { most }
+    return if extreme is :least { least } else { most }
   }
 
   middle = (least + most) / 2
   (lower, upper) = (Falls { least, most: middle }, Falls { least: middle + 1, most })
-  (outer, inner) = if end is :lower { (lower, upper) } else { (upper, lower) }
-  @last_fall(slant, station, outer, end) else @last_fall(slant, station, inner, end)
+  (outer, inner) = if extreme is :least { (lower, upper) } else { (upper, lower) }
+  @extreme_fall(slant, station, outer, extreme) else @extreme_fall(slant, station, inner, extreme)
 }
 
 // Returns those of the `falls` at which the circle may be under the stamp.
@@ -274,14 +239,14 @@ fn Face.elevation(self, station: Station) -> Int {
 }
 
 // Returns how far up the face a station is from its center, times the face's scale.
-fn Face.along(self, station: Station) -> Int {
+pub fn Face.along(self, station: Station) -> Int {
   (station.radius - @center.radius) * @run + (station.height - @center.height) * @rise
 }
 
 // The scale is the length of `run` and `rise` together.
 fn Face.scale_rounded_down(self) -> Size { (@run * @run + @rise * @rise).isqrt() }
 
-fn Face.scale_rounded_up(self) -> Size { (@run * @run + @rise * @rise - 1).isqrt() + 1 }
+pub fn Face.scale_rounded_up(self) -> Size { (@run * @run + @rise * @rise - 1).isqrt() + 1 }
 
 // Returns how far a circle falls back from its tangent, at the sides of a stamp. It's rounded up.
 pub fn sagitta(width: Size, radius: Radius) -> Size {
@@ -341,25 +306,9 @@ spec fn Face.stays_between(self, station: Station, lowest: Int, highest: Int) ->
   }
 }
 
-// Whether a distance, which is given times the face's scale, is at least half of its height.
-pub spec fn Face.is_past_an_end(self, scaled: Int) -> Bool {
-  scaled >= 0 and 4 * scaled * scaled >= @height * @height * (@run * @run + @rise * @rise)
-}
-
 // Whether a distance either way, which is given times the face's scale, is at most `depth`.
 pub spec fn Face.is_within(self, scaled: Int, depth: Int) -> Bool {
   scaled * scaled <= depth * depth * (@run * @run + @rise * @rise)
-}
-
-// From one side of the face to the other, the circle passes above it (1) or below it (-1).
-pub spec fn Face.is_clear_of(self, station: Station, direction: Int) -> Bool {
-  @width <= 2 * station.radius and every x: Int {
-    if @spans(station, x) {
-      @is_past_an_end(
-        direction * ((x - @center.radius) * @run + (station.height - @center.height) * @rise)
-      )
-    }
-  }
 }
 
 // Of the points of these circles that the stamp may cover, none is more than `depth` further from

@@ -3,6 +3,7 @@
 import ./circles
 import ./clearance
 import ./cuts
+import ./edges
 import ./faces { Face }
 import ./footprints { Footprint }
 import ./gaps { Neighbors }
@@ -154,8 +155,8 @@ spec fn face_on(pot: Pot, band: Band) -> Face? {
 spec fn holds_its_stamp(pot: Pot, band: Band) -> Bool {
   opaque
   face_on(pot, band) is some(face)
-    and face.is_clear_of(pot.wall.exactly_at(band.low), -1)
-    and face.is_clear_of(pot.wall.exactly_at(band.high), 1)
+    and edges.is_clear_of(face, pot.wall.exactly_at(band.low), -1)
+    and edges.is_clear_of(face, pot.wall.exactly_at(band.high), 1)
 }
 
 spec fn is_flat_enough(pot: Pot, band: Band) -> Bool {

@@ -1,6 +1,7 @@
 // Finds the bands where each stamp can go, and the zones that they make up.
 import ./clearance
 import ./cuts { Cut }
+import ./edges
 import ./faces { Face }
 import ./footprints
 import ./gaps { Neighbors }
@@ -43,8 +44,8 @@ pub fn band_at(pot: Pot, stamp_index: Size, center: Size) -> Band? {
   if not is_inside_margins(pot, center - half_height, center + half_height) { return none }
 
   face = try faces.held_against(pot.wall, stamp, center)
-  low = try face.edge(pot.wall, center, :lower)
-  high = try face.edge(pot.wall, center, :upper)
+  low = try edges.find(face, pot.wall, center, :lower)
+  high = try edges.find(face, pot.wall, center, :upper)
   if not is_inside_margins(pot, low, high) { return none }
 
   under = pot.wall.strip(low, high)

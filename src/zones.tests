@@ -310,8 +310,8 @@ fn expect_flatness_judged_under_stamps(pot: Pot) {
     half = footprints.of(stamp).height.ceil_div(2)
     for center in half..=pot.wall.length - half by 3 * millimeter {
       face = faces.held_against(pot.wall, stamp, center) else continue
-      low = face.edge(pot.wall, center, :lower) else continue
-      high = face.edge(pot.wall, center, :upper) else continue
+      low = edges.find(face, pot.wall, center, :lower) else continue
+      high = edges.find(face, pot.wall, center, :upper) else continue
       under = pot.wall.strip(low, high)
       if under.narrowest < face.width or not face.lies_flat_on(under, lengths.longest) { continue }
 

@@ -1,14 +1,6 @@
 // Why the tests in whole numbers, with their rounded square roots, give the exact geometry.
 part of faces
 
-// A wider circle is flatter, so the sagitta of the narrowest one covers them all.
-proof fn falls_back_at_most(width: Int, station: Station, x: Int, radius: Int, sag: Int) {
-  require 0 <= x <= station.radius, 4 * (station.radius * station.radius - x * x) <= width * width
-  require radius <= station.radius, is_sagitta(sag, width, radius)
-
-  claim station.radius - x <= sag
-}
-
 proof fn falls_within_width(face: Face, station: Station, radius: Int, sag: Length) {
   require radius <= station.radius, is_sagitta(sag, face.width, radius)
 
@@ -49,42 +41,6 @@ proof fn circle_stays_between(
   require lowest <= min(near, far), max(near, far) <= highest
 
   claim face.stays_between(station, lowest, highest)
-}
-
-proof fn circle_is_clear(face: Face, station: Station, sign: Int, sag: Int, scale: Int) {
-  require sign == 1 or sign == -1, is_sagitta(sag, face.width, station.radius)
-  require scale >= 0, scale * scale >= face.run * face.run + face.rise * face.rise
-  require 2 * (sign * face.along(station) - max(sign * face.run, 0) * sag) >= face.height * scale
-
-  claim face.is_clear_of(station, sign)
-
-  prove every x: Int {
-    if face.spans(station, x) {
-      face.is_past_an_end(
-        sign * (
-          (x - face.center.radius) * face.run + (station.height - face.center.height) * face.rise
-        )
-      )
-    }
-  } by {
-    if face.spans(station, x) {
-      falls_back_at_most(face.width, station, x, station.radius, sag)
-      past_an_end(
-        face,
-        sign * (
-          (x - face.center.radius) * face.run + (station.height - face.center.height) * face.rise
-        ),
-        scale,
-      )
-    }
-  }
-}
-
-proof fn past_an_end(face: Face, scaled: Int, scale: Int) {
-  require scale >= 0, scale * scale >= face.run * face.run + face.rise * face.rise
-  require 2 * scaled >= face.height * scale
-
-  claim face.is_past_an_end(scaled)
 }
 
 proof fn within_depth(face: Face, scaled: Int, depth: Int, scale: Int) {
