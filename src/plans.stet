@@ -5,6 +5,7 @@ import ./clearance
 import ./cuts
 import ./edges
 import ./faces { Face }
+import ./flatness
 import ./footprints { Footprint }
 import ./gaps { Neighbors }
 import ./layouts { Layout, OwnRing }
@@ -162,7 +163,11 @@ spec fn holds_its_stamp(pot: Pot, band: Band) -> Bool {
 spec fn is_flat_enough(pot: Pot, band: Band) -> Bool {
   opaque
   face_on(pot, band) is some(face)
-    and face.reaches_all_of(pot.wall.between(band.low, band.high), pot.stamps[band.stamp].depth)
+    and flatness.reaches_all_of(
+      face,
+      pot.wall.between(band.low, band.high),
+      pot.stamps[band.stamp].depth,
+    )
 }
 
 // The band's cut is the one that its own stamp makes there.

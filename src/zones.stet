@@ -3,6 +3,7 @@ import ./clearance
 import ./cuts { Cut }
 import ./edges
 import ./faces { Face }
+import ./flatness
 import ./footprints
 import ./gaps { Neighbors }
 import ./lengths { Length, millimeter }
@@ -49,7 +50,7 @@ pub fn band_at(pot: Pot, stamp_index: Size, center: Size) -> Band? {
   if not is_inside_margins(pot, low, high) { return none }
 
   under = pot.wall.strip(low, high)
-  if not face.lies_flat_on(under, stamp.depth) { return none }
+  if not flatness.lies_flat(face, under, stamp.depth) { return none }
 
   touch = clearance.first_touch(face, under.stations)
   if not clearance.is_unobstructed(face, touch, stamp.depth, pot.wall, low, high) { return none }

@@ -313,13 +313,15 @@ fn expect_flatness_judged_under_stamps(pot: Pot) {
       low = edges.find(face, pot.wall, center, :lower) else continue
       high = edges.find(face, pot.wall, center, :upper) else continue
       under = pot.wall.strip(low, high)
-      if under.narrowest < face.width or not face.lies_flat_on(under, lengths.longest) { continue }
+      if under.narrowest < face.width or not flatness.lies_flat(face, under, lengths.longest) {
+        continue
+      }
 
       least = imprints.relief(pot.wall, stamp, center, allowance: 0.0) else continue
       most = imprints.relief(pot.wall, stamp, center, allowance: 200.0) else continue
-      expect face.lies_flat_on(under, (most + 50.0).to_int() else panic("it's finite"))
+      expect flatness.lies_flat(face, under, (most + 50.0).to_int() else panic("it's finite"))
       if Size.of((least - 3.0).floor().to_int() else panic("it's finite")) is some(shallow) {
-        expect not face.lies_flat_on(under, shallow)
+        expect not flatness.lies_flat(face, under, shallow)
       }
     }
   }
