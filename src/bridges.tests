@@ -12,7 +12,7 @@ fn bridged(text: Str) -> List<Int>? {
   own = pins.of(pot, bands)
   course = Course(bands.filter(band => pot.layout.allows(band)), own, pot.spacing.gap)
   rings = try find(course.bands, own, pot.spacing)
-  expect Plan.of(pot, rings) is not none
+  expect Plan.of(pot, bands, rings) is not none
   _ = search.best_plan(pot)
   rings.map(ring => Int(ring.division.count))
 }

@@ -150,7 +150,7 @@ fn expect_bridges_found(pot: Pot, bands: [Band]) {
   if own.is_empty() { return }
   course = courses.Course(bands.filter(band => may_add(pot, band)), own, pot.spacing.gap)
   rings = bridges.find(course.bands, own, pot.spacing) else panic("some plan keeps the layout")
-  expect Plan.of(pot, rings) is not none
+  expect Plan.of(pot, bands, rings) is not none
 }
 
 // Returns whether the design was accepted.

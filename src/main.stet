@@ -11,7 +11,6 @@ import ./pots { Symmetry }
 import ./report
 import ./search
 import ./wheel
-import ./zones { Band }
 
 // Plans rings of stamps around a pot.
 data Options {
@@ -29,22 +28,20 @@ type Failure = bad_pot(Text) | read_failed(Text) | write_failed(Text)
 
 fn run(options: Options) {
   text = io.read_text(options.pot.path()) catch e { fail Failure.read_failed("{e}") }
-  (plan, bands) = plan_for(text, options.symmetry) catch e {
+  plan = plan_for(text, options.symmetry) catch e {
     fail Failure.bad_pot("{options.pot.text()}: {e.describe()}")
   }
 
   save_drawings(plan, options) catch io.Error(e) { fail Failure.write_failed("{e}") }
-  io.with_stdout(add => add(report.text(plan, bands))) catch e {
+  io.with_stdout(add => add(report.text(plan))) catch e {
     fail Failure.write_failed("the output is incomplete: {e.text()}")
   }
 }
 
-// Returns all of the pot's bands too, since they're slow to find and the report lists them.
-fn plan_for(text: Str, symmetry: Symmetry?) -> (Plan, List<Band>) {
+fn plan_for(text: Str, symmetry: Symmetry?) -> Plan {
   var pot = pot_file.parse(text)
   if symmetry is some(chosen) { pot.spacing.symmetry = chosen }
-  bands = zones.all_bands(pot)
-  (search.best_plan(pot, bands), bands)
+  search.best_plan(pot)
 }
 
 fn save_drawings(plan: Plan, options: Options) {

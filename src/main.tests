@@ -473,7 +473,7 @@ test "both saved drawings are of the plan that's printed" with scenarios {
   plan = search.best_plan(pot)
   with_tool(() => {
     expect run_command("cup out").exit_code == 0
-    expect run_command("cup out -s 5").stdout == report.text(plan, zones.all_bands(pot))
+    expect run_command("cup out -s 5").stdout == report.text(plan)
     expect read_file("out/pot.svg") == picture.draw(plan)
     expect read_file("out/wheel.svg") == wheel.draw(plan)
   })

@@ -8,7 +8,7 @@ import ./faces { Face }
 import ./flatness
 import ./footprints { Footprint }
 import ./gaps { Neighbors }
-import ./layouts { Layout, OwnRing }
+import ./layouts { OwnRing }
 import ./pots { Pot, Stamp }
 import ./rhythm { Division }
 import ./walls { Station }
@@ -16,8 +16,11 @@ import ./zones { Band }
 
 pub data Ring { band: Band, division: Division }
 
-// The rings are in order from the foot.
-pub type Plan { pub readonly pot: Pot, pub readonly rings: List<Ring> }
+pub type Plan {
+  pub readonly pot: Pot,
+  pub readonly bands: List<Band>,  // all that the pot has, whatever its layout says
+  pub readonly rings: List<Ring>,  // in order from the foot
+}
   claim every ring in @rings { ring.division.count % @pot.spacing.symmetry == 0 }
   claim every ring in @rings { is_inside_margins(@pot, ring.band) }
   claim every ring in @rings { holds_its_stamp(@pot, ring.band) }
@@ -51,8 +54,9 @@ pub type Plan { pub readonly pot: Pot, pub readonly rings: List<Ring> }
     any ring in @rings { is_as_asked(ring, own) }
   }
 
-// Returns none if the rings break a rule.
-pub fn Plan.of(take pot: Pot, take rings: List<Ring>) -> Plan? {
+// Returns none if the rings break a rule. The `bands` are only kept because they're slow to find
+// again, and the check doesn't rely on them.
+pub fn Plan.of(take pot: Pot, take bands: List<Band>, take rings: List<Ring>) -> Plan? {
   claim if result is some(plan) { identical(plan.pot, pot) and plan.rings == rings }
 
   // Nothing is refused without a reason.
@@ -81,7 +85,7 @@ pub fn Plan.of(take pot: Pot, take rings: List<Ring>) -> Plan? {
     if runs_into(rings[..i], ring) { return none }
   }
 
-  Plan { pot, rings }
+  Plan { pot, bands, rings }
 }
 
 pub fn Plan.stamp_of(self, ring: Ring) -> Stamp { @pot.stamps[ring.band.stamp] }
@@ -89,10 +93,8 @@ pub fn Plan.stamp_of(self, ring: Ring) -> Stamp { @pot.stamps[ring.band.stamp] }
 // Returns the line that a ring's impressions are centered on.
 pub fn Plan.center_of(self, ring: Ring) -> Station { @pot.wall.at(ring.band.center) }
 
-// Whether there are no rings, though some stamp fits.
-pub fn Plan.is_plain_by_layout(self) -> Bool {
-  @rings.is_empty() and @pot.layout != Layout {} and not zones.all_bands(@pot).is_empty()
-}
+// Whether there are no rings, though some stamp fits. Only a layout can cause that.
+pub fn Plan.is_plain_by_layout(self) -> Bool { @rings.is_empty() and not @bands.is_empty() }
 
 // Returns the largest count that every ring's is a multiple of, or none if there are no rings.
 pub fn Plan.beat(self) -> Int? {

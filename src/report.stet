@@ -3,7 +3,7 @@ import printf
 import unicode
 import ./lengths { rounded, rounded_outward }
 import ./plans { Plan }
-import ./zones { Band }
+import ./zones
 
 pub fn summary(plan: Plan) -> Text {
   if plan.is_plain_by_layout() { return "your layout leaves this pot plain" }
@@ -13,12 +13,11 @@ pub fn summary(plan: Plan) -> Text {
   "{rings}, {total}, symmetry {plan.pot.spacing.symmetry}, every count a multiple of {beat}"
 }
 
-// `bands` are all that the pot has.
-pub fn text(plan: Plan, bands: [Band]) -> Text {
+pub fn text(plan: Plan) -> Text {
   var lines: List<Text> = ["{shown(plan.pot.name)}: {summary(plan)}", ""]
   if not plan.rings.is_empty() { lines.push(ring_table(plan)) }
   lines.push("Where each stamp fits, in mm along the wall from the foot:")
-  lines.append(zone_lines(plan, bands))
+  lines.append(zone_lines(plan))
   lines.join("\n") + "\n"
 }
 
@@ -49,10 +48,10 @@ fn ring_table(plan: Plan) -> Text {
   unicode.format_table(rows, [:right, :left, :right, :left, :right, :right, :right, :right])
 }
 
-fn zone_lines(plan: Plan, bands: [Band]) -> List<Text> {
+fn zone_lines(plan: Plan) -> List<Text> {
   var lines = List<Text>()
   for index, stamp in plan.pot.stamps {
-    listed = zones.zones_of(bands, index).map(zone => rounded_outward(zone.low, zone.high))
+    listed = zones.zones_of(plan.bands, index).map(zone => rounded_outward(zone.low, zone.high))
     places = if listed.is_empty() {
       "nowhere, since the wall is too curved, narrow or short"
     } else if plan.rings.any(ring => ring.band.stamp == index) {

@@ -6,12 +6,10 @@ import ./search
 import ./walls { Measurement, Wall }
 import ./layouts
 
-fn text_of(plan: Plan) -> Text { text(plan, zones.all_bands(plan.pot)) }
-
 // Returns the cells of the printed table, from the foot up.
 fn printed_rings(plan: Plan) -> List<List<Text>> {
   var rows = List<List<Text>>()
-  for line in text_of(plan).lines() {
+  for line in text(plan).lines() {
     cells: List<Text> = line.words().map(word => "{word}")
     if cells.first()?.to_int() is not none { rows.push(cells) }
   }
@@ -67,7 +65,7 @@ test "the table ends with each ring's turn, unless all are upright" (
   plan = search.best_plan(samples.turned(sketch.pot(), turns))
   expected = plan.rings.map(ring => "{turns[ring.band.stamp]}")
   has_column = expected.any(cell => cell != "0")
-  expect text_of(plan).contains("least gap  turn\n") == has_column
+  expect text(plan).contains("least gap  turn\n") == has_column
   for index, row in printed_rings(plan) {
     expect row[7..].join(" ") == if has_column { expected[index] } else { "" }
   }
@@ -104,7 +102,7 @@ test "on a cone, the least gap is measured at the band's narrow edge" {
 test "a stamp that fits but isn't chosen is marked, wherever it is in the file" {
   (tall, short) = ("stamp tall square 10x10\n", "stamp short square 10x9\n")
   stamps = each("{tall}{short}", "{short}{tall}")
-  lines = text_of(search.best_plan(samples.pot("point 0 80\npoint 20 80\n{stamps}"))).lines()
+  lines = text(search.best_plan(samples.pot("point 0 80\npoint 20 80\n{stamps}"))).lines()
   expect lines.has("  tall: 5.0 to 15.0") and lines.has("  short: 5.5 to 14.5 (not used)")
 }
 
@@ -114,7 +112,7 @@ test "`only` lines that are copied from the zones allow every ring, and little m
 ) {
   pot = samples.turned(sketch.pot(), turns)
   bands = zones.all_bands(pot)
-  for index, line in text_of(search.best_plan(pot)).lines().last_items(pot.stamps.size) {
+  for index, line in text(search.best_plan(pot)).lines().last_items(pot.stamps.size) {
     ends = line.replace(",", "").words().filter_map(word => lengths.parse_place(word))
     own = bands.filter(band => band.stamp == index)
     only = ends.chunks(2).map(pair => {

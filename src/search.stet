@@ -30,12 +30,11 @@ data Draft { band: Size, division: Division, below: Size?, score: F64 }
 // The best draft so far for each way to divide one band.
 type Offers = Map<Division, Draft>
 
-// Fails if the potter's own rings can't be kept. `found` are all of the pot's bands, if the caller
-// has them already.
-pub fn best_plan(pot: Pot, take found: List<Band>? = none) -> Plan {
+// Fails if the potter's own rings can't be kept.
+pub fn best_plan(pot: Pot) -> Plan {
   claim if succeeds { identical(result.pot, pot) }
 
-  bands = found else zones.all_bands(pot)
+  bands = zones.all_bands(pot)
   own = pins.of(pot, bands)
   course = Course(bands.filter(band => pot.layout.allows(band)), own, pot.spacing.gap)
 
@@ -52,7 +51,7 @@ pub fn best_plan(pot: Pot, take found: List<Band>? = none) -> Plan {
     put_on_spokes(edit rings, own)
   }
 
-  Plan.of(pot, rings) else panic("the search follows the rules")
+  Plan.of(pot, bands, rings) else panic("the search follows the rules")
 }
 
 // Plans a pot with no layout. Looking ahead is slow, so that's left until the beam has needed a
