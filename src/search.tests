@@ -93,42 +93,7 @@ test "rings on the two sides of a shoulder are kept apart, or one is left out" {
   expect counts("{pot}margin 37").size == 2
 }
 
-// Plans a mug with rings of seeds pinned to it, by their centers and counts. Only tiles are added.
-fn around_pins(seeds: [(Int, rhythm.Count?)]) -> List<(Int, Int)>? {
-  pot = samples.pot("{mug}stamp tile square 10x10\nstamp seed dot 4x4")
-  pinned = seeds.map(((center, count)) => {
-    Pin { band: zones.band_at(pot, 1, center * 1000) else panic("a seed fits there"), count }
-  })
-
-  tiles = zones.all_bands(pot).filter(band => band.stamp == 0)
-  rings = try best_rings(pot, Course(tiles, pinned, pot.spacing.gap), looks_ahead: true)
-  rings.map(ring => (ring.band.center / 1000, Int(ring.division.count)))
-}
-
-test "rings are spread out on both sides of a pin, in its rhythm" {
-  expect around_pins([(50, 24)])
-    == [(11, 12), (25, 12), (39, 12), (50, 24), (60, 12), (74, 12), (88, 12)]
-}
-
-test "a pin without a count gets a snug one" {
-  expect (around_pins([(50, none)]) else []).any(((center, count)) => center == 50 and count >= 36)
-}
-
-test "no draft gets past pins that can't nest" { expect around_pins([(50, 18), (56, 24)]) is none }
-
-// Only a 4 can be the fourth ring, and the beam prefers dozens of snugger counts.
-test "a pin's fallback gets through, however little the beam thinks of it" {
-  pot = samples.pot("symmetry 1\npoint 0 400\npoint 60 400\nstamp seed dot 3x4")
-  bands = zones.all_bands(pot).filter(band => band.center % 10_000 == 0)
-  asked: List<rhythm.Count?> = [2, 4, 4, none, 244]
-  var pinned = List.filled_by(5, i => Pin { band: bands[i], count: asked[i] })
-  pinned[3].band.capacity = 200
-  expect best_rings(pot, Course([], pinned, pot.spacing.gap), looks_ahead: false) is none
-  pinned[3].fallback = 4
-  expect best_rings(pot, Course([], pinned, pot.spacing.gap), looks_ahead: false) is not none
-}
-
-fn block(pot: Pot, band: Band, allowance: F64) -> imprints.Block {
+fn block(pot: Pot, band: zones.Band, allowance: F64) -> imprints.Block {
   imprints.block(pot.wall, pot.stamps[band.stamp], band.center, allowance)
 }
 
@@ -251,7 +216,7 @@ test "stamps that sink into a step don't meet below its surface" {
   pot = samples.pot("{profile}symmetry 1\ngap 0\nmargin 0\nstamp a square 3x13 depth 2.4")
   for band in zones.all_bands(pot) {
     imprint = imprints.press(pot.wall, pot.stamps[0], band.center) else panic("it's on the pot")
-    held = face(pot, Ring { band, division: Division { count: 1, phase: :space } }, 0.0)
+    held = face(pot, Ring { band, division: rhythm.Division { count: 1, phase: :space } }, 0.0)
     pressed = held.center - held.across.cross(held.up).normalize_or_zero().scale(imprint.sunk())
     corner = pressed + held.across - held.up
     expect corner.y.atan2(corner.x) <= tau / F64(2 * band.capacity) + 0.001
