@@ -9,43 +9,53 @@ import ./pots { Symmetry }
 import ./rhythm { Division }
 import ./zones { Band }
 
-// All that a stack's bands mean for the rings above. `first` is the position of the next band that
-// leaves the gap. `passed` are the bands that it left empty though they had room, so that a ring
-// further up has to rule each of them out.
-data Stage { first: Size, ahead: List<Obstacle> = [], passed: List<Obstacle> = [] }
+// All that a stack's bands mean for the rings above. Bands are named by their positions.
+data Stage {
+  first: Size,                  // the next band that leaves the gap
+  ahead: List<Obstacle> = [],   // what the stack rules out from there on
+  passed: List<Obstacle> = [],  // bands left empty with room, which a higher ring has to rule out
+  excused: Size = 0,            // the bands below this one count as filled, even if they have room
+}
+
+const foot = Stage { first: 0 }
 
 // The top ring of a stack, with each way to divide it. `below` is the position of the one under it.
 data Layer { band: Size, divisions: List<Division>, stage: Stage, below: Size? }
 
-// `obstacles` has what a ring on each of the course's bands would rule out. Only the bands from
-// `start` on are used, and only those from `duty` on may not be left with room for a ring.
-data Climb {
-  course: read Course,
-  symmetry: Symmetry,
-  obstacles: [Obstacle?],
-  start: Size = 0,
-  duty: Size = 0,
-}
+// `obstacles` has what a ring on each of the course's bands would rule out.
+data Climb { course: read Course, symmetry: Symmetry, obstacles: List<Obstacle?> }
 
 // Returns the bands of such a stack from the foot up, or none if there isn't one.
 pub fn half_full(course: Course, symmetry: Symmetry) -> List<Band>? {
+  climb = Climb(course, symmetry)
+
+  // There are very many ways to share out the two sides of a thin flange. So if the wall above one
+  // is hopeless, that has to be found out before they're all tried.
+  if climb.tops_of_flanges().reversed().any(top => climb.is_hopeless_from(top)) { return none }
+  climb.search(foot)
+}
+
+fn Climb.new(course: Course, symmetry: Symmetry) -> Climb {
   lowest_cuts = obstacles.lowest_cuts(course.bands)
   ruled_out = List.filled_by(course.bands.size, index => {
     obstacles.find(course.bands, lowest_cuts, index, course.first_above(course.bands[index]))
   })
 
-  // There are very many ways to share out the two sides of a thin flange. So if the wall above one
-  // is hopeless, that has to be found out before they're all tried.
-  climb = Climb { course, symmetry, obstacles: ruled_out }
-  for start in climb.tops_of_flanges().reversed() {
-    duty = List.filled_by(start, band => climb.reach_of(band)).max() else start
-    if Climb { ..climb, start, duty }.search() is none { return none }
-  }
+  Climb { course, symmetry, obstacles: ruled_out }
+}
 
-  climb.search()
+// Whether the bands from `start` on can't be filled, whatever is below them.
+//
+// This can't lose an answer, wherever `start` is. Take any answer, and remove its rings below
+// `start`. The rest are still half full, nested and clear of one another. Any room that has opened
+// up was in reach of a removed ring, so it's excused. So the search would find at least that stack.
+fn Climb.is_hopeless_from(self, start: Size) -> Bool {
+  excused = List.filled_by(start, band => @reach_of(band)).max() else start
+  @search(Stage { first: start, excused }) is none
 }
 
 // Returns the position past each stretch in which a ring can rule out one that's not next to it.
+// These only say where a look ahead is likely to save time.
 fn Climb.tops_of_flanges(self) -> List<Size> {
   var tops = List<Size>()
   for obstacle in @obstacles.filter_map(each => each) {
@@ -61,11 +71,12 @@ fn Climb.reach_of(self, band: Size) -> Size {
   if @obstacles[band] is some(obstacle) { obstacle.last + 1 } else { @first_above(band) }
 }
 
-// Goes depth first, by the lowest bands, so a stack that works is mostly found at once.
-fn Climb.search(self) -> List<Band>? {
-  if @is_finished(Stage { first: @start }) { return [] }
+// Returns bands that fill the wall from a stage on, where the first ring may have any count. It
+// goes depth first, by the lowest bands, so a stack that works is mostly found at once.
+fn Climb.search(self, start: Stage) -> List<Band>? {
+  if @is_finished(start) { return [] }
   var layers = List<Layer>(), tried = Map<Stage, Set<Division>>()
-  var waiting = @layers_on(Stage { first: @start }, none, none).reversed()
+  var waiting = @layers_on(start, none, none).reversed()
   while waiting.pop() is some(found) {
     edit known = tried.get_or_insert(found.stage, Set())
     layer = Layer {
@@ -89,11 +100,12 @@ fn Climb.is_free(self, stage: Stage, band: Size) -> Bool {
 }
 
 fn Climb.is_finished(self, stage: Stage) -> Bool {
-  stage.passed.is_empty()
-    and not any band in max(stage.first, @duty)..@course.bands.size { @is_free(stage, band) }
+  stage.passed.is_empty() and not any band in max(stage.first, stage.excused)..@course.bands.size {
+    @is_free(stage, band)
+  }
 }
 
-// Returns each ring that could come next, from the lowest. `divisions` are none at the foot.
+// Returns each ring that could come next, from the lowest. `divisions` are none for the first.
 fn Climb.layers_on(self, stage: Stage, divisions: List<Division>?, below: Size?) -> List<Layer> {
   var free = List<Size>(), end = @course.bands.size
   for obstacle in stage.passed { end = min(end, obstacle.last + 1) }
@@ -101,7 +113,7 @@ fn Climb.layers_on(self, stage: Stage, divisions: List<Division>?, below: Size?)
     if index >= end { break }
     if not @is_free(stage, index) { continue }
     free.push(index)
-    if index >= @duty { end = min(end, @reach_of(index)) }
+    if index >= stage.excused { end = min(end, @reach_of(index)) }
   }
 
   capacity = free.map(index => @course.bands[index].capacity).max() else return []
@@ -125,12 +137,12 @@ fn Climb.layers_on(self, stage: Stage, divisions: List<Division>?, below: Size?)
 
 // Returns none if a ring on `band` would leave room below it that nothing could rule out.
 fn Climb.stage_after(self, stage: Stage, free: [Size], band: Size) -> Stage? {
-  var next = Stage { first: @first_above(band) }
+  var next = Stage { first: @first_above(band), excused: stage.excused }
   next.ahead = stage.ahead.filter(obstacle => obstacle.last >= next.first)
   if @obstacles[band] is some(obstacle) { next.ahead.push(obstacle) }
 
   skipped = free
-    .filter(index => index >= @duty and @first_above(index) <= band)
+    .filter(index => index >= stage.excused and @first_above(index) <= band)
     .filter_map(index => @obstacles[index])
   next.passed = (stage.passed + skipped).filter(each => not each.rules_out(@course.bands, band))
   can_be_ruled_out = next.passed.all(each => {
