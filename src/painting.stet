@@ -12,7 +12,7 @@ import ./views { Vector, View }
 import ./walls { Station, Wall }
 
 const light = vec3(-0.5, 0.55, 0.67)
-const bare_clay = "#e6a97c"
+const unshaded = "#e6a97c"
 const most_discs = 1200
 
 // An impression that's so nearly edge on as to have less of its area than this is only a line.
@@ -25,48 +25,46 @@ fn turned(point: walls.Point, angle: F64) -> Vector {
 
 // The page needs the plan's `definitions` too.
 pub fn draw(plan: Plan, view: View) -> List<Html> {
-  if view.is_from_below() { lip_to_foot(plan, view) } else { foot_to_lip(plan, view) }
-}
-
-fn foot_to_lip(plan: Plan, view: View) -> List<Html> {
   wall = plan.pot.wall
-  var parts: List<Html> = [shadow(wall.foot(), view)], painted = 0
-  for index, ring in plan.rings {
-    parts.append(discs(wall, painted, ring.band.high, view))
-    parts.push(impressions(plan, ring, "ring{index + 1}", view))
-    painted = ring.band.high
+  (far_end, near_end) = far_and_near(view, 0, wall.length)
+  var order = List.filled_by(plan.rings.size, i => i)
+  if view.is_from_below() { order.reverse() }
+
+  var parts = List<Html>(), painted = far_end
+  for index in order {
+    ring = plan.rings[index]
+    (_, near_edge) = far_and_near(view, ring.band.low, ring.band.high)
+    parts.append(discs(wall, painted, near_edge, view))
+    parts.push(impressions(plan, ring, ring_id(index, view), view))
+    painted = near_edge
   }
 
-  parts.append(discs(wall, painted, wall.length, view))
-  parts.push(mouth(wall.lip(), view))
+  parts.append(discs(wall, painted, near_end, view))
+  if view.is_from_below() {
+    parts.push(underside(wall.foot(), view))
+  } else {
+    parts.insert(0, shadow(wall.foot(), view))
+    parts.push(mouth(wall.lip(), view))
+  }
+
   parts
 }
 
-fn lip_to_foot(plan: Plan, view: View) -> List<Html> {
-  wall = plan.pot.wall
-  var parts = List<Html>(), painted = wall.length
-  for index, ring in reverse plan.rings {
-    parts.append(discs(wall, ring.band.low, painted, view).reversed())
-    parts.push(impressions(plan, ring, "below{index + 1}", view))
-    painted = ring.band.low
-  }
+// Puts two distances along the wall in the order that they're painted.
+fn far_and_near(view: View, low: Size, high: Size) -> (Size, Size) {
+  if view.is_from_below() { (high, low) } else { (low, high) }
+}
 
-  parts.append(discs(wall, 0, painted, view).reversed())
-  (center, radii) = view.ellipse_of(wall.foot())
-  parts.push(ellipse(center, radii, bare_clay))
-  parts
+fn ring_id(index: Int, view: View) -> Text {
+  if view.is_from_below() { "below{index + 1}" } else { "ring{index + 1}" }
 }
 
 // Whether a place on the page is painted over, once a ring is there.
 pub fn is_painted_over(place: svg.Point, plan: Plan, ring: Ring, view: View) -> Bool {
   wall = plan.pot.wall
-  (low, high) = if view.is_from_below() {
-    (0, ring.band.low)
-  } else {
-    (ring.band.high, wall.length)
-  }
-
-  view.is_covered(place, wall.between(low, high))
+  (_, near_edge) = far_and_near(view, ring.band.low, ring.band.high)
+  (_, near_end) = far_and_near(view, 0, wall.length)
+  view.is_covered(place, wall.between(min(near_edge, near_end), max(near_edge, near_end)))
 }
 
 // An impression whose middle can be seen. `share` is how much of its true area it has on the page.
@@ -134,11 +132,14 @@ fn pressed(stamp: Int, path: Str) -> Html {
     """
 }
 
-fn discs(wall: Wall, low: Int, high: Int, view: View) -> List<Html> {
+// Paints the wall from one distance to another, which may be up it or down it.
+fn discs(wall: Wall, from: Int, to: Int, view: View) -> List<Html> {
+  (low, high) = (min(from, to), max(from, to))
   thickness = max(wall.length / most_discs, walls.station_spacing)
   var parts = List<Html>()
   for distance in low..high by thickness { parts.push(disc(wall, distance, view)) }
   parts.push(disc(wall, high, view))
+  if from > to { parts.reverse() }
   parts
 }
 
@@ -166,10 +167,15 @@ fn shadow(foot: Station, view: View) -> Html {
   ellipse(center + radii.times(vec2(0.14, 0.1)), radii.times(vec2(1.3, 1.45)), "url(#shadow)")
 }
 
+fn underside(foot: Station, view: View) -> Html {
+  (center, radii) = view.ellipse_of(foot)
+  ellipse(center, radii, unshaded)
+}
+
 fn mouth(lip: Station, view: View) -> Html {
   (center, radii) = view.ellipse_of(lip)
   opening = radii.scale(max(1.0 - 3.5 / radii.x, 0.7))
-  "{ellipse(center, radii, bare_clay)}{ellipse(center, opening, "url(#inside)")}"
+  "{ellipse(center, radii, unshaded)}{ellipse(center, opening, "url(#inside)")}"
 }
 
 // A stamp lying flat on the wall. `across` and `up` are each one millimeter long, at right angles,
@@ -178,8 +184,7 @@ data Placement { center: Vector, across: Vector, up: Vector }
 
 fn placements(plan: Plan, ring: Ring) -> List<Placement> {
   face = ring.band.face(plan.pot)
-  up = face.up()
-  outward = vec2(up.y, -up.x)
+  (up, outward) = (face.up(), face.outward())
 
   // The stamp sinks until its sides meet the wall, or they'd stick out past the pot's outline. It
   // goes straight in, since on a leaning wall any other way would slide it off its ring.
