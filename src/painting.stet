@@ -11,6 +11,8 @@ import ./svg { number }
 import ./views { Vector, View }
 import ./walls { Station, Wall }
 
+pub const paper = "#f5efe4"  // what the pot is painted on
+
 const light = vec3(-0.5, 0.55, 0.67)
 const unshaded = "#e6a97c"
 const most_discs = 1200

@@ -7,6 +7,7 @@ import ./pots { Pot, Turn }
 import ./samples { Sketch }
 import ./search
 import ./shapes
+import ./svg { Point }
 
 const usual_tilt = 0.2
 

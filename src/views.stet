@@ -4,7 +4,7 @@ import math { pi }
 import vectors { Vec3, vec2, vec3 }
 import ./lengths { in_millimeters }
 import ./svg { Point }
-import ./walls { Station }
+import ./walls { Station, Wall }
 
 // In millimeters. x runs to the right, y up the pot's axis, and z toward the first spoke.
 pub type Vector = Vec3<F64>
@@ -30,6 +30,19 @@ pub fn View.project(self, v: Vector) -> Point { vec2(v.x, v.z * @eye.y - v.y * @
 pub fn View.ellipse_of(self, station: Station) -> (Point, Point) {
   radius = in_millimeters(station.radius)
   (@project(vec3(0.0, in_millimeters(station.height), 0.0)), vec2(radius, radius * @eye.y.abs()))
+}
+
+// Returns the top left and the bottom right of the pot on the page.
+pub fn View.bounds(self, wall: Wall) -> (Point, Point) {
+  (foot, _) = @ellipse_of(wall.foot())
+  var low = foot, high = foot
+  for station in wall.stations {
+    (center, radii) = @ellipse_of(station)
+    low = low.min(center - radii)
+    high = high.max(center + radii)
+  }
+
+  (low, high)
 }
 
 // Whether a place on the page is inside any of these circles.
