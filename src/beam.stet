@@ -103,8 +103,8 @@ fn opening_offers(pot: Pot, course: Course, heights: [F64]) -> List<Offers> {
 
 // Unless this is inlined, the largest pots take a third longer.
 inline fn offer(edit offers: Offers, draft: Draft) {
-  if offers.get(draft.division) is some(rival) and rival.score >= draft.score { return }
-  offers[draft.division] = draft
+  edit rival = offers.get_or_insert(draft.division, draft)
+  if draft.score > rival.score { rival = draft }
 }
 
 // A ring with just the symmetry's count can be followed on any band, so keeping those as well
