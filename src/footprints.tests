@@ -27,7 +27,7 @@ test "the box just holds the turned stamp's corners" (width: Extent, height: Ext
   expect_snug_box(tile(width, height, turn))
 }
 
-test "so it does for the largest and smallest stamps, at every turn" {
+test "the box just holds the corners of the largest and smallest stamps, at every turn" {
   (width, height) = (each(millimeter, longest), each(millimeter, longest))
   for turn in -180..=180 { expect_snug_box(tile(width, height, turn)) }
 }

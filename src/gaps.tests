@@ -1,5 +1,5 @@
 import ./imprints
-import ./pots { Pot, Spacing, Turn }
+import ./pots { Pot, Turn }
 import ./samples { Sketch, mug }
 import ./search
 import ./zones
@@ -36,16 +36,21 @@ test "in a full ring, turned stamps leave the gap, and don't meet at their full 
 ) {
   pot = samples.turned(sketch.pot(), turns)
   expect_full_rings_apart(pot)
-  expect_full_rings_apart(Pot { ..pot, spacing: Spacing { symmetry: 1, gap: 0, margin: 0 } })
+  expect_full_rings_apart(samples.packed(pot))
 }
 
-test "so do thin bars on a neck, a cone and a plate, where the ring curves most" {
+// A thin bar on a neck, a cone or a plate, where the ring curves most. A test tries each.
+fn each_thin_bar() -> Pot {
   profile = each("point 0 24\npoint 40 24", "point 0 20\npoint 30 80", "point 0 110\npoint 1 10")
   bar = "stamp bar square 2x20 depth {each(1, 6)} turn {each(1, 20, -45, 70, 83, 89)}"
-  expect_full_rings_apart(samples.pot("symmetry 1\nmargin 0\ngap {each(0, 2)}\n{profile}\n{bar}"))
+  samples.pot("symmetry 1\nmargin 0\ngap {each(0, 2)}\n{profile}\n{bar}")
 }
 
-test "so does a bar that lies nearly along the ring of a plate" {
+test "a full ring of thin bars leaves the gap and doesn't meet, on a neck, a cone and a plate" {
+  expect_full_rings_apart(each_thin_bar())
+}
+
+test "bars that lie nearly along the ring of a plate leave the gap, and don't meet" {
   plate = "symmetry 1\ngap {each(1, 4)}\npoint 0 400\npoint 1 300"
   expect_full_rings_apart(samples.pot("{plate}\nstamp bar square 1x60 turn {each(70, 75, 80)}"))
 }
@@ -94,15 +99,11 @@ test "one more than fit would be within a tenth of the gap, or would meet at ful
 ) {
   pot = samples.turned(sketch.pot(), turns)
   expect_no_room_for_one_more(pot)
-  expect_no_room_for_one_more(Pot { ..pot, spacing: Spacing { symmetry: 1, gap: 0, margin: 0 } })
+  expect_no_room_for_one_more(samples.packed(pot))
 }
 
-test "so it would for thin bars on a neck, a cone and a plate" {
-  profile = each("point 0 24\npoint 40 24", "point 0 20\npoint 30 80", "point 0 110\npoint 1 10")
-  bar = "stamp bar square 2x20 depth {each(1, 6)} turn {each(1, 20, -45, 70, 83, 89)}"
-  expect_no_room_for_one_more(
-    samples.pot("symmetry 1\nmargin 0\ngap {each(0, 2)}\n{profile}\n{bar}")
-  )
+test "a full ring of thin bars has no room for one more, on a neck, a cone and a plate" {
+  expect_no_room_for_one_more(each_thin_bar())
 }
 
 // A cone unrolls, so the shortest way over it is known. On a plate, it's a straight line.

@@ -92,7 +92,7 @@ test "each ring shows its own stamp, at its own height, at each mark in view" (s
   expect_rings(sketch.pot())
 }
 
-test "so do the rings on a shoulder, and those of a pot with several stamps" {
+test "rings show their own stamps at each mark on a shoulder, and on a pot with several" {
   expect_rings(samples.pot(each(samples.awkward_pots)))
 }
 

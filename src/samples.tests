@@ -1,6 +1,6 @@
 // Pots that the tests of several modules share.
 import ./pot_file
-import ./pots { Pot, Turn }
+import ./pots { Pot, Spacing, Turn }
 
 pub fn pot(text: Str) -> Pot {
   pot_file.parse(text) catch e { panic("{e.describe()}") }
@@ -11,6 +11,11 @@ pub fn turned(take upright: Pot, turns: [Turn]) -> Pot {
   for i in 0..upright.stamps.size { upright.stamps[i].turn = turns[i % turns.size] }
 
   upright
+}
+
+// Takes away the pot's gap, margins and symmetry, so that there's nothing to spare.
+pub fn packed(spaced: Pot) -> Pot {
+  Pot { ..spaced, spacing: Spacing { symmetry: 1, gap: 0, margin: 0 } }
 }
 
 // A cylinder, 80 mm across and 100 mm tall.

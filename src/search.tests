@@ -52,7 +52,7 @@ test "a thin, sparse ring isn't slipped in just to change the count" {
   expect Set.of(found) == Set.of([12, 24])
 }
 
-test "nor is one on a tall pot, where a new count has more rings to pay it back" {
+test "no sparse ring is slipped in on a tall pot, where a new count would pay it back" {
   stamps = "stamp a leaf 19x18\nstamp b leaf 14x5\nstamp c leaf 6x25"
   expect counts("symmetry 5\npoint 0 142\npoint 158 142\n{stamps}").all(count => count >= 15)
 }
@@ -110,11 +110,13 @@ test "at their full depth, no two rings cut the same clay" (sketch: Sketch) {
   expect_rings_apart(Pot { ..pot, spacing: pots.Spacing { ..pot.spacing, gap: 0 } })
 }
 
-test "nor do they inside a shoulder, even with other rings between them" (shoulder: Shoulder) {
+test "no two rings cut the same clay inside a shoulder, even with others between them" (
+  shoulder: Shoulder,
+) {
   expect_rings_apart(shoulder.pot())
 }
 
-test "nor do rings of turned stamps" (shoulder: Shoulder, turns: [Turn; 2]) {
+test "no two rings of turned stamps cut the same clay" (shoulder: Shoulder, turns: [Turn; 2]) {
   expect_rings_apart(samples.turned(shoulder.pot(), turns))
   expect_rings_apart(samples.turned(Sketch { ..shoulder.rest, gap: 0 }.pot(), turns))
 }
@@ -145,7 +147,9 @@ test "no stretch is left plain that could take another ring" (sketch: Sketch) {
   expect_no_room_for_another_ring(sketch.pot())
 }
 
-test "nor is one beside a shoulder" (shoulder: Shoulder) {
+test "no stretch beside a shoulder is left plain that could take another ring" (
+  shoulder: Shoulder,
+) {
   expect_no_room_for_another_ring(shoulder.pot())
 }
 

@@ -107,11 +107,13 @@ test "each ring can be seen where its label points, or else its label says that 
   expect_every_ring_accounted_for(samples.turned(sketch.pot(), turns))
 }
 
-test "so it is on both sides of a shoulder" (shoulder: Shoulder) {
+test "each ring on both sides of a shoulder is in sight, or is labeled as not" (
+  shoulder: Shoulder,
+) {
   expect_every_ring_accounted_for(shoulder.pot())
 }
 
-test "so it is on dishes of any depth, and with just one or two impressions in a ring" {
+test "a ring on a dish of any depth, or of one or two impressions, is in sight or labeled as not" {
   expect_every_ring_accounted_for(
     samples.pot(
       each(

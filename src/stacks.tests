@@ -78,7 +78,10 @@ test "a bottle only gets a sparse ring if every plan that fills it has one" (see
   expect_no_needless_sparse_ring(samples.pot(bottle(seed)))
 }
 
-test "so does any pot with no layout" (sketch: samples.Sketch, shoulder: samples.Shoulder) {
+test "a pot with no layout only gets a sparse ring if every plan that fills it has one" (
+  sketch: samples.Sketch,
+  shoulder: samples.Shoulder,
+) {
   expect_no_needless_sparse_ring(sketch.pot())
   expect_no_needless_sparse_ring(shoulder.pot())
 }

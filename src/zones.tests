@@ -28,7 +28,7 @@ test "no band lies across a sharp shoulder" {
   expect band_at(pot, 0, each(45, 55) * 1000) is not none
 }
 
-test "nor does a zone" {
+test "no zone lies across a sharp shoulder" {
   expect zones_in("{bicone}stamp a square 10x10") == [(5, 50), (49, 95)]
 }
 
@@ -67,7 +67,7 @@ test "a globe takes a stamp only if the stamp's corners reach it" {
   expect zones_in("{globe}stamp a square 15x15") == []      // 1.14 mm
 }
 
-test "turning a stamp doesn't change that, though its box's corners may not reach" {
+test "a globe takes a turned stamp if its own corners reach, though its box's may not" {
   (globe, turn) = (samples.globe(), each(10, -30, 45, 110))
   expect zones_in("{globe}stamp a square 13x13 turn {turn}").size == 1
   expect zones_in("{globe}stamp a square 15x15 turn {turn}") == []
@@ -92,7 +92,7 @@ test "a wall that folds back on itself isn't flat, however thin the fold" {
   expect (band_at(pot, 0, each(24, 36) * 1000) is none) == (pot.stamps[0].depth > 0)
 }
 
-test "nor is a thin pleat, though the wall comes out from under both ends of the stamp" {
+test "a thin pleat isn't flat, though the wall comes out from under both ends of the stamp" {
   pleat = "point 0 80\npoint 0.001 140 corner\npoint 0.002 134 corner\npoint 0.003 200\n"
   pot = samples.pot("{pleat}stamp a square 2x20")
   expect band_at(pot, 0, each(21..=42) * 1000) is none
@@ -164,7 +164,9 @@ test "at its full depth, a stamp cuts no part of the pot outside its band" (sket
   expect_cuts_inside_their_bands(sketch.pot())
 }
 
-test "nor does it come out through the other side of a shoulder" (shoulder: samples.Shoulder) {
+test "at its full depth, a stamp doesn't come out through the other side of a shoulder" (
+  shoulder: samples.Shoulder,
+) {
   expect_cuts_inside_their_bands(shoulder.pot())
 }
 
@@ -193,7 +195,10 @@ test "a turned stamp leaves all of its mark, and cuts nothing outside its band" 
   expect_turned_stamps_to_fit(samples.turned(sketch.pot(), turns))
 }
 
-test "so it does beside a shoulder" (shoulder: samples.Shoulder, turns: [Turn; 2]) {
+test "beside a shoulder, a turned stamp leaves all of its mark, and cuts nothing else" (
+  shoulder: samples.Shoulder,
+  turns: [Turn; 2],
+) {
   expect_turned_stamps_to_fit(samples.turned(shoulder.pot(), turns))
 }
 
@@ -241,9 +246,8 @@ test "a zone stops short of where its stamp would come out under a shoulder" {
   expect zones_in(samples.seed_jar) == [(6, 76), (81, 157)]
 }
 
-// With no gap, there's nothing to spare.
 test "in a full ring, stamps that are pressed in don't meet under the surface" (sketch: Sketch) {
-  pot = Pot { ..sketch.pot(), spacing: pots.Spacing { symmetry: 1, gap: 0, margin: 0 } }
+  pot = samples.packed(sketch.pot())
   for band in all_bands(pot) {
     stamp = pot.stamps[band.stamp]
     imprint = imprints.press(pot.wall, stamp, band.center) else panic("it's on the pot")
@@ -281,13 +285,13 @@ test "a band holds as many as stay apart at their full depth, where they need no
 ) {
   pot = sketch.pot()
   expect_neighbors_apart(pot)
-  expect_neighbors_apart(Pot { ..pot, spacing: pots.Spacing { symmetry: 1, gap: 0, margin: 0 } })
+  expect_neighbors_apart(samples.packed(pot))
 }
 
 // The planner errs on the safe side, by adding the worst curve along a band to the worst around it.
 // That at most doubles the depth that's needed, unless the stamp is wider than the wall's radius.
 test "a stamp may go wherever the wall is plainly flat and roomy enough" (sketch: Sketch) {
-  pot = Pot { ..sketch.pot(), spacing: pots.Spacing { symmetry: 1, gap: 0, margin: 0 } }
+  pot = samples.packed(sketch.pot())
   for index, stamp in pot.stamps {
     for center in 0..=pot.wall.length by millimeter {
       if band_at(pot, index, center) is not none { continue }
@@ -334,13 +338,13 @@ test "a slanting stamp needs the depth of the wall that's under it, and little m
   expect_flatness_judged_under_stamps(samples.turned(sketch.pot(), turns))
 }
 
-test "so does a thin bar, in a waist and on a jar" {
+test "a thin bar needs little more depth than the wall under it, in a waist and on a jar" {
   profile = each("point 0 100\npoint 40 70\npoint 80 100\n", samples.jar.cut_text("stamp").0)
   bar = "stamp bar square 2x20 turn {each(1, 20, -45, 70, 83, 89)}"
   expect_flatness_judged_under_stamps(samples.pot("{profile}{bar}"))
 }
 
-test "so does one whose corner only just misses a wall that's square to it" {
+test "a stamp needs no more depth for a wall that's square to it, if its corner just misses" {
   gourd = "point 0 12\npoint 1 123\npoint 9 60\npoint 26 90\nstamp a square 23x5 turn 12"
   expect_flatness_judged_under_stamps(samples.pot(gourd))
 }
