@@ -155,12 +155,18 @@ pub fn cuts(wall: Wall, stamp: Stamp, center: Int, sunk: F64, allowance: F64) ->
   distances
 }
 
-// Returns how far round the pot, from its middle, the stamp's corners get once it has sunk.
-pub fn corner_angle(wall: Wall, stamp: Stamp, center: Int, sunk: F64) -> F64 {
+// Returns where the turned stamp's corners are in space, once it has sunk below its center.
+pub fn corners_at(wall: Wall, stamp: Stamp, center: Int, sunk: F64) -> List<Vec3<F64>> {
   up = upward(wall, stamp, center) else panic("the stamp lies on the wall")
   outward = vec3(0.0, 1.0, 0.0).cross(up)
-  x = profile_at(wall, center).x - sunk * outward.x - up.x.abs() * F64(stamp.height) / 2.0
-  (F64(stamp.width) / 2.0).atan2(x)
+  middle = vec3(profile_at(wall, center).x, 0.0, profile_at(wall, center).y) - outward.scale(sunk)
+  corners_of(stamp).map(spot => middle + vec3(0.0, spot.x, 0.0) + up.scale(spot.y))
+}
+
+// Returns how far round the pot, from its middle, the stamp's corners get once it has sunk.
+pub fn corner_angle(wall: Wall, stamp: Stamp, center: Int, sunk: F64) -> F64 {
+  corners_at(wall, stamp, center, sunk).map(corner => corner.y.atan2(corner.x)).max()
+    else panic("a stamp has corners")
 }
 
 // Returns spots all round the turned stamp's edge.

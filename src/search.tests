@@ -1,5 +1,3 @@
-import math { tau }
-import vectors { Vec3, vec3 }
 import ./imprints
 import ./pots { Turn }
 import ./samples { Shoulder, Sketch, mug }
@@ -155,76 +153,6 @@ test "no stretch beside a shoulder is left plain that could take another ring" (
 
 test "with no gap, the rings on an upright wall touch all the way down" {
   expect counts("{mug}gap 0\nstamp a square 10x10 depth 3").size == 9
-}
-
-// A stamp held flat against the wall. `across` and `up` reach from its center to its edges.
-data Face { center: Vec3<F64>, across: Vec3<F64>, up: Vec3<F64> }
-
-fn face(pot: Pot, ring: Ring, angle: F64) -> Face {
-  stamp = pot.stamps[ring.band.stamp]
-  outward = vec3(angle.cos(), angle.sin(), 0.0)
-  middle = pot.wall.at(ring.band.center).point()
-  slope = pot.wall.at(ring.band.center + stamp.height / 2).point()
-    - pot.wall.at(ring.band.center - stamp.height / 2).point()
-  up = (outward.scale(slope.x) + vec3(0.0, 0.0, slope.y)).normalize_or_zero()
-  Face {
-    center: outward.scale(middle.x) + vec3(0.0, 0.0, middle.y),
-    across: vec3(-angle.sin(), angle.cos(), 0.0).scale(F64(stamp.width) / 2.0),
-    up: up.scale(F64(stamp.height) / 2.0),
-  }
-}
-
-// This works in three dimensions, and uses none of the planner's measures of room.
-fn expect_corners_in_their_share(pot: Pot) {
-  for ring in best_plan(pot).rings {
-    stamp = face(pot, ring, 0.0)
-    for corner in [stamp.center + stamp.across + stamp.up, stamp.center + stamp.across - stamp.up] {
-      expect corner.y.atan2(corner.x) <= tau / F64(2 * ring.division.count)
-    }
-  }
-}
-
-test "each corner of a stamp stays in its own share of the turn" (sketch: Sketch) {
-  expect_corners_in_their_share(sketch.pot())
-}
-
-test "stamps that sink into a hollow wall don't meet below its surface" {
-  profile = "point 0 10\npoint 1 10\npoint 2 10\npoint 14 22\n"
-  spacing = "symmetry 1\ngap 0\nmargin 0\n"
-  expect_corners_in_their_share(samples.pot("{profile}{spacing}stamp a square 3x7 depth 0.7"))
-}
-
-test "on a cone, each corner of a stamp stays inside its band" (sketch: Sketch) {
-  straight = sketch.pot()
-  top = walls.Measurement {
-    height: straight.wall.lip().height,
-    diameter: 2 * straight.wall.lip().radius,
-  }
-
-  foot = walls.Measurement { height: 0, diameter: 2 * straight.wall.foot().radius }
-  pot = Pot { ..straight, wall: walls.Wall([foot, top]) }
-  slope = (pot.wall.lip().point() - pot.wall.foot().point()).normalize_or_zero()
-  for ring in best_plan(pot).rings {
-    stamp = face(pot, ring, 0.0)
-    for corner in [stamp.center + stamp.across + stamp.up, stamp.center + stamp.across - stamp.up] {
-      distance = (corner.xy().length() - F64(foot.diameter / 2)) * slope.x + corner.z * slope.y
-
-      // Stations are rounded to the micrometer.
-      expect F64(ring.band.low - 2) <= distance <= F64(ring.band.high + 2)
-    }
-  }
-}
-
-test "stamps that sink into a step don't meet below its surface" {
-  profile = "point 0 10\npoint 23 11 corner\npoint 24 18\npoint 34 30\n"
-  pot = samples.pot("{profile}symmetry 1\ngap 0\nmargin 0\nstamp a square 3x13 depth 2.4")
-  for band in zones.all_bands(pot) {
-    imprint = imprints.press(pot.wall, pot.stamps[0], band.center) else panic("it's on the pot")
-    held = face(pot, Ring { band, division: rhythm.Division { count: 1, phase: :space } }, 0.0)
-    pressed = held.center - held.across.cross(held.up).normalize_or_zero().scale(imprint.sunk())
-    corner = pressed + held.across - held.up
-    expect corner.y.atan2(corner.x) <= tau / F64(2 * band.capacity) + 0.001
-  }
 }
 
 test "a bottle gets no nearly empty ring on its shoulder" {

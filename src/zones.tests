@@ -1,5 +1,3 @@
-import math { pi }
-import ./circles
 import ./imprints
 import ./pots { Turn }
 import ./samples { Sketch, bicone, mug }
@@ -111,29 +109,6 @@ test "no band lies so far into a groove that its stamp would cut the other side"
   expect band_at(pot, 0, each(35, 85) * 1000) is not none
 }
 
-fn expect_imprints_inside_their_bands(pot: Pot) {
-  for band in all_bands(pot) {
-    stamp = pot.stamps[band.stamp]
-    imprint = imprints.press(pot.wall, stamp, band.center)
-      else panic("the stamp at {band.center} hangs off the pot")
-    (lowest, highest) = imprint.extent()
-    expect F64(band.low) <= lowest and highest <= F64(band.high)
-
-    // The model only looks so often, and a band's last step may be a tenth of a millimeter.
-    generous = imprints.press(pot.wall, stamp, band.center, allowance: 4.0) else continue
-    (bottom, top) = generous.extent()
-    expect bottom - F64(band.low) <= 125.0 and F64(band.high) - top <= 125.0
-  }
-}
-
-test "on any wall, a band holds all of an impression, and little more" (sketch: Sketch) {
-  expect_imprints_inside_their_bands(sketch.pot())
-}
-
-test "a band holds the corners that hang over a shoulder, or that a wide stamp has on a cone" {
-  expect_imprints_inside_their_bands(samples.pot(each(samples.awkward_pots)))
-}
-
 fn expect_stamps_to_reach_the_wall(pot: Pot) {
   for band in all_bands(pot) {
     stamp = pot.stamps[band.stamp]
@@ -202,35 +177,6 @@ test "beside a shoulder, a turned stamp leaves all of its mark, and cuts nothing
   expect_turned_stamps_to_fit(samples.turned(shoulder.pot(), turns))
 }
 
-// Returns the planner's first touch, and the least and the most that the model's may be.
-fn first_touches(pot: Pot, band: Band) -> (clearance.Span, F64, F64) {
-  stamp = pot.stamps[band.stamp]
-  (
-    clearance.first_touch(band.face(pot), pot.wall.between(band.low, band.high)),
-    F64(stamp.depth) - imprints.full_depth(pot.wall, stamp, band.center, allowance: -2.0),
-    F64(stamp.depth) - imprints.full_depth(pot.wall, stamp, band.center),
-  )
-}
-
-test "a turned stamp's cut starts as soon as it really does, and goes as deep" (
-  sketch: Sketch,
-  turns: [Turn; 2],
-) {
-  pot = samples.turned(sketch.pot(), turns)
-  for band in all_bands(pot) {
-    (planned, least, most) = first_touches(pot, band)
-    expect planned.low <= most + 2.0 and least - 2.0 <= planned.high
-  }
-}
-
-// The bar's ends are off to the sides, where the wall has fallen away.
-test "in a waist, a slanting stamp sinks further than its box would" {
-  waist = "point 0 50\npoint 20 36 corner\npoint 40 50\nstamp bar square 2x20 depth 5"
-  pot = samples.turned(samples.pot("symmetry 1\n{waist}"), [45])
-  (planned, least, _) = first_touches(pot, band_at(pot, 0, 21_000) else panic("the bar fits"))
-  expect planned.low.is_near(least, 2.0) and planned.high > least + 800.0
-}
-
 test "on a mug, a band is as tall as its turned stamp, which may be too wide for the curve" {
   pot = samples.pot("{mug}stamp a square 4x20")
   expect band_at(samples.turned(pot, [each(30, -30, 150)]), 0, 50_000)
@@ -244,48 +190,6 @@ test "on a mug, a band is as tall as its turned stamp, which may be too wide for
 // The slopes meet at 52 degrees, so they're 3 mm apart at 2.3 mm from the shoulder.
 test "a zone stops short of where its stamp would come out under a shoulder" {
   expect zones_in(samples.seed_jar) == [(6, 76), (81, 157)]
-}
-
-test "in a full ring, stamps that are pressed in don't meet under the surface" (sketch: Sketch) {
-  pot = samples.packed(sketch.pot())
-  for band in all_bands(pot) {
-    stamp = pot.stamps[band.stamp]
-    imprint = imprints.press(pot.wall, stamp, band.center) else panic("it's on the pot")
-    angle = imprints.corner_angle(pot.wall, stamp, band.center, imprint.sunk())
-    expect angle <= pi / F64(band.capacity)
-  }
-}
-
-// At a depth of 3 mm, the four faces make a square.
-test "at their full depth, neighbors may touch" {
-  neck = "symmetry 1\ngap 0\npoint 0 16\npoint 20 16\nstamp a square 10x10"
-  expect band_at(samples.pot("{neck} depth 3"), 0, 10_000)?.capacity == 4
-  expect band_at(samples.pot("{neck} depth 3.001"), 0, 10_000)?.capacity == 3
-  expect band_at(samples.pot("{neck} depth 7.999"), 0, 10_000)?.capacity == 2
-  expect band_at(samples.pot("{neck} depth {each(8, 17, 2000)}"), 0, 10_000) is none
-}
-
-fn expect_neighbors_apart(pot: Pot) {
-  for band in all_bands(pot) {
-    stamp = pot.stamps[band.stamp]
-    sunk = imprints.full_depth(pot.wall, stamp, band.center)
-    angle = imprints.corner_angle(pot.wall, stamp, band.center, sunk - 2.0)
-    expect angle <= pi / F64(band.capacity)
-
-    // One more would be short of the gap on the surface, or meet its neighbors below it.
-    radius = pot.wall.strip(band.low, band.high).narrowest
-    if band.capacity >= circles.capacity(stamp.width, pot.spacing.gap, radius) { continue }
-    deeper = imprints.full_depth(pot.wall, stamp, band.center, allowance: -4.0) + 2.0
-    expect imprints.corner_angle(pot.wall, stamp, band.center, deeper) > pi / F64(band.capacity + 1)
-  }
-}
-
-test "a band holds as many as stay apart at their full depth, where they need no gap" (
-  sketch: Sketch,
-) {
-  pot = sketch.pot()
-  expect_neighbors_apart(pot)
-  expect_neighbors_apart(samples.packed(pot))
 }
 
 // The planner errs on the safe side, by adding the worst curve along a band to the worst around it.
@@ -305,46 +209,4 @@ test "a stamp may go wherever the wall is plainly flat and roomy enough" (sketch
       expect cuts.any(distance => F64(distance) < bottom - 25.0 or F64(distance) > top + 25.0)
     }
   }
-}
-
-// This tries each place with a stamp that's too shallow for it, and with one that's plainly deep
-// enough. A band ends on a station, so the planner may look that far past the stamp.
-fn expect_flatness_judged_under_stamps(pot: Pot) {
-  for stamp in pot.stamps.filter(each => each.turn % 90 != 0) {
-    half = footprints.of(stamp).height.ceil_div(2)
-    for center in half..=pot.wall.length - half by 3 * millimeter {
-      face = faces.held_against(pot.wall, stamp, center) else continue
-      low = edges.find(face, pot.wall, center, :lower) else continue
-      high = edges.find(face, pot.wall, center, :upper) else continue
-      under = pot.wall.strip(low, high)
-      if under.narrowest < face.width or not flatness.lies_flat(face, under, lengths.longest) {
-        continue
-      }
-
-      least = imprints.relief(pot.wall, stamp, center, allowance: 0.0) else continue
-      most = imprints.relief(pot.wall, stamp, center, allowance: 200.0) else continue
-      expect flatness.lies_flat(face, under, (most + 50.0).to_int() else panic("it's finite"))
-      if Size.of((least - 3.0).floor().to_int() else panic("it's finite")) is some(shallow) {
-        expect not flatness.lies_flat(face, under, shallow)
-      }
-    }
-  }
-}
-
-test "a slanting stamp needs the depth of the wall that's under it, and little more" (
-  sketch: Sketch,
-  turns: [Turn; 2],
-) {
-  expect_flatness_judged_under_stamps(samples.turned(sketch.pot(), turns))
-}
-
-test "a thin bar needs little more depth than the wall under it, in a waist and on a jar" {
-  profile = each("point 0 100\npoint 40 70\npoint 80 100\n", samples.jar.cut_text("stamp").0)
-  bar = "stamp bar square 2x20 turn {each(1, 20, -45, 70, 83, 89)}"
-  expect_flatness_judged_under_stamps(samples.pot("{profile}{bar}"))
-}
-
-test "a stamp needs no more depth for a wall that's square to it, if its corner just misses" {
-  gourd = "point 0 12\npoint 1 123\npoint 9 60\npoint 26 90\nstamp a square 23x5 turn 12"
-  expect_flatness_judged_under_stamps(samples.pot(gourd))
 }

@@ -1,0 +1,33 @@
+import ./imprints
+import ./pots { Pot, Turn }
+import ./samples { Sketch }
+import ./zones { Band, all_bands, band_at }
+
+// Returns the planner's first touch, and the least and the most that the model's may be.
+fn first_touches(pot: Pot, band: Band) -> (Span, F64, F64) {
+  stamp = pot.stamps[band.stamp]
+  (
+    first_touch(band.face(pot), pot.wall.between(band.low, band.high)),
+    F64(stamp.depth) - imprints.full_depth(pot.wall, stamp, band.center, allowance: -2.0),
+    F64(stamp.depth) - imprints.full_depth(pot.wall, stamp, band.center),
+  )
+}
+
+test "a turned stamp's cut starts as soon as it really does, and goes as deep" (
+  sketch: Sketch,
+  turns: [Turn; 2],
+) {
+  pot = samples.turned(sketch.pot(), turns)
+  for band in all_bands(pot) {
+    (planned, least, most) = first_touches(pot, band)
+    expect planned.low <= most + 2.0 and least - 2.0 <= planned.high
+  }
+}
+
+// The bar's ends are off to the sides, where the wall has fallen away.
+test "in a waist, a slanting stamp sinks further than its box would" {
+  waist = "point 0 50\npoint 20 36 corner\npoint 40 50\nstamp bar square 2x20 depth 5"
+  pot = samples.turned(samples.pot("symmetry 1\n{waist}"), [45])
+  (planned, least, _) = first_touches(pot, band_at(pot, 0, 21_000) else panic("the bar fits"))
+  expect planned.low.is_near(least, 2.0) and planned.high > least + 800.0
+}
