@@ -1,43 +1,84 @@
 # Bands Around a Pot
 
-Give it your pot's profile and your stamps. It finds the zones that are flat enough for each stamp,
-fills them with rings that close evenly, and staggers each ring so that it nests with the next.
+This program plans rings of stamps around a pot, so that no ring ends with half a space. You give it
+your pot's measurements and your stamps. It finds where the wall is flat enough for each stamp,
+fills that with rings that close evenly, and staggers them so that their motifs nest. It prints the
+plan, and saves a picture of the pot and a dividing wheel to mark it by.
+
+## A first pot
+This is examples/cup.pot. Each `point` is a height and a diameter, and each `stamp` has a name, a
+shape and a size. All lengths are in millimeters.
+
+    name Little cup
+
+    point 0 60
+    point 30 78
+    point 60 82
+
+    stamp willow leaf 8x14
+    stamp seed dot 4x4
+
+Run these commands in this folder. The first builds the program, and you only need it once.
 
     stet release -o out/bands
-    out/bands examples/jar.pot tmp/jar
-    out/bands examples/jar.pot tmp/jar --symmetry 8
+    out/bands examples/cup.pot tmp/cup
 
-It prints the plan, and saves two drawings in the folder that you name, replacing earlier ones:
-- **pot.svg** is the decorated pot. If the usual view hides a whole ring, as on a plate or under a
-  rim, the pot is shown from below as well. Each label points at its ring in a view that shows it,
-  or else ends with `, out of sight`.
-- **wheel.svg** is the dividing wheel. Print it at full size and stand the pot on it. Its key gives
-  each ring's track and its height, both from the table and along the wall from the foot. Each tick
-  on that track is the middle of an impression. If you shrink it to fit, the angles stay right,
-  but the pot's foot may then cover the tracks.
+The second saves pot.svg and wheel.svg in tmp/cup, replacing any earlier ones, and prints the plan:
 
-The plan's **least gap** is the clay that's left between two neighbors in a ring, measured around
-the pot at the band's narrow edge, on the surface. If only the stamps' own corners keep the gap, as
-when they're wide and the wall leans, it's measured there. Between slanting neighbors, it's the
-shortest way over the wall from one to the next.
+    Little cup: 6 rings, 198 impressions, symmetry 6, every count a multiple of 18
+
+    ring  stamp   count  on the spokes  height  along wall  least gap
+       6  seed       36  space            52.5        54.0        3.1
+       5  seed       36  impression       45.5        47.0        3.1
+       4  seed       36  space            37.5        39.0        2.9
+       3  seed       36  impression       30.6        32.0        2.8
+       2  seed       36  space            23.7        25.0        2.5
+       1  willow     18  impression       12.2        13.0        3.2
+
+    Where each stamp fits, in mm along the wall from the foot:
+      willow: 5.9 to 56.1
+      seed: 5.9 to 56.1
+
+To try another symmetry, whatever the file says, run this:
+
+    out/bands examples/cup.pot tmp/cup --symmetry 8
+
+### Reading the table
+Each row is a ring, and the top ring comes first, as it does on the pot. So this cup starts with 18
+willow leaves, whose middles are 12.2 mm above the table.
+- The **count** is the number of impressions in the ring. It's always a multiple of the symmetry.
+- With a symmetry of 6, six evenly spaced **spokes** run up the pot. On each spoke, a ring has the
+  middle of an impression or the middle of a space, and that's what lines the pattern up.
+- The **height** is that of the ring's middle above the table. **Along wall** is the same place, as
+  a tape laid up the side from the foot would give it.
+- The **least gap** is the clay that's left between two neighbors in the ring, on the surface. The
+  strip of wall that a ring takes is its band, and the gap is measured around the band's narrow
+  edge. If only the stamps' own corners keep the gap, as when they're wide and the wall leans, it's
+  measured there. Between slanting neighbors, it's the shortest way over the wall.
+
+The last lines list the zones where each stamp fits. They say `(not used)` if it got no ring.
+
+### Using the wheel
+1. Print wheel.svg at full size, and check its 50 mm bar with a ruler. If you shrink it to fit, the
+   angles stay right, but the pot's foot may then cover the tracks.
+2. Stand the pot on the circle that's marked "foot", and don't turn it until every ring is marked.
+3. Find a ring in the key under the wheel, which gives its height and the letter of its track. The
+   cup's willow leaves are on track A.
+4. Carry each tick of that track up the wall to that height, and mark the clay there.
+5. Press the stamp with its middle on each mark.
 
 You can press each stamp all the way in, by its depth from where it first touches. Down there,
 impressions may touch, but they don't cut the same clay, or come out through another part of the
 wall. So rings keep back from a sharp shoulder, and a narrow neck takes fewer of a deep stamp.
 
-With a symmetry of 6, six spokes run up the pot. On each spoke, every ring has the middle of an
-impression or the middle of a space, and that's what lines the pattern up.
+### Looking at the picture
+pot.svg shows the decorated pot. If the usual view hides a whole ring, as on a plate or under a rim,
+the pot is shown from below as well. Each label points at its ring in a view that shows it, or else
+ends with `, out of sight`.
 
 ## The pot's file
-Lengths are in millimeters, up to 2000, and `#` starts a comment. examples/ has five more.
-
-    name Tea bowl
-    point 0 50
-    point 30 105 corner
-    point 80 110
-    shape flag 0,0 4,2 0,4
-    stamp pennant flag 9x9
-    stamp daisy rosette 16x16 depth 1.5
+Lengths may be up to 2000 mm, and `#` starts a comment. examples/ has five more pots, and
+examples/mug.pot has a shape of its own.
 
 | Line | What it says |
 |-|-|
@@ -46,7 +87,7 @@ Lengths are in millimeters, up to 2000, and `#` starts a comment. examples/ has 
 | `shape NAME X,Y X,Y X,Y ...` | A shape of your own, by its corners, in any units, with y running up. The outline may cross itself, but the corners can't all lie on one straight line. Put it before its stamp. |
 | `symmetry NUMBER` | Every count is a multiple of this, from 1 to 360. The default is 6. |
 | `gap MM` | The least clay between impressions, on the surface. The default is 2. |
-| `margin MM` | What's left plain at the foot and the lip. The default is 5. |
+| `margin MM` | What's left plain at the foot and the lip, measured along the wall. The default is 5. |
 | `name WORDS` | The drawings' title. |
 
 The stock shapes are dot, ring, square, diamond, triangle, chevron, arch, leaf, drop, star and
@@ -66,9 +107,10 @@ counterclockwise for a negative number. To use one stamp two ways, list it under
 The picture and the wheel's key show it turned, and say by how much. A tick is still the middle of
 an impression. If any ring is turned, the table ends with a column of turns.
 
-The stamp's whole rectangle turns with it, so it may need a taller band, or fit in other places.
-Slanting neighbors tuck in, with the tip of one above the tail of the next, and still keep your gap.
-A count fits whenever they leave 0.1 mm more than that, and don't meet at full depth.
+The stamp's whole rectangle turns with it, so it may need a taller band, or fit in other places. It
+slants unless its turn is a multiple of 90. Slanting neighbors tuck in, with the tip of one above
+the tail of the next, and still keep your gap. A count fits whenever they leave 0.1 mm more than
+that, and don't meet at full depth.
 
 ### Laying out the design
 Give any number of these lines, anywhere in the file. examples/jug.pot uses all three.
@@ -103,80 +145,42 @@ It exits with 1 for a mistake in the file, 2 for a bad command line or a file th
 and 3 if it can't write.
 
 ## How sure it is
-**Proved:**
-- A ring's marks are evenly spaced, including the step that closes it. That's as fractions of a
-  turn, and making angles of them for the drawings is only tested.
-- A count that's a multiple of the symmetry repeats at every spoke, and has the middle of an
-  impression or of a space on each.
-- Of two rings that nest, each impression of the sparser one is opposite the middle of a space, and
-  none is centered directly above another.
-- The least gap is never less than your `gap`, before it's rounded for printing. Unless the stamp
-  slants, it's the distance from one mark to the next, less the arc under the stamp. That's around
-  the band's narrow edge or, if that lacks the gap, the smallest circle under the stamp's sides.
-- A stamp turned 180° is planned at its upright size, and one turned 90° with its width and height
-  swapped.
+**These things are proved** for every pot:
+- A ring's marks are evenly spaced, all the way round, and line up on the spokes.
+- When two rings nest, each impression of the sparser one is opposite the middle of a space in the
+  other.
+- The least gap, as the program measures it, is never less than your `gap` before it's rounded.
+- A stamp that doesn't slant is planned at its true size.
 
-**Checked on every run,** before anything is drawn. If the search ever failed the check, the program
-would stop. It's proved that the check keeps the pot and the rings that it's given, and that in a
-plan that passes:
-- every count is a multiple of the symmetry, and each ring nests with the next;
-- every band is inside the margins, and at least the gap from every other, along the wall;
-- both edges of a band pass outside its stamp at true size, corners and all;
-- all over a band, within the stamp's width, the wall departs from flat by no more than its depth,
-  or if the stamp slants, just under its turned rectangle;
-- the impressions leave the gap after each, measured as the least gap is;
-- the angles that a ring's impressions take at their full depth add up to no more than a turn;
-- in the pot's cross section, a straight line passes between the outlines of any two rings at their
-  full depth;
-- each ring that you ask for is there, with your stamp, center and count;
-- no band reaches into a plain stretch;
-- a ring that the program adds is wholly inside its stamp's `only` stretches, or else that stamp has
-  no `ring` or `only` line.
+**Every plan is checked** before anything is drawn, and the program would stop if one failed. It's
+proved that in a plan that passes:
+- Every count is a multiple of the symmetry, and each ring nests with the next.
+- Every band holds its whole stamp, is inside the margins, and is at least the gap from the others.
+- The wall under each stamp departs from flat by no more than the stamp's depth.
+- Neighbors leave the gap, and no two impressions cut the same clay at full depth.
+- Your own rings are there as you asked, plain stretches are bare, and `only` lines are kept.
 
-**Where those proofs stop:**
-- The wall is taken as given: a circle at each tenth of a millimeter along the profile, in whole
-  micrometers. Finding a band's circles, and placing its edges between two of them, is only tested.
-  They include the one just outside each edge, so the narrow edge may be taken a little too small.
-- That the planner tilts each stamp to follow a leaning wall is only tested, and so is refusing a
-  wall that folds back on itself.
-- An arc's length comes from the library's arcsine, which they take on trust.
-- Unless a stamp slants, they measure the gap in a ring around the pot. Near the middle of a lid or a
-  plate, the straight way between two impressions is shorter, and can be less than your `gap`.
-  Finding the smallest circle under a stamp's sides is only tested.
-- A stamp slants unless its turn is a multiple of 90. The room that it then takes is only tested:
-  the angle of its rectangle, the upright box around it, and the shortest way to its neighbor. That
-  way is taken to be over wall like the band's, so a very sparse ring may have a shortcut outside it.
-- The clay that a stamp cuts at full depth is taken as given, as an angle around the pot and an
-  outline in its cross section. Working those out is only tested, to a few micrometers.
-- They're about the wall inside a band. That a stamp at its full depth doesn't cut or come out
-  through another part of the wall, such as the far side of a groove or a shoulder, is only tested.
-  Nothing checks that there's room for its handle, or knows where the pot's inside and base are.
-- They take your layout as distances along the wall. Reading your lines, turning heights into those
-  distances and rounding a ring's center are only tested.
-- A check that refused every ring would meet them, and so would a search that found none.
+**The rest is only tested,** mostly on generated pots, against slow models or by reading the
+drawings back:
+- The measuring that those proofs rely on is only tested. That's reading your file, tracing the wall
+  at each tenth of a millimeter, tilting a stamp to lie on it, and working out the clay that it
+  cuts. It's also the arc under a stamp, the circle under its corners, and the room that a slanting
+  stamp takes.
+- Tests show that no stamp comes out through another part of the wall, or lies across a fold in it.
+- Tests show that a plan is found, that it has no room for another ring, and that you aren't refused
+  a place, a count or a layout that plainly fits. Without layout lines, a ring is only under half
+  full if there's no other way. The proofs alone would allow a program that left every pot plain.
+- Tests show that the table, the picture and the wheel agree with the plan, and that a failed,
+  killed or simultaneous run never leaves the drawings of two different plans.
 
-**Only tested,** mostly on generated pots:
-- Against a model that presses each stamp into the wall in three dimensions: that its mark stays in
-  its band, that it's deep enough, that a plainly flat wall is accepted, and that the printed gap
-  is really there. At full depth, that no two impressions meet, and that a band has room for as many
-  as really fit.
-- Against the same model, at any turn: that a stamp's mark stays in its band, that it's deep enough,
-  that no two impressions meet, and that the printed gap is there in every direction, except near
-  the middle of a lid or a plate. Also that one more impression would leave less than 0.1 mm over the
-  gap or would meet its neighbor, and that a slanting stamp needs little more depth than the wall
-  under it asks for.
-- By reading the drawings back: that the picture has each ring's own stamp, at its true size, turn
-  and height, at every mark that faces you in either view, that each ring is left in sight where its
-  label points, or is labeled as out of sight, that the wheel has a tick for every impression, and
-  that the labels, the key and the table give each ring's turn.
-- The printed table, that the listed zones allow all their rings, reading the file, and the curve
-  through the measurements.
-- That a failed, killed or simultaneous run never leaves the drawings of two different plans.
-- That without a layout, the search always finds a plan, and leaves no room for another ring. It
-  looks for a handsome plan, and may miss the best one.
-- Against a model that tries every stack of rings: that without a layout, no ring is less than half
-  full if the pot can be filled without one, that your counts are only refused if no plan could keep
-  them, that no ring could be added and still nest, and that yours are on the spokes where they can
-  be.
-- On examples: each mistake's message, and that a layout gets no sparse ring that it doesn't force.
-  Where your rings leave room in which nothing can nest, the search may miss a way to avoid one.
+**You could meet these limits:**
+- Nothing checks that there's room for a stamp's handle, or knows where the pot's inside and base
+  are.
+- Near the middle of a lid or a plate, the straight way between two impressions can be less than
+  your `gap`, since it's measured around the pot unless the stamp slants. A very sparse ring of
+  slanting stamps may also have a shortcut outside its band.
+- The least gap is printed to the nearest tenth, so it can read up to 0.05 mm high.
+- A stamp or a count that would only just fit may be refused.
+- The search may miss the handsomest plan. With layout lines, it may also miss a way to avoid a ring
+  that's under half full.
+- A large pot with many tall, narrow stamps can take minutes to plan.
