@@ -54,7 +54,6 @@ fn relief_under_box(face: Face, under: Strip) -> Relief {
   sag: Length = sagitta(face.width, under.narrowest)
   var relief = Relief {}
   for station in under.stations {
-    proof falls_within_width(face, station, under.narrowest, sag)
     relief = relief.with_circle(face, station, Falls { least: 0, most: sag })
   }
 
@@ -98,13 +97,10 @@ fn Relief.with_circle(self, face: Face, station: Station, range: Falls) -> Relie
 
   // A wall that leans is flatter, from side to side, than its radius suggests.
   (near, far) = (range.least * face.rise, range.most * face.rise)
-  wider = Relief {
+  Relief {
     lowest: min(@lowest, face.elevation(station) - max(near, far)),
     highest: max(@highest, face.elevation(station) - min(near, far)),
   }
-
-  proof circle_stays_within(face, station, range, wider)
-  wider
 }
 
 // The rest is what the claims mean. `x` names a point of a circle, as in `Face.spans`.

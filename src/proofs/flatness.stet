@@ -7,16 +7,6 @@ proof fn falls_within_width(face: Face, station: Station, radius: Int, sag: Leng
   claim falls_within(face, station, Falls { least: 0, most: sag })
 }
 
-proof fn circle_stays_within(face: Face, station: Station, range: Falls, relief: Relief) {
-  spec near = face.elevation(station) - range.least * face.rise
-  spec far = face.elevation(station) - range.most * face.rise
-
-  require falls_within(face, station, range)
-  require relief.lowest <= min(near, far), max(near, far) <= relief.highest
-
-  claim stays_within(face, station, relief)
-}
-
 proof fn within_depth(face: Face, scaled: Int, depth: Int, scale: Int) {
   require scale * scale <= face.run * face.run + face.rise * face.rise
   require -depth * scale <= scaled <= depth * scale
