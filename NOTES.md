@@ -13,8 +13,8 @@
 7. The table, the picture and the wheel show the same rings, with a mark for every impression, and
    each at the turn that I gave its stamp.
 8. I can see every ring in the picture, or its label tells me that I can't.
-9. My layout is kept, or my file is refused. Every ring that I ask for has my stamp, place and count,
-   no band reaches into a plain stretch, and no stamp is added where my lines forbid it.
+9. My layout is kept, or my file is refused. Every ring that I ask for has my stamp, place and
+   count, no band reaches into a plain stretch, and no stamp is added where my lines forbid it.
 10. I'm never refused a count or a place that plainly fits, or a layout that some plan could keep
     along with the rules above.
 11. Without layout lines, a ring is only under half full when there's no other way.

@@ -157,15 +157,16 @@ proved that in a plan that passes:
 - Every count is a multiple of the symmetry, and each ring nests with the next.
 - Every band holds its whole stamp, is inside the margins, and is at least the gap from the others.
 - The wall under each stamp departs from flat by no more than the stamp's depth.
-- Neighbors leave the gap, and no two impressions cut the same clay at full depth.
+- As the program measures them, neighbors leave the gap, and no two impressions cut the same clay at
+  full depth.
 - Your own rings are there as you asked, plain stretches are bare, and `only` lines are kept.
 
 **The rest is only tested,** mostly on generated pots, against slow models or by reading the
 drawings back:
 - The measuring that those proofs rely on is only tested. That's reading your file, tracing the wall
-  at each tenth of a millimeter, tilting a stamp to lie on it, and working out the clay that it
-  cuts. It's also the arc under a stamp, the circle under its corners, and the room that a slanting
-  stamp takes.
+  at each tenth of a millimeter, finding your places and each band on it, tilting a stamp to lie
+  there, and working out the clay that it cuts. It's also the arc under a stamp, the circle under
+  its corners, and the room that a slanting stamp takes.
 - Tests show that no stamp comes out through another part of the wall, or lies across a fold in it.
 - Tests show that a plan is found, that it has no room for another ring, and that you aren't refused
   a place, a count or a layout that plainly fits. Without layout lines, a ring is only under half
