@@ -13,15 +13,25 @@ fn first_touches(pot: Pot, band: Band) -> (Span, F64, F64) {
   )
 }
 
-test "a turned stamp's cut starts as soon as it really does, and goes as deep" (
-  sketch: Sketch,
-  turns: [Turn; 2],
-) {
-  pot = samples.turned(sketch.pot(), turns)
+fn expect_first_touches_allowed_for(pot: Pot) {
   for band in all_bands(pot) {
     (planned, least, most) = first_touches(pot, band)
     expect planned.low <= most + 2.0 and least - 2.0 <= planned.high
   }
+}
+
+test "a turned stamp's cut starts as soon as it really does, and goes as deep" (
+  sketch: Sketch,
+  turns: [Turn; 2],
+) {
+  expect_first_touches_allowed_for(samples.turned(sketch.pot(), turns))
+}
+
+test "a turned stamp's first touch is found beside a neck that's hardly wider than it" {
+  neck = "point 0 25\npoint 1 10 corner\npoint 9 42\npoint 10 104\n"
+  expect_first_touches_allowed_for(
+    samples.packed(samples.pot("{neck}stamp a square 10x3 depth 0.4 turn 16"))
+  )
 }
 
 // The bar's ends are off to the sides, where the wall has fallen away.

@@ -107,8 +107,10 @@ pub fn press(wall: Wall, stamp: Stamp, center: Int, allowance: F64 = -2.0) -> Im
 
         if F64(direction) * offset.dot(up) >= end { break }
 
-        // In a hollow, the stamp first touches at its very end, so that gets a closer look.
-        is_near_an_end = [bottom, top].any(each => each.is_near(offset.dot(up), F64(stride)))
+        // In a hollow, the stamp first touches at its very end, so that gets a closer look. Far
+        // round the pot, one stride along the wall may go further than that up the stamp.
+        leap = F64(stride) / angle.cos()
+        is_near_an_end = [bottom, top].any(each => each.is_near(offset.dot(up), leap))
         step = if is_near_an_end or distance % stride != 0 { 1 } else { stride }
         next = (distance + direction * step).clamp(0, wall.length)
         if next == distance { return none }
